@@ -1,0 +1,27 @@
+# Notes
+
+## Open questions
+1. **Is an undeclared part absorbed by a subassembly that counts as wholly local?** The spec says
+   both "always counts as foreign" and "wholly local". Today the part is foreign in the test of each
+   assembly that lists it. If that assembly qualifies anyway, and the agreement rolls up, all of its
+   value is local in the stage above, just as if the part had been declared foreign.
+2. **What does a subassembly that misses its threshold pass up?** Today, its own local and foreign
+   value, unchanged, since the spec only has a qualifying one change the calculation. Some real
+   agreements count all of it as foreign, and under one of those this service would be too generous.
+3. **What is an undeclared part worth?** Staff give each part an estimated cost, which stands until
+   its supplier declares. An estimate that's too low flatters the local share.
+4. **Is one declaration good for every agreement?** Today a supplier declares one country for a
+   part, and each agreement's list of countries says whether that's local.
+5. **What are an agreement's "thresholds"?** Today, one general threshold, and any number for
+   particular tariff codes.
+6. **Which price rises?** Today, the unit cost of one bought part, with all the others unchanged.
+
+## Rules that must always hold
+1. A part that its current supplier hasn't declared counts as foreign.
+2. Local and foreign value add up exactly to the total, at every stage.
+3. A stage qualifies only if its exact local share reaches the threshold. Nothing is rounded first.
+4. A verdict under one agreement is never reused under another.
+5. A subassembly counts as wholly local only if it qualifies, and the agreement says that it may.
+6. The advice is true: the price rise shown loses the status and no smaller one does, and the
+   supplier changes shown are exactly those that gain it.
+7. A supplier sees and changes only its own declarations.
