@@ -1,0 +1,22 @@
+// The values that callers send. Each one's range is tested as it's read.
+
+// What staff call an agreement, a part or an assembly in a path.
+pub type Code = Text
+  where 1 <= it.size <= 64 and is_code(it),
+    "has to be 1 to 64 letters, digits, '-', '_' or '.', starting with a letter or a digit"
+
+fn is_code(text: Str) -> Bool {
+  first = text.get(0) else return false
+  (first.is_letter() or first.is_digit())
+    and text.bytes.all(byte => byte.is_letter() or byte.is_digit() or byte is '-' | '_' | '.')
+}
+
+pub type Name = Text where 1 <= it.char_count() <= 200
+
+// There's one spelling of each, so countries can be compared as text.
+pub type Country = Text
+  where it.size == 2 and it.bytes.all(byte => byte is 'A'..='Z'),
+    "has to be two capital letters, such as JP"
+
+pub type Percent = Decimal(2)
+pub type Threshold = Percent where 0 < it <= 100
