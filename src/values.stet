@@ -20,3 +20,22 @@ pub type Country = Text
 
 pub type Percent = Decimal(2)
 pub type Threshold = Percent where 0 < it <= 100
+
+// A subheading of the Harmonized System, such as 852351 for a memory card.
+pub type TariffCode = Text
+  where it.size == 6 and it.bytes.all(byte => byte.is_digit()), "has to be 6 digits"
+
+// A chapter, a heading or a subheading.
+pub type TariffPrefix = Text
+  where it.size is 2 | 4 | 6 and it.bytes.all(byte => byte.is_digit()), "has to be 2, 4 or 6 digits"
+
+// A resistor costs a small fraction of a yen.
+pub type Yen = Decimal(4)
+
+// A million pieces at this cost still fit in a Yen.
+pub const max_cost: Yen = 100_000_000
+pub const max_pieces = 1_000_000
+
+pub type Cost = Yen where 0 < it <= max_cost
+pub type OwnValue = Yen where 0 <= it <= max_cost
+pub type Quantity = Int where 1 <= it <= max_pieces

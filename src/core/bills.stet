@@ -1,0 +1,32 @@
+// A bill of materials: everything that goes into one product. It holds no verdicts, and says
+// nothing about any agreement.
+import /src/values { Code, Cost, Country, OwnValue, Quantity, TariffCode }
+
+pub type SupplierId = Int
+
+pub data Declaration { origin: Country, cost: Cost }
+
+// Something that's bought.
+pub data Part {
+  code: Code,
+  estimated_cost: Cost,
+  supplier: SupplierId?,                       // Who it's bought from today.
+  declarations: Map<SupplierId, Declaration>,  // From any of its approved suppliers.
+}
+
+// A position in one of the bill's lists.
+pub type Component = part(Size) | subassembly(Size)
+
+pub data Line { component: Component, quantity: Quantity }
+
+// Something that's made. Its own value is what making it adds: labor, overhead and profit.
+pub data Assembly {
+  code: Code,
+  made_in: Country,
+  tariff_code: TariffCode,
+  own_value: OwnValue,
+  lines: List<Line>,
+} where lines.size > 0
+
+// Each assembly comes after those that go into it, so the product is last.
+pub data Bill { parts: List<Part>, assemblies: List<Assembly> } where assemblies.size > 0

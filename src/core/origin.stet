@@ -1,0 +1,81 @@
+// Judges a bill under one agreement, from the deepest assemblies up to the product.
+import /src/values { Threshold }
+import ./amounts { Value }
+import ./bills { Assembly, Bill, Component, Part }
+import ./terms { Agreement }
+
+pub type Verdict = qualifies | below_threshold | made_outside
+
+pub data Stage {
+  value: Value,
+  threshold: Threshold,
+  verdict: Verdict,
+  carried: Value,  // What one piece counts as in the stage above.
+}
+
+// What each of a bill's parts counts as, and how each of its assemblies fared, in the bill's order.
+pub data Judgment { parts: List<Value>, stages: List<Stage> }
+
+pub fn judge(agreement: Agreement, bill: Bill) -> Judgment uses nothing {
+  parts = bill.parts.map(part => part_value(agreement, part))
+  stages = judge_stages(agreement, bill.assemblies, parts)
+  Judgment { parts, stages }
+}
+
+pub fn part_value(agreement: Agreement, part: Part) -> Value {
+  if part.supplier is some(supplier) and part.declarations.get(supplier) is some(declared) {
+    Value.wholly(declared.cost, is_local: agreement.countries.has(declared.origin))
+  } else {
+    Value.wholly(part.estimated_cost, is_local: false)
+  }
+}
+
+pub fn judge_stages(agreement: Agreement, assemblies: [Assembly], parts: [Value]) -> List<Stage> {
+  var stages = List<Stage>()
+  for assembly in assemblies { stages.push(judge_stage(agreement, assembly, parts, stages)) }
+
+  stages
+}
+
+fn judge_stage(agreement: Agreement, assembly: Assembly, parts: [Value], below: [Stage]) -> Stage {
+  is_made_inside = agreement.countries.has(assembly.made_in)
+  var value = Value.wholly(assembly.own_value, is_local: is_made_inside)
+  for line in assembly.lines {
+    value = value.plus(value_of(line.component, parts, below).times(line.quantity))
+  }
+
+  threshold = agreement.threshold_for(assembly.tariff_code)
+  verdict: Verdict = if not is_made_inside {
+    :made_outside
+  } else if margin(value, threshold) >= 0 {
+    :qualifies
+  } else {
+    :below_threshold
+  }
+
+  Stage { value, threshold, verdict, carried: carry(agreement, verdict, value) }
+}
+
+// What one piece of a component counts as in an assembly that lists it.
+pub fn value_of(component: Component, parts: [Value], stages: [Stage]) -> Value {
+  match component {
+    :part(at) => parts[at]
+    :subassembly(at) => stages[at].carried
+  }
+}
+
+// This is negative if the local share is under the threshold. It has no division, so nothing is
+// rounded. A threshold's units are hundredths of a percent.
+pub fn margin(value: Value, threshold: Threshold) -> i128 {
+  i128(value.local.units) * 10_000 - i128(value.total.units) * threshold.units
+}
+
+pub fn carry(agreement: Agreement, verdict: Verdict, value: Value) -> Value {
+  match verdict {
+    :qualifies if agreement.rolls_up => Value.wholly(value.total, is_local: true)
+    :qualifies | :below_threshold => value
+    :made_outside => Value.wholly(value.total, is_local: false)
+  }
+}
+
+pub fn Judgment.product(self) -> Stage { @stages[@stages.size - 1] }

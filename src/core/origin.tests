@@ -1,0 +1,53 @@
+import /src/values { Yen }
+import ./bills { Line }
+import ./samples { card, declared, made, one_part, pact }
+
+fn split(value: Value) -> (Yen, Yen) { (value.local, value.foreign) }
+
+test "a qualifying subassembly is wholly local only if the agreement rolls up" {
+  bill = card(die: 40, controller: 60, shell: 100)
+
+  rolled = judge(pact(40, rolls_up: true), bill)
+  expect rolled.stages.map(stage => split(stage.value)) == [(40, 60), (100, 100)]
+  expect rolled.product().verdict == :qualifies
+
+  traced = judge(pact(40, rolls_up: false), bill)
+  expect traced.stages[0].verdict == :qualifies
+  expect split(traced.product().value) == (40, 160)
+  expect traced.product().verdict == :below_threshold
+}
+
+test "a subassembly that's short by the least amount passes up its own split" {
+  judgment = judge(pact(40, rolls_up: true), card(die: 40, controller: 60.0001, shell: 100))
+  expect judgment.stages[0].verdict == :below_threshold
+  expect split(judgment.product().value) == (40, 160.0001)
+}
+
+test "a subassembly that's made outside is wholly foreign, whatever is in it" {
+  var bill = card(die: 99, controller: 1, shell: 1)
+  bill.assemblies[0].made_in = "CN"
+  bill.assemblies[0].own_value = 5
+
+  judgment = judge(pact(40, rolls_up: each(true, false)), bill)
+  expect split(judgment.stages[0].value) == (99, 6)
+  expect judgment.stages[0].verdict == :made_outside
+  expect split(judgment.product().value) == (0, 106)
+}
+
+test "a part is foreign at its estimate until its own supplier declares it" {
+  part = Part { ..declared("JP", 30), estimated_cost: 25 }
+  agreement = pact(40, rolls_up: true)
+  expect split(part_value(agreement, part)) == (30, 0)
+  expect split(part_value(agreement, Part { ..part, supplier: 2 })) == (0, 25)
+  expect split(part_value(agreement, Part { ..part, supplier: none })) == (0, 25)
+}
+
+test "the largest amounts are still tested exactly" {
+  bill = Bill {
+    parts: [declared("JP", 100_000_000), declared("CN", 0.0001)],
+    assemblies: [made("JP", 0, [Line { component: :part(0), quantity: 999_998 }, one_part(1)])],
+  }
+
+  expect judge(pact(100, rolls_up: true), bill).product().verdict == :below_threshold
+  expect judge(pact(99.99, rolls_up: true), bill).product().verdict == :qualifies
+}

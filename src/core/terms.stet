@@ -1,0 +1,31 @@
+// What a trade agreement asks of each stage.
+import /src/values { Country, TariffCode, TariffPrefix, Threshold }
+
+pub data Agreement {
+  countries: Set<Country>,  // Value from any of these is local.
+  threshold: Threshold,
+  tariff_thresholds: Map<TariffPrefix, Threshold>,
+  rolls_up: Bool,  // Whether a qualifying subassembly counts as wholly local.
+}
+
+// The most specific threshold applies.
+pub fn Agreement.threshold_for(self, tariff_code: TariffCode) -> Threshold {
+  @tariff_thresholds.get(tariff_code)
+    else @tariff_thresholds.get(tariff_code.first_bytes(4))
+    else @tariff_thresholds.get(tariff_code.first_bytes(2))
+    else @threshold
+}
+
+test "the most specific threshold applies" {
+  agreement = Agreement {
+    countries: Set.of(["JP"]),
+    threshold: 40,
+    tariff_thresholds: Map.of_pairs([("8523", 50), ("852351", 35), ("85", 45)]),
+    rolls_up: true,
+  }
+
+  expect agreement.threshold_for("852351") == 35
+  expect agreement.threshold_for("852352") == 50
+  expect agreement.threshold_for("854232") == 45
+  expect agreement.threshold_for("398523") == 40
+}
