@@ -2,6 +2,7 @@
 import /src/values { Threshold }
 import ./amounts { Value }
 import ./bills { Assembly, Bill, Component, Part }
+import ./rules
 import ./terms { Agreement }
 
 pub type Verdict = qualifies | below_threshold | made_outside
@@ -17,12 +18,17 @@ pub data Stage {
 pub data Judgment { parts: List<Value>, stages: List<Stage> }
 
 pub fn judge(agreement: Agreement, bill: Bill) -> Judgment uses nothing {
+  claim rules.are_valued(agreement, bill.parts, result.parts)
+  claim rules.are_judged(agreement, bill.assemblies, result.parts, result.stages)
+
   parts = bill.parts.map(part => part_value(agreement, part))
   stages = judge_stages(agreement, bill.assemblies, parts)
   Judgment { parts, stages }
 }
 
 pub fn part_value(agreement: Agreement, part: Part) -> Value {
+  claim rules.is_valued(agreement, part, result)
+
   if part.supplier is some(supplier) and part.declarations.get(supplier) is some(declared) {
     Value.wholly(declared.cost, is_local: agreement.countries.has(declared.origin))
   } else {
@@ -31,16 +37,30 @@ pub fn part_value(agreement: Agreement, part: Part) -> Value {
 }
 
 pub fn judge_stages(agreement: Agreement, assemblies: [Assembly], parts: [Value]) -> List<Stage> {
+  claim rules.are_judged(agreement, assemblies, parts, result)
+
   var stages = List<Stage>()
-  for assembly in assemblies { stages.push(judge_stage(agreement, assembly, parts, stages)) }
+  for at, assembly in assemblies {
+    invariant rules.are_judged(agreement, assemblies[..at], parts, stages)
+
+    stages.push(judge_stage(agreement, assembly, parts, stages))
+  }
 
   stages
 }
 
 fn judge_stage(agreement: Agreement, assembly: Assembly, parts: [Value], below: [Stage]) -> Stage {
+  claim rules.is_judged(agreement, assembly, parts, below, result)
+
   is_made_inside = agreement.countries.has(assembly.made_in)
   var value = Value.wholly(assembly.own_value, is_local: is_made_inside)
-  for line in assembly.lines {
+  spec own = value
+  for at, line in assembly.lines {
+    invariant value.total.units
+      == own.total.units + rules.total_in(assembly.lines[..at], parts, below)
+    invariant value.local.units
+      == own.local.units + rules.local_in(assembly.lines[..at], parts, below)
+
     value = value.plus(value_of(line.component, parts, below).times(line.quantity))
   }
 

@@ -10,6 +10,18 @@ pub data Agreement {
 
 // The most specific threshold applies.
 pub fn Agreement.threshold_for(self, tariff_code: TariffCode) -> Threshold {
+  claim if not (any prefix, _ in @tariff_thresholds { tariff_code.starts_with(prefix) }) {
+    result == @threshold
+  }
+
+  claim every prefix, threshold in @tariff_thresholds {
+    if tariff_code.starts_with(prefix) {
+      result == threshold or any other, _ in @tariff_thresholds {
+        tariff_code.starts_with(other) and other.size > prefix.size
+      }
+    }
+  }
+
   @tariff_thresholds.get(tariff_code)
     else @tariff_thresholds.get(tariff_code.first_bytes(4))
     else @tariff_thresholds.get(tariff_code.first_bytes(2))

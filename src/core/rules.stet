@@ -1,0 +1,87 @@
+// The rules of origin, as the claims state them. None of this runs, and its amounts are exact
+// numbers of a Yen's units.
+import ./amounts { Value }
+import ./bills { Assembly, Component, Declaration, Line, Part }
+import ./origin { Stage }
+import ./terms { Agreement }
+
+// ## Parts
+
+pub spec fn are_valued(agreement: Agreement, parts: [Part], values: [Value]) -> Bool {
+  values.size == parts.size and every at, part in parts { is_valued(agreement, part, values[at]) }
+}
+
+pub spec fn is_valued(agreement: Agreement, part: Part, value: Value) -> Bool {
+  // A part that its current supplier hasn't declared is all foreign.
+  declared = declaration_of(part)
+    else return value.total == part.estimated_cost and value.foreign == value.total
+
+  value.total == declared.cost
+    and if agreement.countries.has(declared.origin) { value.foreign == 0 } else { value.local == 0 }
+}
+
+pub spec fn declaration_of(part: Part) -> Declaration? {
+  supplier = part.supplier else return none
+  part.declarations.get(supplier)
+}
+
+// ## Assemblies
+
+// Each stage follows from the parts, and from the stages before it under the same agreement.
+pub spec fn are_judged(
+  agreement: Agreement,
+  assemblies: [Assembly],
+  parts: [Value],
+  stages: [Stage],
+) -> Bool {
+  stages.size == assemblies.size and every at, assembly in assemblies {
+    is_judged(agreement, assembly, parts, stages[..at], stages[at])
+  }
+}
+
+pub spec fn is_judged(
+  agreement: Agreement,
+  assembly: Assembly,
+  parts: [Value],
+  below: [Stage],
+  stage: Stage,
+) -> Bool {
+  is_inside = agreement.countries.has(assembly.made_in)
+  own = assembly.own_value.units
+  total = own + total_in(assembly.lines, parts, below)
+  local = (if is_inside { own } else { 0 }) + local_in(assembly.lines, parts, below)
+
+  // local / total >= threshold / 100, where the threshold has two decimal places.
+  qualifies = is_inside and local * 100 * 100 >= total * stage.threshold.units
+  carried = if qualifies and agreement.rolls_up { total } else if is_inside { local } else { 0 }
+
+  stage.threshold == agreement.threshold_for(assembly.tariff_code)
+    and stage.value.total.units == total
+    and stage.value.local.units == local
+    and (stage.verdict is :qualifies) == qualifies
+    and (stage.verdict is :made_outside) == not is_inside
+    and stage.carried.total.units == total
+    and stage.carried.local.units == carried
+}
+
+pub spec fn total_in(lines: [Line], parts: [Value], below: [Stage]) -> Int {
+  lines.sum(line => line.quantity * total_of(line.component, parts, below))
+}
+
+pub spec fn local_in(lines: [Line], parts: [Value], below: [Stage]) -> Int {
+  lines.sum(line => line.quantity * local_of(line.component, parts, below))
+}
+
+pub spec fn total_of(component: Component, parts: [Value], below: [Stage]) -> Int {
+  match component {
+    :part(at) => if at < parts.size { parts[at].total.units } else { 0 }
+    :subassembly(at) => if at < below.size { below[at].carried.total.units } else { 0 }
+  }
+}
+
+pub spec fn local_of(component: Component, parts: [Value], below: [Stage]) -> Int {
+  match component {
+    :part(at) => if at < parts.size { parts[at].local.units } else { 0 }
+    :subassembly(at) => if at < below.size { below[at].carried.local.units } else { 0 }
+  }
+}
