@@ -1,0 +1,143 @@
+// What must never happen to those who rely on a judgment, said without the rules that reach it.
+import ./amounts { Value }
+import ./bills { Assembly, Bill, Component, Part }
+import ./origin { Stage }
+import ./rules { are_judged, are_valued, declaration_of, local_of, total_of }
+import ./terms { Agreement }
+
+// What one piece costs, when it's simply added up. Only the first `made` assemblies can be in it.
+pub spec fn cost(bill: Bill, component: Component, made: Int) -> Int {
+  decreases max(made, 0)
+
+  match component {
+    :part(at) => if at < bill.parts.size { price(bill.parts[at]) } else { 0 }
+    :subassembly(at) => if at < made and at < bill.assemblies.size {
+      assembly = bill.assemblies[at]
+      assembly.own_value.units
+        + assembly.lines.sum(line => line.quantity * cost(bill, line.component, at))
+    } else {
+      0
+    }
+  }
+}
+
+pub spec fn price(part: Part) -> Int {
+  if declaration_of(part) is some(declared) {
+    declared.cost.units
+  } else {
+    part.estimated_cost.units
+  }
+}
+
+// How much of one piece's cost was declared to come from the agreement's countries, or added there.
+pub spec fn really_local(agreement: Agreement, bill: Bill, component: Component, made: Int) -> Int {
+  decreases max(made, 0)
+
+  match component {
+    :part(at) => if at < bill.parts.size and is_declared_local(agreement, bill.parts[at]) {
+      price(bill.parts[at])
+    } else {
+      0
+    }
+    :subassembly(at) => if at < made and at < bill.assemblies.size {
+      assembly = bill.assemblies[at]
+      (if agreement.countries.has(assembly.made_in) { assembly.own_value.units } else { 0 })
+        + assembly.lines.sum(
+          line => line.quantity * really_local(agreement, bill, line.component, at)
+        )
+    } else {
+      0
+    }
+  }
+}
+
+pub spec fn is_declared_local(agreement: Agreement, part: Part) -> Bool {
+  declaration_of(part) is some(declared) and agreement.countries.has(declared.origin)
+}
+
+// No verdict makes value appear or vanish: a stage's total is what it costs, under any agreement.
+pub proof fn total_is_cost(
+  agreement: Agreement,
+  bill: Bill,
+  parts: [Value],
+  stages: [Stage],
+  at: Size,
+) {
+  require are_valued(agreement, bill.parts, parts)
+  require are_judged(agreement, bill.assemblies, parts, stages), at < stages.size
+  claim stages[at].value.total.units == cost(bill, :subassembly(at), stages.size)
+  decreases at
+
+  lines = bill.assemblies[at].lines
+  prove every k in 0..at {
+    stages[k].value.total.units == cost(bill, :subassembly(k), stages.size)
+  } by {
+    total_is_cost(agreement, bill, parts, stages, k)
+  }
+
+  prove every line in lines {
+    total_of(line.component, parts, stages[..at]) == cost(bill, line.component, at)
+  }
+}
+
+// An agreement that doesn't roll up never has foreign value passed off as local.
+pub proof fn local_is_real(
+  agreement: Agreement,
+  bill: Bill,
+  parts: [Value],
+  stages: [Stage],
+  at: Size,
+) {
+  require not agreement.rolls_up, are_valued(agreement, bill.parts, parts)
+  require are_judged(agreement, bill.assemblies, parts, stages), at < stages.size
+  claim stages[at].value.local.units <= really_local(agreement, bill, :subassembly(at), stages.size)
+  decreases at
+
+  lines = bill.assemblies[at].lines
+  prove every k in 0..at {
+    stages[k].value.local.units <= really_local(agreement, bill, :subassembly(k), stages.size)
+  } by {
+    local_is_real(agreement, bill, parts, stages, k)
+  }
+
+  prove every line in lines {
+    local_of(line.component, parts, stages[..at])
+      <= really_local(agreement, bill, line.component, at)
+  }
+}
+
+// Nothing is gained by withholding an origin. If parts cost the same, and some of them count as
+// less local, then no stage qualifies that didn't before.
+pub proof fn silence_never_helps(
+  agreement: Agreement,
+  assemblies: [Assembly],
+  parts: [Value],
+  stages: [Stage],
+  silent_parts: [Value],
+  silent_stages: [Stage],
+  at: Size,
+) {
+  require are_judged(agreement, assemblies, parts, stages), at < stages.size
+  require are_judged(agreement, assemblies, silent_parts, silent_stages)
+  require silent_parts.size == parts.size
+  require every k, part in parts { is_no_more_local(silent_parts[k], part) }
+  claim is_no_more_local(silent_stages[at].carried, stages[at].carried)
+  claim if silent_stages[at].verdict is :qualifies { stages[at].verdict is :qualifies }
+  decreases at
+
+  lines = assemblies[at].lines
+  prove every k in 0..at {
+    is_no_more_local(silent_stages[k].carried, stages[k].carried)
+  } by {
+    silence_never_helps(agreement, assemblies, parts, stages, silent_parts, silent_stages, k)
+  }
+
+  prove rules.total_in(lines, silent_parts, silent_stages[..at])
+    == rules.total_in(lines, parts, stages[..at])
+  prove rules.local_in(lines, silent_parts, silent_stages[..at])
+    <= rules.local_in(lines, parts, stages[..at])
+}
+
+pub spec fn is_no_more_local(a: Value, b: Value) -> Bool {
+  a.total == b.total and a.local <= b.local
+}
