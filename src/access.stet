@@ -55,3 +55,10 @@ Agreements is tables.Unowned { name = "agreement" }
 pub fn agreements(staff: Staff<Text>) -> sql.Writable<Agreements, sql.Everyone> {
   Agreements.whole().for_staff(staff)
 }
+
+pub type TariffThresholds {}
+TariffThresholds is tables.Unowned { name = "tariff_threshold" }
+
+pub fn tariff_thresholds(staff: Staff<Text>) -> sql.Writable<TariffThresholds, sql.Everyone> {
+  TariffThresholds.whole().for_staff(staff)
+}

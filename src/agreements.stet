@@ -1,18 +1,49 @@
 // Staff enter each trade agreement's terms.
+import error
 import json { Json }
+import sql { Row }
 import server/db { Tx }
 import server/http { Staff }
 import server/verbs { Verbs }
 import ./access
-import ./values { Code, Country, Name, Threshold }
+import ./values { Code, Country, Listed, Name, Paging, TariffPrefix, Threshold }
 
 pub fn add_routes(edit router: http.Router<Text>) {
+  router.query("GET /agreements", list_agreements)
+  router.query("GET /agreements/:code", find_terms)
   router.change("PUT /agreements/:code", put_agreement)
+  router.change("DELETE /agreements/:code", delete_agreement)
 }
 
 type Countries = List<Country> where 1 <= it.size <= 300
 
-data Terms is Json { name: Name, countries: Countries, threshold: Threshold, rolls_up: Bool }
+data Terms is Json {
+  name: Name,
+  countries: Countries,
+  threshold: Threshold,
+  tariff_thresholds: Map<TariffPrefix, Threshold> = Map(),
+  rolls_up: Bool,
+}
+
+data AgreementRow is Row { name: Name, countries: Countries, threshold: Threshold, rolls_up: Bool }
+data TariffRow is Row { agreement: Code, prefix: TariffPrefix, threshold: Threshold }
+
+fn list_agreements(staff: Staff<Text>, edit tx: Tx, paging: Paging) -> db.Page<Listed> {
+  tx.page<Listed>(access.agreements(staff), "code", paging.page())
+}
+
+fn find_terms(staff: Staff<Text>, edit tx: Tx, code: Code) -> Terms {
+  AgreementRow { name, countries, threshold, rolls_up } = error.found(
+    tx.one<AgreementRow>("select * from {access.agreements(staff)} where code = {code}")
+  )
+
+  tariffs = tx.all<TariffRow>("""
+    select * from {access.tariff_thresholds(staff)} where agreement = {code} order by prefix
+    """)
+
+  tariff_thresholds = Map.of(tariffs, tariff => (tariff.prefix, tariff.threshold))
+  Terms { name, countries, threshold, tariff_thresholds, rolls_up }
+}
 
 fn put_agreement(staff: Staff<Text>, edit tx: Tx, code: Code, terms: Terms) {
   tx.execute("""
@@ -22,4 +53,16 @@ fn put_agreement(staff: Staff<Text>, edit tx: Tx, code: Code, terms: Terms) {
       name = excluded.name, countries = excluded.countries, threshold = excluded.threshold,
       rolls_up = excluded.rolls_up
     """)
+
+  tariffs = access.tariff_thresholds(staff)
+  tx.execute("delete from {tariffs} where agreement = {code}")
+  _ = tx.insert_all(tariffs, terms.tariff_thresholds.map((prefix, threshold) => TariffRow {
+    agreement: code,
+    prefix,
+    threshold,
+  }))
+}
+
+fn delete_agreement(staff: Staff<Text>, edit tx: Tx, code: Code) {
+  tx.must_change("delete from {access.agreements(staff)} where code = {code}")
 }

@@ -34,5 +34,15 @@ pub Migrations is db.Schema {
           rolls_up boolean not null)
         """,
     ),
+    db.step(
+      "create_tariff_threshold",
+      """
+        create table tariff_threshold (
+          agreement text not null references agreement on delete cascade,
+          prefix text not null,
+          threshold numeric(5, 2) not null check (threshold > 0 and threshold <= 100),
+          primary key (agreement, prefix))
+        """,
+    ),
   ]
 }

@@ -1,4 +1,7 @@
 // The values that callers send. Each one's range is tested as it's read.
+import json { Json }
+import sql { Row }
+import server/owned
 
 // What staff call an agreement, a part or an assembly in a path.
 pub type Code = Text
@@ -39,3 +42,11 @@ pub const max_pieces = 1_000_000
 pub type Cost = Yen where 0 < it <= max_cost
 pub type OwnValue = Yen where 0 <= it <= max_cost
 pub type Quantity = Int where 1 <= it <= max_pieces
+
+// A list's `?after=` and `?limit=`.
+pub type Paging = owned.Wanted<100>
+
+// An agreement, a part or an assembly in a list.
+pub data Listed { code: Code, name: Name }
+pub Listed is Json
+pub Listed is Row
