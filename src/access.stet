@@ -62,3 +62,21 @@ TariffThresholds is tables.Unowned { name = "tariff_threshold" }
 pub fn tariff_thresholds(staff: Staff<Text>) -> sql.Writable<TariffThresholds, sql.Everyone> {
   TariffThresholds.whole().for_staff(staff)
 }
+
+pub type Parts {}
+Parts is tables.Unowned { name = "part" }
+
+pub fn parts(staff: Staff<Text>) -> sql.Writable<Parts, sql.Everyone> {
+  Parts.whole().for_staff(staff)
+}
+
+pub type Sources {}
+
+Sources is tables.OfMember {
+  name = "source"
+  member_column = "supplier"
+}
+
+pub fn sources(staff: Staff<Text>) -> sql.Writable<Sources, sql.Everyone> {
+  Sources.whole().for_staff(staff)
+}

@@ -7,13 +7,20 @@ import server/http { Created, Staff }
 import server/row
 import server/verbs { Verbs }
 import ./access { Role }
-import ./values { Name }
+import ./values { Name, Paging }
 
 pub fn add_routes(edit router: http.Router<Text>) {
+  router.query("GET /accounts", list_accounts)
   router.change("POST /accounts", add_account)
 
   // A token is never stored, so a retry can't be sent the same one. It gets a new one.
   router.change("POST /accounts/:id/token", replace_token, key: :ignored)
+}
+
+data Account is Json, Row { id: Int, name: Name, role: Role }
+
+fn list_accounts(staff: Staff<Text>, edit tx: Tx, paging: Paging) -> db.Page<Account> {
+  tx.page<Account>(access.accounts(staff), "id", paging.page())
 }
 
 data NewAccount is Json { name: Name, role: Role }

@@ -44,5 +44,26 @@ pub Migrations is db.Schema {
           primary key (agreement, prefix))
         """,
     ),
+    // A source is a supplier that's approved for a part, with its declaration once it has made one.
+    db.step(
+      "create_part",
+      """
+        create table part (
+          code text primary key,
+          name text not null,
+          estimated_cost numeric(13, 4) not null check (estimated_cost > 0),
+          supplier bigint);
+        create table source (
+          part text not null references part on delete cascade,
+          supplier bigint not null references account,
+          origin text,
+          cost numeric(13, 4) check (cost > 0),
+          check ((origin is null) = (cost is null)),
+          primary key (part, supplier));
+        create index on source (supplier, part);
+        alter table part add foreign key (code, supplier) references source
+          deferrable initially deferred
+        """,
+    ),
   ]
 }

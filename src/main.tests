@@ -30,6 +30,20 @@ fn add_supplier(name: Str) -> Supplier {
   Supplier { id, client: with_token(name, token) }
 }
 
+// The first of the suppliers is the current one.
+fn part_json(estimated_cost: Int, suppliers: [Int]) -> Text {
+  json.object()
+    .text("name", "A part")
+    .int("estimated_cost", estimated_cost)
+    .put("supplier", suppliers.first())
+    .put("approved_suppliers", copy suppliers)
+    .finish()
+}
+
+fn put_part(code: Str, estimated_cost: Int, suppliers: [Int]) {
+  expect admin().put("/parts/{code}", part_json(estimated_cost, suppliers)).status() == 204
+}
+
 const rcep: Str = `{"name":"RCEP","countries":["JP","KR","CN"],"threshold":40,"rolls_up":true}`
 
 test "only staff hand out tokens, and a new token ends the last one" {
@@ -84,5 +98,47 @@ test "an agreement is read back, replaced whole and deleted" {
     expect admin().delete("/agreements/other").status() == 204
     expect admin().delete("/agreements/other").status() == 404
     expect admin().get("/agreements/other").status() == 404
+  })
+}
+
+test "a part is read back, replaced and deleted" {
+  with_server(() => {
+    kofu = add_supplier("kofu")
+    hsinchu = add_supplier("hsinchu")
+    expect admin().get("/accounts").json_at("items.1") == `{"id":2,"name":"kofu","role":"supplier"}`
+
+    put_part("die", 300, [kofu.id, hsinchu.id])
+    expect admin().get("/parts/die").int_at("sources.size") == 2
+    put_part("die", 250, [hsinchu.id])
+    expect admin().get("/parts/die").body
+      == `{"name":"A part","estimated_cost":250.0000,"supplier":3,`
+        + `"sources":[{"supplier":3,"origin":null,"cost":null}]}`
+
+    put_part("shell", 5, [])
+    expect admin().get("/parts/shell").json_at("supplier") == "null"
+    expect admin().delete("/parts/die").status() == 204
+    expect admin().get("/parts/die").status() == 404
+    expect admin().get("/parts").json_at("items") == `[{"code":"shell","name":"A part"}]`
+  })
+}
+
+test "a part costs something, and is bought from an approved supplier" {
+  with_server(() => {
+    kofu = add_supplier("kofu")
+    expect kofu.client.put("/parts/die", part_json(300, [kofu.id])).status() == 403
+    for cost in [0, -1, 100_000_001] {
+      expect admin().put("/parts/die", part_json(cost, [kofu.id])).status() == 400
+    }
+
+    for (body, code) in [
+      (part_json(300, [kofu.id, 99]), "unknown_supplier"),
+      (part_json(300, [1]), "unknown_supplier"),  // That's the admin.
+      (part_json(300, [kofu.id]).replace("[2]", "[]"), "not_approved"),
+    ] {
+      refusal = admin().put("/parts/die", body)
+      expect refusal.status() == 422 and refusal.contains(code)
+    }
+
+    expect admin().get("/parts/die").status() == 404
   })
 }
