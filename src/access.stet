@@ -5,8 +5,9 @@ import json { Json }
 import keys
 import sql { Row }
 import server/auth
-import server/http { Staff }
+import server/http { SignedIn, Staff }
 import server/tables
+import ./values { Listed }
 
 // ## Callers
 
@@ -64,11 +65,18 @@ pub fn tariff_thresholds(staff: Staff<Text>) -> sql.Writable<TariffThresholds, s
 }
 
 pub type Parts {}
-Parts is tables.Unowned { name = "part" }
+
+Parts is tables.Unowned {
+  name = "part"
+  Public = Listed
+}
 
 pub fn parts(staff: Staff<Text>) -> sql.Writable<Parts, sql.Everyone> {
   Parts.whole().for_staff(staff)
 }
+
+// This leaves out the estimate, which is only for staff.
+pub fn part_names() -> sql.Rows<Listed> { Parts.readable() }
 
 pub type Sources {}
 
@@ -79,4 +87,8 @@ Sources is tables.OfMember {
 
 pub fn sources(staff: Staff<Text>) -> sql.Writable<Sources, sql.Everyone> {
   Sources.whole().for_staff(staff)
+}
+
+pub fn own_sources(caller: SignedIn<Text>) -> sql.Writable<Sources> {
+  Sources.writable(caller.owner())
 }

@@ -51,18 +51,17 @@ pub Migrations is db.Schema {
         create table part (
           code text primary key,
           name text not null,
-          estimated_cost numeric(13, 4) not null check (estimated_cost > 0),
-          supplier bigint);
+          estimated_cost numeric(13, 4) not null check (estimated_cost > 0));
         create table source (
           part text not null references part on delete cascade,
           supplier bigint not null references account,
+          is_current boolean not null default false,
           origin text,
           cost numeric(13, 4) check (cost > 0),
           check ((origin is null) = (cost is null)),
           primary key (part, supplier));
         create index on source (supplier, part);
-        alter table part add foreign key (code, supplier) references source
-          deferrable initially deferred
+        create unique index on source (part) where is_current
         """,
     ),
   ]

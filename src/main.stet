@@ -13,12 +13,14 @@ import ./access { Role }
 import ./accounts
 import ./agreements
 import ./database
+import ./declarations
 import ./parts
 
 fn add_routes(edit router: http.Router<Text>) {
   accounts.add_routes(edit router)
   agreements.add_routes(edit router)
   parts.add_routes(edit router)
+  declarations.add_routes(edit router)
   router.health("/healthz", () => true)
 }
 

@@ -44,6 +44,11 @@ fn put_part(code: Str, estimated_cost: Int, suppliers: [Int]) {
   expect admin().put("/parts/{code}", part_json(estimated_cost, suppliers)).status() == 204
 }
 
+fn Supplier.declare(self, part: Str, origin: Str, cost: Str) {
+  body = "\{\"origin\":\"{origin}\",\"cost\":{cost}}"
+  expect @client.put("/declarations/{part}", body).status() == 204
+}
+
 const rcep: Str = `{"name":"RCEP","countries":["JP","KR","CN"],"threshold":40,"rolls_up":true}`
 
 test "only staff hand out tokens, and a new token ends the last one" {
@@ -108,14 +113,16 @@ test "a part is read back, replaced and deleted" {
     expect admin().get("/accounts").json_at("items.1") == `{"id":2,"name":"kofu","role":"supplier"}`
 
     put_part("die", 300, [kofu.id, hsinchu.id])
-    expect admin().get("/parts/die").int_at("sources.size") == 2
+    put_part("die", 300, [hsinchu.id, kofu.id])
+    expect admin().get("/parts/die").json_at("sources.0.is_current") == "false"
+    expect admin().get("/parts/die").json_at("sources.1.is_current") == "true"
     put_part("die", 250, [hsinchu.id])
     expect admin().get("/parts/die").body
-      == `{"name":"A part","estimated_cost":250.0000,"supplier":3,`
-        + `"sources":[{"supplier":3,"origin":null,"cost":null}]}`
+      == `{"name":"A part","estimated_cost":250.0000,`
+        + `"sources":[{"supplier":3,"is_current":true,"origin":null,"cost":null}]}`
 
     put_part("shell", 5, [])
-    expect admin().get("/parts/shell").json_at("supplier") == "null"
+    expect admin().get("/parts/shell").json_at("sources") == "[]"
     expect admin().delete("/parts/die").status() == 204
     expect admin().get("/parts/die").status() == 404
     expect admin().get("/parts").json_at("items") == `[{"code":"shell","name":"A part"}]`
@@ -140,5 +147,57 @@ test "a part costs something, and is bought from an approved supplier" {
     }
 
     expect admin().get("/parts/die").status() == 404
+  })
+}
+
+test "a supplier sees and changes only its own declarations" {
+  with_server(() => {
+    kofu = add_supplier("kofu")
+    hsinchu = add_supplier("hsinchu")
+    put_part("die", 300, [kofu.id, hsinchu.id])
+    put_part("shell", 5, [hsinchu.id])
+
+    kofu.declare("die", "JP", "310.5")
+    hsinchu.declare("die", "TW", "280")
+    expect hsinchu.client.delete("/declarations/die").status() == 204
+    expect kofu.client.put("/declarations/shell", `{"origin":"JP","cost":4}`).status() == 404
+    expect kofu.client.delete("/declarations/shell").status() == 404
+    expect kofu.client.get("/parts/die").status() == 403
+
+    expect kofu.client.get("/declarations").json_at("items")
+      == `[{"part":"die","name":"A part","origin":"JP","cost":310.5000}]`
+    expect hsinchu.client.get("/declarations").json_at("items")
+      == `[{"part":"die","name":"A part","origin":null,"cost":null},`
+        + `{"part":"shell","name":"A part","origin":null,"cost":null}]`
+  })
+}
+
+test "a declaration has a country and an exact cost" {
+  with_server(() => {
+    kofu = add_supplier("kofu")
+    put_part("die", 300, [kofu.id])
+    for body in [
+      `{"origin":"JP"}`,
+      `{"cost":1}`,
+      `{"origin":"Japan","cost":1}`,
+      `{"origin":"JP","cost":0}`,
+      `{"origin":"JP","cost":1.00001}`,
+    ] {
+      expect kofu.client.put("/declarations/die", body).status() == 400
+    }
+  })
+}
+
+test "a declaration lasts as long as its supplier is approved" {
+  with_server(() => {
+    kofu = add_supplier("kofu")
+    put_part("die", 300, [kofu.id])
+    kofu.declare("die", "JP", "310")
+
+    put_part("die", 250, [kofu.id])
+    expect admin().get("/parts/die").text_at("sources.0.origin") == "JP"
+    put_part("die", 250, [])
+    put_part("die", 250, [kofu.id])
+    expect admin().get("/parts/die").json_at("sources.0.origin") == "null"
   })
 }

@@ -20,20 +20,19 @@ fn list_parts(staff: Staff<Text>, edit tx: Tx, paging: Paging) -> db.Page<Listed
   tx.page<Listed>(access.parts(staff), "code", paging.page())
 }
 
-data PartRow is Row { name: Name, estimated_cost: Cost, supplier: SupplierId? }
+data PartRow is Row { name: Name, estimated_cost: Cost }
 
-data Source is Row { supplier: SupplierId, origin: Country?, cost: Cost? }
+data Source is Row { supplier: SupplierId, is_current: Bool, origin: Country?, cost: Cost? }
 Source is Json { writes_null = true }
 
-data PartView { name: Name, estimated_cost: Cost, supplier: SupplierId?, sources: List<Source> }
-PartView is Json { writes_null = true }
+data PartView is Json { name: Name, estimated_cost: Cost, sources: List<Source> }
 
 fn show_part(staff: Staff<Text>, edit tx: Tx, code: Code) -> PartView {
-  PartRow { name, estimated_cost, supplier } =
+  PartRow { name, estimated_cost } =
     error.found(tx.one<PartRow>("select * from {access.parts(staff)} where code = {code}"))
   sources =
     tx.all<Source>("select * from {access.sources(staff)} where part = {code} order by supplier")
-  PartView { name, estimated_cost, supplier, sources }
+  PartView { name, estimated_cost, sources }
 }
 
 type Suppliers = List<SupplierId> where it.size <= 20
@@ -61,10 +60,9 @@ fn put_part(staff: Staff<Text>, edit tx: Tx, code: Code, part: NewPart) {
   }
 
   tx.execute("""
-    insert into {access.parts(staff)} (code, name, estimated_cost, supplier)
-    values ({code}, {part.name}, {part.estimated_cost}, {part.supplier})
-    on conflict (code) do update set
-      name = excluded.name, estimated_cost = excluded.estimated_cost, supplier = excluded.supplier
+    insert into {access.parts(staff)} (code, name, estimated_cost)
+    values ({code}, {part.name}, {part.estimated_cost})
+    on conflict (code) do update set name = excluded.name, estimated_cost = excluded.estimated_cost
     """)
 
   sources = access.sources(staff)
@@ -73,6 +71,12 @@ fn put_part(staff: Staff<Text>, edit tx: Tx, code: Code, part: NewPart) {
     insert into {sources} (part, supplier) select {code}, unnest({approved}::bigint[])
     on conflict do nothing
     """)
+
+  // These are two statements because no part may have two current suppliers, even for a moment.
+  tx.execute("update {sources} set is_current = false where part = {code} and is_current")
+  tx.execute(
+    "update {sources} set is_current = true where part = {code} and supplier = {part.supplier}"
+  )
 }
 
 fn delete_part(staff: Staff<Text>, edit tx: Tx, code: Code) {

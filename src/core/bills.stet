@@ -1,10 +1,12 @@
 // A bill of materials: everything that goes into one product. It holds no verdicts, and says
 // nothing about any agreement.
+import json { Json }
 import /src/values { Code, Cost, Country, OwnValue, Quantity, TariffCode }
 
 pub type SupplierId = Int
 
 pub data Declaration { origin: Country, cost: Cost }
+pub Declaration is Json
 
 // Something that's bought.
 pub data Part {
