@@ -92,3 +92,24 @@ pub fn sources(staff: Staff<Text>) -> sql.Writable<Sources, sql.Everyone> {
 pub fn own_sources(caller: SignedIn<Text>) -> sql.Writable<Sources> {
   Sources.writable(caller.owner())
 }
+
+pub type Assemblies {}
+Assemblies is tables.Unowned { name = "assembly" }
+
+pub fn assemblies(staff: Staff<Text>) -> sql.Writable<Assemblies, sql.Everyone> {
+  Assemblies.whole().for_staff(staff)
+}
+
+pub type PartLines {}
+PartLines is tables.Unowned { name = "part_line" }
+
+pub fn part_lines(staff: Staff<Text>) -> sql.Writable<PartLines, sql.Everyone> {
+  PartLines.whole().for_staff(staff)
+}
+
+pub type SubassemblyLines {}
+SubassemblyLines is tables.Unowned { name = "subassembly_line" }
+
+pub fn subassembly_lines(staff: Staff<Text>) -> sql.Writable<SubassemblyLines, sql.Everyone> {
+  SubassemblyLines.whole().for_staff(staff)
+}

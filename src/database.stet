@@ -64,5 +64,28 @@ pub Migrations is db.Schema {
         create unique index on source (part) where is_current
         """,
     ),
+    db.step(
+      "create_assembly",
+      """
+        create table assembly (
+          code text primary key,
+          name text not null,
+          made_in text not null,
+          tariff_code text not null,
+          own_value numeric(13, 4) not null check (own_value >= 0));
+        create table part_line (
+          assembly text not null references assembly on delete cascade,
+          component text not null references part,
+          quantity integer not null check (quantity > 0),
+          primary key (assembly, component));
+        create index on part_line (component);
+        create table subassembly_line (
+          assembly text not null references assembly on delete cascade,
+          component text not null references assembly,
+          quantity integer not null check (quantity > 0),
+          primary key (assembly, component));
+        create index on subassembly_line (component)
+        """,
+    ),
   ]
 }

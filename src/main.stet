@@ -12,6 +12,7 @@ import server/http
 import ./access { Role }
 import ./accounts
 import ./agreements
+import ./assemblies
 import ./database
 import ./declarations
 import ./parts
@@ -21,6 +22,7 @@ fn add_routes(edit router: http.Router<Text>) {
   agreements.add_routes(edit router)
   parts.add_routes(edit router)
   declarations.add_routes(edit router)
+  assemblies.add_routes(edit router)
   router.health("/healthz", () => true)
 }
 

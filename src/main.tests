@@ -1,6 +1,7 @@
 // These tests run the real server beside an empty database, on a simulated network and clock.
 import json
 import keys { FakeKeys }
+import tasks
 import server/db { Schema }
 import server/scenarios { TestClient, anonymous, as_user }
 import server/test_db
@@ -47,6 +48,16 @@ fn put_part(code: Str, estimated_cost: Int, suppliers: [Int]) {
 fn Supplier.declare(self, part: Str, origin: Str, cost: Str) {
   body = "\{\"origin\":\"{origin}\",\"cost\":{cost}}"
   expect @client.put("/declarations/{part}", body).status() == 204
+}
+
+// Each list of lines is a JSON object, such as `{"die":2}`.
+fn assembly_json(own_value: Int, parts: Str, subassemblies: Str) -> Text {
+  `{"name":"An assembly","made_in":"JP","tariff_code":"852351",`
+    + "\"own_value\":{own_value},\"parts\":{parts},\"subassemblies\":{subassemblies}}"
+}
+
+fn put_assembly(code: Str, own_value: Int, parts: Str, subassemblies: Str) -> Int {
+  admin().put("/assemblies/{code}", assembly_json(own_value, parts, subassemblies)).status()
 }
 
 const rcep: Str = `{"name":"RCEP","countries":["JP","KR","CN"],"threshold":40,"rolls_up":true}`
@@ -199,5 +210,66 @@ test "a declaration lasts as long as its supplier is approved" {
     put_part("die", 250, [])
     put_part("die", 250, [kofu.id])
     expect admin().get("/parts/die").json_at("sources.0.origin") == "null"
+  })
+}
+
+test "an assembly is read back and replaced, and nothing in use is deleted" {
+  with_server(() => {
+    put_part("die", 300, [])
+    put_part("shell", 5, [])
+    expect put_assembly("package", 20, `{"die":2}`, `{}`) == 204
+    expect put_assembly("card", 30, `{"die":1}`, `{}`) == 204
+    expect put_assembly("card", 40, `{"shell":1}`, `{"package":3}`) == 204
+    expect admin().get("/assemblies/card").body
+      == `{"name":"An assembly","made_in":"JP","tariff_code":"852351","own_value":40.0000,`
+        + `"parts":{"shell":1},"subassemblies":{"package":3}}`
+    expect admin().get("/assemblies").int_at("items.size") == 2
+
+    expect admin().delete("/parts/die").status() == 409
+    expect admin().delete("/assemblies/package").status() == 409
+    for path in ["/assemblies/card", "/assemblies/package", "/parts/die"] {
+      expect admin().delete(path).status() == 204
+      expect admin().get(path).status() == 404
+    }
+  })
+}
+
+test "an assembly is made of things that exist" {
+  with_server(() => {
+    put_part("die", 300, [])
+    expect put_assembly("card", 20, `{}`, `{}`) == 422
+    misspelled = admin().put("/assemblies/card", assembly_json(20, `{"dye":1}`, `{}`))
+    expect misspelled.status() == 422 and misspelled.text_at("field") == "parts.dye"
+    expect put_assembly("card", 20, `{"die":1}`, `{"die":1}`) == 422
+    expect put_assembly("card", 20, `{"die":0}`, `{}`) == 400
+    expect put_assembly("card", 20, `{"die":1,"die":2}`, `{}`) == 400
+    expect put_assembly("card", -1, `{"die":1}`, `{}`) == 400
+    expect admin().get("/assemblies/card").status() == 404
+  })
+}
+
+test "an assembly never goes into itself" {
+  with_server(() => {
+    put_part("die", 300, [])
+    expect put_assembly("stack", 0, `{"die":1}`, `{}`) == 204
+    expect put_assembly("package", 0, `{}`, `{"stack":1}`) == 204
+    expect put_assembly("card", 0, `{}`, `{"package":1,"stack":1}`) == 204
+
+    expect put_assembly("stack", 0, `{}`, `{"stack":1}`) == 409
+    expect put_assembly("stack", 0, `{}`, `{"card":1}`) == 409
+    expect admin().get("/assemblies/stack").json_at("parts") == `{"die":1}`
+  })
+}
+
+test "staff who act at the same time can't close a circle between them" {
+  with_server(() => {
+    put_part("die", 300, [])
+    for at in 0..3 { expect put_assembly("a{at}", 0, `{"die":1}`, `{}`) == 204 }
+
+    statuses = tasks.map_index(3, at => {
+      put_assembly("a{at}", 0, `{}`, json.object().int("a{(at + 1) % 3}", 1).finish())
+    })
+
+    expect statuses.sorted() == [204, 204, 409]
   })
 }

@@ -80,5 +80,12 @@ fn put_part(staff: Staff<Text>, edit tx: Tx, code: Code, part: NewPart) {
 }
 
 fn delete_part(staff: Staff<Text>, edit tx: Tx, code: Code) {
+  user =
+    tx.one<Code>("select assembly from {access.part_lines(staff)} where component = {code} limit 1")
+
+  if user is not none {
+    fail error.conflict("It goes into an assembly.", code: "in_use")
+  }
+
   tx.must_change("delete from {access.parts(staff)} where code = {code}")
 }
