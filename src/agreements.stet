@@ -6,6 +6,7 @@ import server/db { Tx }
 import server/http { Staff }
 import server/verbs { Verbs }
 import ./access
+import ./core/terms { Agreement }
 import ./values { Code, Country, Listed, Name, Paging, TariffPrefix, Threshold }
 
 pub fn add_routes(edit router: http.Router<Text>) {
@@ -45,10 +46,15 @@ fn find_terms(staff: Staff<Text>, edit tx: Tx, code: Code) -> Terms {
   Terms { name, countries, threshold, tariff_thresholds, rolls_up }
 }
 
-fn put_agreement(staff: Staff<Text>, edit tx: Tx, code: Code, terms: Terms) {
+pub fn find(staff: Staff<Text>, edit tx: Tx, code: Code) -> Agreement {
+  Terms { countries, threshold, tariff_thresholds, rolls_up, .. } = find_terms(staff, edit tx, code)
+  Agreement { countries: Set.of(countries), threshold, tariff_thresholds, rolls_up }
+}
+
+fn put_agreement(staff: Staff<Text>, edit tx: Tx, code: Code, entered: Terms) {
   tx.execute("""
     insert into {access.agreements(staff)} (code, name, countries, threshold, rolls_up)
-    values ({code}, {terms.name}, {terms.countries}::text[], {terms.threshold}, {terms.rolls_up})
+    values ({code}, {entered.name}, {entered.countries}::text[], {entered.threshold}, {entered.rolls_up})
     on conflict (code) do update set
       name = excluded.name, countries = excluded.countries, threshold = excluded.threshold,
       rolls_up = excluded.rolls_up
@@ -56,7 +62,7 @@ fn put_agreement(staff: Staff<Text>, edit tx: Tx, code: Code, terms: Terms) {
 
   tariffs = access.tariff_thresholds(staff)
   tx.execute("delete from {tariffs} where agreement = {code}")
-  _ = tx.insert_all(tariffs, terms.tariff_thresholds.map((prefix, threshold) => TariffRow {
+  _ = tx.insert_all(tariffs, entered.tariff_thresholds.map((prefix, threshold) => TariffRow {
     agreement: code,
     prefix,
     threshold,

@@ -16,6 +16,7 @@ import ./assemblies
 import ./database
 import ./declarations
 import ./parts
+import ./worksheets
 
 fn add_routes(edit router: http.Router<Text>) {
   accounts.add_routes(edit router)
@@ -23,6 +24,7 @@ fn add_routes(edit router: http.Router<Text>) {
   parts.add_routes(edit router)
   declarations.add_routes(edit router)
   assemblies.add_routes(edit router)
+  worksheets.add_routes(edit router)
   router.health("/healthz", () => true)
 }
 

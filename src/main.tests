@@ -273,3 +273,90 @@ test "staff who act at the same time can't close a circle between them" {
     expect statuses.sorted() == [204, 204, 409]
   })
 }
+
+// A package that's exactly 40% local, in a card that has as much foreign value again.
+fn enter_card() -> (Supplier, Supplier) {
+  kofu = add_supplier("kofu")
+  hsinchu = add_supplier("hsinchu")
+  put_part("die", 10, [kofu.id])
+  put_part("controller", 50, [hsinchu.id, kofu.id])
+  put_part("shell", 95, [hsinchu.id])
+  kofu.declare("die", "JP", "15")
+  hsinchu.declare("controller", "TW", "60")
+  expect put_assembly("package", 10, `{"die":2,"controller":1}`, `{}`) == 204
+  expect put_assembly("card", 5, `{"shell":1}`, `{"package":1}`) == 204
+
+  expect admin().put("/agreements/rcep", rcep).status() == 204
+  expect admin().put("/agreements/traced", rcep.replace("true", "false")).status() == 204
+  (kofu, hsinchu)
+}
+
+fn worksheet(agreement: Str) -> scenarios.Reply {
+  admin().get("/agreements/{agreement}/worksheets/card")
+}
+
+fn split(local: Int, foreign: Int) -> Text {
+  "\{\"total\":{local + foreign}.0000,\"local\":{local}.0000,\"foreign\":{foreign}.0000}"
+}
+
+test "a worksheet shows each stage, with the deepest first" {
+  with_server(() => {
+    _ = enter_card()
+    sheet = worksheet("rcep")
+    expect sheet.json_at("qualifies") == "true" and sheet.text_at("origin") == "JP"
+    expect sheet.json_at("parts.2")
+      == `{"part":"shell","supplier":3,"declared_origin":null,"value":` + split(0, 95) + "}"
+
+    expect sheet.text_at("stages.0.assembly") == "package"
+    expect sheet.json_at("stages.0.lines.1")
+      == `{"kind":"part","code":"die","quantity":2,"value":` + split(30, 0) + "}"
+    expect sheet.json_at("stages.0.own_value") == split(10, 0)
+    expect sheet.json_at("stages.0.value") == split(40, 60)
+    expect sheet.text_at("stages.0.verdict") == "qualifies"
+    expect sheet.json_at("stages.0.carried") == split(100, 0)
+
+    expect sheet.json_at("stages.1.lines.0.value") == split(100, 0)
+    expect sheet.json_at("stages.1.value") == split(105, 95)
+    expect sheet.json_at("stages.1.local_percent") == "52.50"
+  })
+}
+
+test "a share that's just short is neither judged nor shown as enough" {
+  with_server(() => {
+    (_, hsinchu) = enter_card()
+    hsinchu.declare("controller", "TW", "60.0001")
+    sheet = worksheet("rcep")
+    expect sheet.json_at("stages.0.local_percent") == "39.99"
+    expect sheet.text_at("stages.0.verdict") == "below_threshold"
+    expect sheet.json_at("qualifies") == "false" and sheet.json_at("origin") == "null"
+  })
+}
+
+test "a verdict is never reused, under another agreement or after a change" {
+  with_server(() => {
+    (kofu, _) = enter_card()
+    strict = rcep.replace("40", `40,"tariff_thresholds":{"8523":40.01}`)
+    expect admin().put("/agreements/strict", strict).status() == 204
+
+    asked = ["rcep", "strict", "traced", "rcep", "traced", "strict"]
+    answers = tasks.map_index(asked.size, at => worksheet(asked[at]).json_at("qualifies"))
+    expect answers == ["true", "false", "false", "true", "false", "false"]
+
+    expect admin().put("/agreements/strict", rcep).status() == 204
+    expect worksheet("strict").json_at("qualifies") == "true"
+    expect kofu.client.delete("/declarations/die").status() == 204
+    expect worksheet("strict").json_at("stages.0.value") == split(10, 80)
+  })
+}
+
+test "a worksheet is for staff, and needs an agreement and a product that can be added up" {
+  with_server(() => {
+    (kofu, _) = enter_card()
+    expect kofu.client.get("/agreements/rcep/worksheets/card").status() == 403
+    expect worksheet("cptpp").status() == 404
+    expect admin().get("/agreements/rcep/worksheets/die").status() == 404
+
+    expect put_assembly("card", 5, `{}`, `{"package":250000}`) == 204
+    expect worksheet("rcep").text_at("code") == "bill_too_large"
+  })
+}

@@ -16,6 +16,9 @@ pub data Part {
   declarations: Map<SupplierId, Declaration>,  // From any of its approved suppliers.
 }
 
+// Another supplier's declaration doesn't count.
+pub fn Part.declaration(self) -> Declaration? { @declarations.get(try @supplier) }
+
 // A position in one of the bill's lists.
 pub type Component = part(Size) | subassembly(Size)
 

@@ -29,7 +29,7 @@ pub fn judge(agreement: Agreement, bill: Bill) -> Judgment uses nothing {
 pub fn part_value(agreement: Agreement, part: Part) -> Value {
   claim rules.is_valued(agreement, part, result)
 
-  if part.supplier is some(supplier) and part.declarations.get(supplier) is some(declared) {
+  if part.declaration() is some(declared) {
     Value.wholly(declared.cost, is_local: agreement.countries.has(declared.origin))
   } else {
     Value.wholly(part.estimated_cost, is_local: false)
@@ -52,8 +52,7 @@ pub fn judge_stages(agreement: Agreement, assemblies: [Assembly], parts: [Value]
 fn judge_stage(agreement: Agreement, assembly: Assembly, parts: [Value], below: [Stage]) -> Stage {
   claim rules.is_judged(agreement, assembly, parts, below, result)
 
-  is_made_inside = agreement.countries.has(assembly.made_in)
-  var value = Value.wholly(assembly.own_value, is_local: is_made_inside)
+  var value = own_value(agreement, assembly)
   spec own = value
   for at, line in assembly.lines {
     invariant value.total.units
@@ -65,7 +64,7 @@ fn judge_stage(agreement: Agreement, assembly: Assembly, parts: [Value], below: 
   }
 
   threshold = agreement.threshold_for(assembly.tariff_code)
-  verdict: Verdict = if not is_made_inside {
+  verdict: Verdict = if not agreement.countries.has(assembly.made_in) {
     :made_outside
   } else if margin(value, threshold) >= 0 {
     :qualifies
@@ -74,6 +73,10 @@ fn judge_stage(agreement: Agreement, assembly: Assembly, parts: [Value], below: 
   }
 
   Stage { value, threshold, verdict, carried: carry(agreement, verdict, value) }
+}
+
+pub fn own_value(agreement: Agreement, assembly: Assembly) -> Value {
+  Value.wholly(assembly.own_value, is_local: agreement.countries.has(assembly.made_in))
 }
 
 // What one piece of a component counts as in an assembly that lists it.

@@ -1,0 +1,97 @@
+// The worksheet, which shows how a product's verdict was reached.
+import json { Json }
+import /src/values { Code, Country, Percent, Quantity, TariffCode, Threshold }
+import ./amounts { Value }
+import ./bills { Assembly, Bill, Line, Part, SupplierId }
+import ./origin { Judgment, Stage, Verdict }
+import ./terms { Agreement }
+
+pub data Worksheet {
+  qualifies: Bool,
+  origin: Country?,  // Where the product is made, if it qualifies.
+  parts: List<PartEntry>,
+  stages: List<StageEntry>,
+}
+
+pub Worksheet is Json { writes_null = true }
+
+pub data PartEntry { part: Code, supplier: SupplierId?, declared_origin: Country?, value: Value }
+pub PartEntry is Json { writes_null = true }
+
+pub data StageEntry {
+  assembly: Code,
+  made_in: Country,
+  tariff_code: TariffCode,
+  lines: List<LineEntry>,
+  own_value: Value,
+  value: Value,
+  local_percent: Percent,
+  threshold: Threshold,
+  verdict: Verdict,
+  carried: Value,
+}
+
+pub type Kind = part | subassembly
+
+// The value is that of the whole quantity.
+pub data LineEntry { kind: Kind, code: Code, quantity: Quantity, value: Value }
+
+pub fn fill_in(agreement: Agreement, bill: Bill) -> Worksheet uses nothing {
+  judgment = origin.judge(agreement, bill)
+  qualifies = judgment.product().verdict is :qualifies
+  Worksheet {
+    qualifies,
+    origin: if qualifies { bill.assemblies[bill.assemblies.size - 1].made_in } else { none },
+    parts: List.filled_by(bill.parts.size, at => part_entry(bill.parts[at], judgment.parts[at])),
+    stages: List.filled_by(bill.assemblies.size, at => stage_entry(agreement, bill, judgment, at)),
+  }
+}
+
+fn part_entry(part: Part, value: Value) -> PartEntry {
+  PartEntry {
+    part: part.code,
+    supplier: part.supplier,
+    declared_origin: part.declaration()?.origin,
+    value,
+  }
+}
+
+fn stage_entry(agreement: Agreement, bill: Bill, judgment: Judgment, at: Size) -> StageEntry {
+  assembly = bill.assemblies[at]
+  Stage { value, threshold, verdict, carried } = judgment.stages[at]
+  StageEntry {
+    assembly: assembly.code,
+    made_in: assembly.made_in,
+    tariff_code: assembly.tariff_code,
+    lines: assembly.lines.map(line => line_entry(bill, judgment, line)),
+    own_value: origin.own_value(agreement, assembly),
+    value,
+    local_percent: local_percent(value),
+    threshold,
+    verdict,
+    carried,
+  }
+}
+
+fn line_entry(bill: Bill, judgment: Judgment, line: Line) -> LineEntry {
+  Line { component, quantity } = line
+  value = origin.value_of(component, judgment.parts, judgment.stages).times(quantity)
+  match component {
+    :part(at) => LineEntry { kind: :part, code: bill.parts[at].code, quantity, value }
+    :subassembly(at) => LineEntry {
+      kind: :subassembly,
+      code: bill.assemblies[at].code,
+      quantity,
+      value,
+    }
+  }
+}
+
+// This is only shown, and never tested. It's rounded down, so that a share that misses its
+// threshold never looks as if it reached it.
+fn local_percent(value: Value) -> Percent {
+  Percent.units(
+    value.local.units.mul_div(10_000, value.total.units, :down)
+      else panic("every assembly has a part that costs something")
+  )
+}
