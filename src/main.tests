@@ -360,3 +360,18 @@ test "a worksheet is for staff, and needs an agreement and a product that can be
     expect worksheet("rcep").text_at("code") == "bill_too_large"
   })
 }
+
+test "a product that falls short is shown the supplier changes that would gain its status" {
+  with_server(() => {
+    (kofu, hsinchu) = enter_card()
+    expect worksheet("traced").json_at("supplier_changes") == "[]"
+
+    kofu.declare("controller", "KR", "70")
+    expect worksheet("rcep").json_at("supplier_changes") == "[]"
+    expect worksheet("traced").json_at("supplier_changes")
+      == `[{"part":"controller","supplier":2,"origin":"KR","cost":70.0000}]`
+
+    put_part("controller", 50, [kofu.id, hsinchu.id])
+    expect worksheet("traced").json_at("qualifies") == "true"
+  })
+}

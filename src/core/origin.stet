@@ -101,4 +101,4 @@ pub fn carry(agreement: Agreement, verdict: Verdict, value: Value) -> Value {
   }
 }
 
-pub fn Judgment.product(self) -> Stage { @stages[@stages.size - 1] }
+pub fn product_qualifies(stages: [Stage]) -> Bool { stages[stages.size - 1].verdict is :qualifies }

@@ -2,6 +2,8 @@ import /src/values { Yen }
 import ./bills { Line }
 import ./samples { card, declared, made, one_part, pact }
 
+fn Judgment.product(self) -> Stage { @stages[@stages.size - 1] }
+
 fn split(value: Value) -> (Yen, Yen) { (value.local, value.foreign) }
 
 test "a qualifying subassembly is wholly local only if the agreement rolls up" {

@@ -1,9 +1,10 @@
 // The worksheet, which shows how a product's verdict was reached.
 import json { Json }
-import /src/values { Code, Country, Percent, Quantity, TariffCode, Threshold }
+import /src/values { Code, Cost, Country, Percent, Quantity, TariffCode, Threshold }
 import ./amounts { Value }
 import ./bills { Assembly, Bill, Line, Part, SupplierId }
 import ./origin { Judgment, Stage, Verdict }
+import ./switches { Switch }
 import ./terms { Agreement }
 
 pub data Worksheet {
@@ -11,6 +12,7 @@ pub data Worksheet {
   origin: Country?,  // Where the product is made, if it qualifies.
   parts: List<PartEntry>,
   stages: List<StageEntry>,
+  supplier_changes: List<SupplierChange>,  // It's empty if the product qualifies already.
 }
 
 pub Worksheet is Json { writes_null = true }
@@ -36,14 +38,23 @@ pub type Kind = part | subassembly
 // The value is that of the whole quantity.
 pub data LineEntry { kind: Kind, code: Code, quantity: Quantity, value: Value }
 
+pub data SupplierChange { part: Code, supplier: SupplierId, origin: Country, cost: Cost }
+
 pub fn fill_in(agreement: Agreement, bill: Bill) -> Worksheet uses nothing {
   judgment = origin.judge(agreement, bill)
-  qualifies = judgment.product().verdict is :qualifies
+  qualifies = origin.product_qualifies(judgment.stages)
+  gaining = if qualifies {
+    List<Switch>()
+  } else {
+    switches.that_qualify(agreement, bill, judgment.parts)
+  }
+
   Worksheet {
     qualifies,
     origin: if qualifies { bill.assemblies[bill.assemblies.size - 1].made_in } else { none },
     parts: List.filled_by(bill.parts.size, at => part_entry(bill.parts[at], judgment.parts[at])),
     stages: List.filled_by(bill.assemblies.size, at => stage_entry(agreement, bill, judgment, at)),
+    supplier_changes: gaining.map(switch => supplier_change(bill, switch)),
   }
 }
 
@@ -84,6 +95,17 @@ fn line_entry(bill: Bill, judgment: Judgment, line: Line) -> LineEntry {
       quantity,
       value,
     }
+  }
+}
+
+fn supplier_change(bill: Bill, switch: Switch) -> SupplierChange {
+  part = bill.parts[switch.part]
+  declared = part.declarations[switch.supplier]
+  SupplierChange {
+    part: part.code,
+    supplier: switch.supplier,
+    origin: declared.origin,
+    cost: declared.cost,
   }
 }
 
