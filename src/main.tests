@@ -375,3 +375,18 @@ test "a product that falls short is shown the supplier changes that would gain i
     expect worksheet("traced").json_at("qualifies") == "true"
   })
 }
+
+test "a product that qualifies is shown the price rises that would lose its status" {
+  with_server(() => {
+    (_, hsinchu) = enter_card()
+    expect worksheet("traced").json_at("price_rises") == "[]"
+    expect worksheet("rcep").json_at("price_rises")
+      == `[{"part":"controller","cost":60.0000,"rise":0.0001},`
+        + `{"part":"shell","cost":95.0000,"rise":62.5001}]`
+
+    hsinchu.declare("shell", "TW", "157.5")
+    expect worksheet("rcep").json_at("qualifies") == "true"
+    hsinchu.declare("shell", "TW", "157.5001")
+    expect worksheet("rcep").json_at("qualifies") == "false"
+  })
+}

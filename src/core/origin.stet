@@ -1,7 +1,7 @@
 // Judges a bill under one agreement, from the deepest assemblies up to the product.
 import /src/values { Threshold }
 import ./amounts { Value }
-import ./bills { Assembly, Bill, Component, Part }
+import ./bills { Assembly, Bill, Component, Line, Part }
 import ./rules
 import ./terms { Agreement }
 
@@ -52,17 +52,7 @@ pub fn judge_stages(agreement: Agreement, assemblies: [Assembly], parts: [Value]
 fn judge_stage(agreement: Agreement, assembly: Assembly, parts: [Value], below: [Stage]) -> Stage {
   claim rules.is_judged(agreement, assembly, parts, below, result)
 
-  var value = own_value(agreement, assembly)
-  spec own = value
-  for at, line in assembly.lines {
-    invariant value.total.units
-      == own.total.units + rules.total_in(assembly.lines[..at], parts, below)
-    invariant value.local.units
-      == own.local.units + rules.local_in(assembly.lines[..at], parts, below)
-
-    value = value.plus(value_of(line.component, parts, below).times(line.quantity))
-  }
-
+  value = own_value(agreement, assembly).plus(add_up(assembly.lines, parts, below))
   threshold = agreement.threshold_for(assembly.tariff_code)
   verdict: Verdict = if not agreement.countries.has(assembly.made_in) {
     :made_outside
@@ -77,6 +67,21 @@ fn judge_stage(agreement: Agreement, assembly: Assembly, parts: [Value], below: 
 
 pub fn own_value(agreement: Agreement, assembly: Assembly) -> Value {
   Value.wholly(assembly.own_value, is_local: agreement.countries.has(assembly.made_in))
+}
+
+pub fn add_up(lines: [Line], parts: [Value], below: [Stage]) -> Value {
+  claim result.total.units == rules.total_in(lines, parts, below)
+  claim result.local.units == rules.local_in(lines, parts, below)
+
+  var sum = Value.wholly(0, is_local: false)
+  for at, line in lines {
+    invariant sum.total.units == rules.total_in(lines[..at], parts, below)
+    invariant sum.local.units == rules.local_in(lines[..at], parts, below)
+
+    sum = sum.plus(value_of(line.component, parts, below).times(line.quantity))
+  }
+
+  sum
 }
 
 // What one piece of a component counts as in an assembly that lists it.

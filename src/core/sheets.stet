@@ -1,9 +1,10 @@
 // The worksheet, which shows how a product's verdict was reached.
 import json { Json }
-import /src/values { Code, Cost, Country, Percent, Quantity, TariffCode, Threshold }
+import /src/values { Code, Cost, Country, Percent, Quantity, TariffCode, Threshold, Yen }
 import ./amounts { Value }
 import ./bills { Assembly, Bill, Line, Part, SupplierId }
 import ./origin { Judgment, Stage, Verdict }
+import ./rises
 import ./switches { Switch }
 import ./terms { Agreement }
 
@@ -12,6 +13,7 @@ pub data Worksheet {
   origin: Country?,  // Where the product is made, if it qualifies.
   parts: List<PartEntry>,
   stages: List<StageEntry>,
+  price_rises: List<PriceRise>,            // It's empty if the product doesn't qualify.
   supplier_changes: List<SupplierChange>,  // It's empty if the product qualifies already.
 }
 
@@ -38,23 +40,23 @@ pub type Kind = part | subassembly
 // The value is that of the whole quantity.
 pub data LineEntry { kind: Kind, code: Code, quantity: Quantity, value: Value }
 
+pub data PriceRise { part: Code, cost: Yen, rise: Yen }
 pub data SupplierChange { part: Code, supplier: SupplierId, origin: Country, cost: Cost }
 
 pub fn fill_in(agreement: Agreement, bill: Bill) -> Worksheet uses nothing {
   judgment = origin.judge(agreement, bill)
   qualifies = origin.product_qualifies(judgment.stages)
-  gaining = if qualifies {
-    List<Switch>()
-  } else {
-    switches.that_qualify(agreement, bill, judgment.parts)
-  }
-
   Worksheet {
     qualifies,
     origin: if qualifies { bill.assemblies[bill.assemblies.size - 1].made_in } else { none },
     parts: List.filled_by(bill.parts.size, at => part_entry(bill.parts[at], judgment.parts[at])),
     stages: List.filled_by(bill.assemblies.size, at => stage_entry(agreement, bill, judgment, at)),
-    supplier_changes: gaining.map(switch => supplier_change(bill, switch)),
+    price_rises: if qualifies { price_rises(agreement, bill, judgment.parts) } else { [] },
+    supplier_changes: if qualifies {
+      []
+    } else {
+      supplier_changes(agreement, bill, judgment.parts)
+    },
   }
 }
 
@@ -96,6 +98,21 @@ fn line_entry(bill: Bill, judgment: Judgment, line: Line) -> LineEntry {
       value,
     }
   }
+}
+
+// The smallest rise is first.
+fn price_rises(agreement: Agreement, bill: Bill, values: [Value]) -> List<PriceRise> {
+  var found = List<PriceRise>()
+  for at, part in bill.parts {
+    rise = rises.least_that_loses(agreement, bill.assemblies, values, at) else continue
+    found.push(PriceRise { part: part.code, cost: values[at].total, rise })
+  }
+
+  found.sorted_by(entry => entry.rise)
+}
+
+fn supplier_changes(agreement: Agreement, bill: Bill, values: [Value]) -> List<SupplierChange> {
+  switches.that_qualify(agreement, bill, values).map(switch => supplier_change(bill, switch))
 }
 
 fn supplier_change(bill: Bill, switch: Switch) -> SupplierChange {
