@@ -3,11 +3,41 @@
 // A search by halving would be wrong here. A dearer part can lose the status, and then regain it by
 // lifting a subassembly over its threshold. But until some verdict changes, every amount grows in
 // proportion to the rise. So this goes from each change of verdict straight to the next.
+part rises_proof
+
 import /src/values { Yen, max_cost }
 import ./amounts { Value }
-import ./bills { Assembly }
+import ./bills { Assembly, Line }
 import ./origin { Stage }
+import ./rules
 import ./terms { Agreement }
+
+// Whether the rules have the product qualify once one part's cost has risen by so many units.
+pub spec fn keeps_status(
+  agreement: Agreement,
+  assemblies: [Assembly],
+  values: [Value],
+  part: Int,
+  rise: Int,
+) -> Bool {
+  every raised: List<Value> {
+    every stages: List<Stage> {
+      if is_raised(values, part, rise, raised)
+          and rules.are_judged(agreement, assemblies, raised, stages) {
+        stages.size > 0 and stages[stages.size - 1].verdict is :qualifies
+      }
+    }
+  }
+}
+
+// A part's origin doesn't change with its cost.
+pub spec fn is_raised(values: [Value], part: Int, rise: Int, raised: [Value]) -> Bool {
+  raised.size == values.size and every at, value in values {
+    raised[at].total.units == value.total.units + (if at == part { rise } else { 0 })
+      and raised[at].local.units
+        == value.local.units + (if at == part and value.foreign == 0 { rise } else { 0 })
+  }
+}
 
 // `values` are what the bill's parts count as today. It's none if the product would keep its status
 // at every cost that can be declared.
@@ -17,6 +47,18 @@ pub fn least_that_loses(
   values: [Value],
   part: Size,
 ) -> Yen? {
+  require part < values.size, values[part].total <= max_cost
+  require values[part].local == 0 or values[part].foreign == 0
+  claim if result is some(least) {
+    not keeps_status(agreement, assemblies, values, part, least.units)
+      and every less in 0..least.units { keeps_status(agreement, assemblies, values, part, less) }
+      and values[part].total + least <= max_cost
+  } else {
+    every any_rise in 0..=(max_cost - values[part].total).units {
+      keeps_status(agreement, assemblies, values, part, any_rise)
+    }
+  }
+
   is_local = values[part].foreign == 0
   most = (max_cost - values[part].total).units
 
@@ -25,13 +67,25 @@ pub fn least_that_loses(
 
   var rise = 0
   loop {
+    invariant 0 <= rise <= most
+    invariant every less in 0..rise { keeps_status(agreement, assemblies, values, part, less) }
+
     var raised = copy values
     raised[part] = Value.wholly(values[part].total + Yen.units(rise), is_local)
     stages = origin.judge_stages(agreement, assemblies, raised)
+    prove is_raised(values, part, rise, raised)
     if not origin.product_qualifies(stages) { return Yen.units(rise) }
 
     growth = stage_growth(agreement, assemblies, part_growth, stages)
-    rise += try next_change(stages, growth, most - rise)
+    step = next_change(stages, growth, most - rise)
+    spec end = rise + (step else most - rise + 1)
+    prove every later in rise..end { keeps_status(agreement, assemblies, values, part, later) } by {
+      status_lasts(
+        agreement, assemblies, values, part, rise, later, raised, stages, part_growth, growth,
+      )
+    }
+
+    rise += try step
   }
 }
 
@@ -42,8 +96,12 @@ fn stage_growth(
   parts: [Value],
   stages: [Stage],
 ) -> List<Stage> {
+  claim is_growth(agreement, assemblies, parts, stages, result)
+
   var growth = List<Stage>()
   for at, assembly in assemblies {
+    invariant is_growth(agreement, assemblies[..at], parts, stages, growth)
+
     Stage { threshold, verdict, .. } = stages[at]
     value = origin.add_up(assembly.lines, parts, growth)
     growth.push(Stage {
@@ -59,8 +117,16 @@ fn stage_growth(
 
 // The least further rise that changes any stage's verdict, if that's at most `most`.
 fn next_change(stages: [Stage], growth: [Stage], most: Int) -> Int? {
+  require most >= 0, stages.size == growth.size
+  proved require every stage in stages { fits_margin(stage) }
+  claim if result is some(step) { 1 <= step <= most }
+  claim every at, stage in stages { lasts_until(stage, growth[at], result else most + 1) }
+
   var least = i128(most) + 1
   for at, stage in stages {
+    invariant 1 <= least <= most + 1
+    invariant every k in 0..at { lasts_until(stages[k], growth[k], least) }
+
     if rise_that_changes(stage, growth[at]) is some(rise) { least = min(least, rise) }
   }
 
@@ -68,6 +134,13 @@ fn next_change(stages: [Stage], growth: [Stage], most: Int) -> Int? {
 }
 
 fn rise_that_changes(stage: Stage, growth: Stage) -> i128? {
+  proved require fits_margin(stage)
+  claim if result is some(rise) {
+    rise >= 1 and lasts_until(stage, growth, rise)
+  } else {
+    lasts_until(stage, growth, 1 << 64)
+  }
+
   margin = origin.margin(stage.value, stage.threshold)
   slope = origin.margin(growth.value, stage.threshold)
   match stage.verdict {
