@@ -44,6 +44,9 @@ pub data PriceRise { part: Code, cost: Yen, rise: Yen }
 pub data SupplierChange { part: Code, supplier: SupplierId, origin: Country, cost: Cost }
 
 pub fn fill_in(agreement: Agreement, bill: Bill) -> Worksheet uses nothing {
+  // What's shown is what was judged, for this bill and under this agreement.
+  claim is_shown(origin.judge(agreement, bill), result)
+
   judgment = origin.judge(agreement, bill)
   qualifies = origin.product_qualifies(judgment.stages)
   Worksheet {
@@ -58,6 +61,22 @@ pub fn fill_in(agreement: Agreement, bill: Bill) -> Worksheet uses nothing {
       supplier_changes(agreement, bill, judgment.parts)
     },
   }
+}
+
+spec fn is_shown(judgment: Judgment, sheet: Worksheet) -> Bool {
+  sheet.parts.size == judgment.parts.size
+    and sheet.stages.size == judgment.stages.size
+    and every at, value in judgment.parts { sheet.parts[at].value == value }
+    and every at, stage in judgment.stages {
+      entry = sheet.stages[at]
+      Stage {
+        value: entry.value,
+        threshold: entry.threshold,
+        verdict: entry.verdict,
+        carried: entry.carried,
+      } == stage
+    }
+    and sheet.qualifies == (sheet.stages.last() is some(product) and product.verdict is :qualifies)
 }
 
 fn part_entry(part: Part, value: Value) -> PartEntry {
@@ -129,6 +148,10 @@ fn supplier_change(bill: Bill, switch: Switch) -> SupplierChange {
 // This is only shown, and never tested. It's rounded down, so that a share that misses its
 // threshold never looks as if it reached it.
 fn local_percent(value: Value) -> Percent {
+  claim every threshold: Threshold {
+    (result >= threshold) == (origin.margin(value, threshold) >= 0)
+  }
+
   Percent.units(
     value.local.units.mul_div(10_000, value.total.units, :down)
       else panic("every assembly has a part that costs something")

@@ -1,7 +1,8 @@
 // The single supplier changes that would gain a product its status.
 import ./amounts { Value }
 import ./bills { Bill, Part, SupplierId }
-import ./origin
+import ./origin { Stage }
+import ./rules
 import ./terms { Agreement }
 
 // The part is a position in the bill's list.
@@ -44,8 +45,29 @@ fn offered(bill: Bill) -> List<Switch> {
 }
 
 fn qualifies_after(agreement: Agreement, bill: Bill, values: [Value], switch: Switch) -> Bool {
+  // It's the verdict of the rules on the same bill, with just that part's supplier changed.
+  claim if rules.are_valued(agreement, bill.parts, values) {
+    any after: List<Value> {
+      any judged: List<Stage> {
+        rules.are_valued(agreement, parts_after(bill, switch), after)
+          and rules.are_judged(agreement, bill.assemblies, after, judged)
+          and result == (judged[judged.size - 1].verdict is :qualifies)
+      }
+    }
+  }
+
   switched = Part { ..bill.parts[switch.part], supplier: switch.supplier }
   var changed = copy values
   changed[switch.part] = origin.part_value(agreement, switched)
-  origin.product_qualifies(origin.judge_stages(agreement, bill.assemblies, changed))
+  stages = origin.judge_stages(agreement, bill.assemblies, changed)
+  prove if rules.are_valued(agreement, bill.parts, values) {
+    rules.are_valued(agreement, parts_after(bill, switch), changed)
+  }
+
+  origin.product_qualifies(stages)
+}
+
+spec fn parts_after(bill: Bill, switch: Switch) -> [Part] {
+  part = bill.parts.get(switch.part) else return bill.parts
+  bill.parts.with_item_at(switch.part, Part { ..part, supplier: switch.supplier })
 }
