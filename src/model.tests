@@ -1,0 +1,138 @@
+// A slow, plain model of SPEC.md and NOTES.md, which calls none of the service's code. Its amounts
+// are in ten-thousandths of a yen, and are tiny, so that ties are common and every rise can be
+// tried.
+import random { Rng }
+
+pub data Offer { origin: Text, cost: Int }
+
+// `offers` has a place for each supplier, and `supplier` is one of those places.
+pub data Bought { estimate: Int, supplier: Int?, offers: List<Offer?> }
+
+// Each list has the quantity of every part or assembly, which is 0 if it isn't used.
+pub data Made { made_in: Text, tariff_code: Text, own: Int, parts: List<Int>, inner: List<Int> }
+
+// Japan and Korea are the members, and the first assembly is the product.
+pub data World {
+  threshold: Int,
+  chip_threshold: Int,  // For the tariff heading 8542.
+  rolls_up: Bool,
+  parts: List<Bought>,
+  assemblies: List<Made>,
+}
+
+pub data Sum { local: Int, foreign: Int }
+
+fn is_member(country: Str) -> Bool { country == "JP" or country == "KR" }
+
+pub fn World.sum(self, assembly: Int) -> Sum {
+  made = @assemblies[assembly]
+  var pieces: List<Sum> = [from(made.made_in, made.own)]
+  for at, quantity in made.parts {
+    for _ in 0..quantity { pieces.push(@bought(at)) }
+  }
+
+  for at, quantity in made.inner {
+    for _ in 0..quantity { pieces.push(@passed_up(at)) }
+  }
+
+  Sum { local: pieces.sum(piece => piece.local), foreign: pieces.sum(piece => piece.foreign) }
+}
+
+fn from(country: Str, amount: Int) -> Sum {
+  if is_member(country) {
+    Sum { local: amount, foreign: 0 }
+  } else {
+    Sum { local: 0, foreign: amount }
+  }
+}
+
+fn World.bought(self, at: Int) -> Sum {
+  part = @parts[at]
+  if part.supplier is some(supplier) and part.offers[supplier] is some(offer) {
+    return from(offer.origin, offer.cost)
+  }
+
+  Sum { local: 0, foreign: part.estimate }
+}
+
+fn World.passed_up(self, assembly: Int) -> Sum {
+  sum = @sum(assembly)
+  made_in = @assemblies[assembly].made_in
+  is_whole = not is_member(made_in) or (@rolls_up and @passes(assembly, sum))
+  if is_whole { from(made_in, sum.local + sum.foreign) } else { sum }
+}
+
+pub fn World.qualifies(self, assembly: Int) -> Bool { @passes(assembly, @sum(assembly)) }
+
+fn World.passes(self, assembly: Int, sum: Sum) -> Bool {
+  made = @assemblies[assembly]
+  percent = if made.tariff_code.starts_with("8542") { @chip_threshold } else { @threshold }
+  is_member(made.made_in) and sum.local * (100 - percent) >= sum.foreign * percent
+}
+
+pub fn World.is_in(self, assembly: Int, outer: Int) -> Bool {
+  var found = assembly == outer
+  for at, quantity in @assemblies[outer].inner {
+    if quantity > 0 and @is_in(assembly, at) { found = true }
+  }
+
+  found
+}
+
+pub fn World.rise_that_loses(self, at: Int, most: Int) -> Int? {
+  if not @qualifies(0) { return none }
+  var dearer = copy self
+  for rise in 1..=most {
+    edit part = dearer.parts[at]
+    part.estimate += 1
+    for edit place in part.offers {
+      if edit place is some(offer) { offer.cost += 1 }
+    }
+
+    if not dearer.qualifies(0) { return rise }
+  }
+
+  none
+}
+
+pub fn World.would_gain(self, at: Int, supplier: Int) -> Bool {
+  var changed = copy self
+  changed.parts[at].supplier = supplier
+  @parts[at].offers[supplier] is not none and not @qualifies(0) and changed.qualifies(0)
+}
+
+// ## Drawing a world
+
+pub const size = 4
+pub const supplier_count = 2
+
+pub fn draw(edit rng: Rng) -> World {
+  World {
+    threshold: 30 + 10 * rng.below(4),
+    chip_threshold: 25 * (1 + rng.below(3)),
+    rolls_up: rng.below(3) > 0,
+    parts: List.filled_by(size, _ => draw_part(edit rng)),
+    assemblies: List.filled_by(size, at => draw_assembly(edit rng, at)),
+  }
+}
+
+fn draw_part(edit rng: Rng) -> Bought {
+  offers: List<Offer?> = List.filled_by(supplier_count, _ => {
+    offer = Offer { origin: ["JP", "KR", "CN", "TW"][rng.below(4)], cost: 1 + rng.below(8) }
+    if rng.below(5) > 0 { some(offer) } else { none }
+  })
+
+  supplier: Int? = if rng.below(8) > 0 { rng.below(supplier_count) } else { none }
+  Bought { estimate: 1 + rng.below(8), supplier, offers }
+}
+
+// An assembly only uses those after it, and always has a part.
+fn draw_assembly(edit rng: Rng, at: Int) -> Made {
+  Made {
+    made_in: ["JP", "JP", "JP", "JP", "KR", "CN"][rng.below(6)],
+    tariff_code: ["852351", "854232"][rng.below(2)],
+    own: rng.below(4),
+    parts: List.filled_by(size, part => if part == at { 1 } else { rng.below(2) * rng.below(3) }),
+    inner: List.filled_by(size, inner => if inner > at { rng.below(3) } else { 0 }),
+  }
+}
