@@ -3,6 +3,7 @@ import json
 import keys { FakeKeys }
 import random
 import tasks
+import server/access_test { Customer }
 import server/db { Schema }
 import server/scenarios { TestClient, anonymous, as_user }
 import server/test_db
@@ -507,4 +508,41 @@ test "worksheets agree with the model" (seed: u64) {
       expect_agreement(world, suppliers, json.decode<Seen>(worksheet("drawn").body))
     }
   })
+}
+
+// ## Every route, as every caller
+
+test "each route keeps suppliers apart, and out of what's for staff" {
+  set_time_limit(5m)
+  access_test.run(with_server, set_up_supplier, read_rows: test_db.rows)
+}
+
+fn set_up_supplier(name: Str) -> Customer {
+  supplier = add_supplier(name)
+  for part in ["{name}-die", "{name}-shell"] {
+    put_part(part, 300, [supplier.id])
+    supplier.declare(part, "JP", "310")
+  }
+
+  next = supplier.client.get("/declarations?limit=1").text_at("next")
+  expect supplier.client.get("/declarations?after={next}").status() == 200
+
+  parts = json.object().int("{name}-die", 1).int("{name}-shell", 1).finish()
+  for code in ["{name}-top", "{name}-base"] { expect put_assembly(code, 5, parts, `{}`) == 204 }
+  halves = json.object().int("{name}-top", 1).int("{name}-base", 1).finish()
+  expect put_assembly("{name}-card", 5, parts, halves) == 204
+
+  expect admin().put("/agreements/rcep", rcep).status() == 204
+  expect admin().get("/agreements/rcep/worksheets/{name}-card").status() == 200
+
+  Customer {
+    people: [supplier.client],
+    staff: [admin()],
+    staff_only: ["/accounts/*", "/agreements/*", "/assemblies/*", "/parts/*"],
+    never_changes: [
+      ([supplier.client], "select * from source where supplier <> {supplier.id}"),
+      ([supplier.client], "select part, supplier, is_current from source"),
+    ],
+    never_sees: [([supplier.client], "select estimated_cost::text from part")],
+  }
 }
