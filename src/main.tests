@@ -137,6 +137,7 @@ test "a part is read back, replaced and deleted" {
 
     put_part("shell", 5, [])
     expect admin().get("/parts/shell").json_at("sources") == "[]"
+    expect hsinchu.client.delete("/parts/die").status() == 403
     expect admin().delete("/parts/die").status() == 204
     expect admin().get("/parts/die").status() == 404
     expect admin().get("/parts").json_at("items") == `[{"code":"shell","name":"A part"}]`
@@ -532,7 +533,11 @@ fn set_up_supplier(name: Str) -> Customer {
   halves = json.object().int("{name}-top", 1).int("{name}-base", 1).finish()
   expect put_assembly("{name}-card", 5, parts, halves) == 204
 
-  expect admin().put("/agreements/rcep", rcep).status() == 204
+  put_part("{name}-spare", 1, [])
+  expect admin().delete("/parts/{name}-spare").status() == 204
+
+  by_tariff = rcep.replace("40", `40,"tariff_thresholds":{"85":45,"8542":50}`)
+  expect admin().put("/agreements/rcep", by_tariff).status() == 204
   expect admin().get("/agreements/rcep/worksheets/{name}-card").status() == 200
 
   Customer {
