@@ -1,0 +1,144 @@
+#!/usr/bin/env python3
+"""Sends the built program the largest things that it allows, and then one more than that."""
+import http.client
+import itertools
+import json
+import os
+import string
+import subprocess
+import time
+from concurrent.futures import ThreadPoolExecutor
+from decimal import Decimal
+
+ADMIN = "the admin's token for scripts"
+PARTS, ASSEMBLIES, LINES, SUPPLIERS = 500, 100, 5000, 20
+
+
+def call(method, path, body=None, status=204, token=ADMIN):
+    connection = http.client.HTTPConnection("127.0.0.1", int(os.environ["PORT"]), timeout=60)
+    headers = {"authorization": f"Bearer {token}", "content-type": "application/json"}
+    connection.request(method, path, None if body is None else json.dumps(body), headers)
+    reply = connection.getresponse()
+    text = reply.read()
+    connection.close()
+    assert reply.status == status, (method, path, reply.status, text[:300])
+    return json.loads(text, parse_float=Decimal) if text.startswith(b"{") else None
+
+
+def wait_until_up():
+    for _ in range(300):
+        try:
+            return call("GET", "/healthz", status=200)
+        except ConnectionError:
+            time.sleep(0.1)
+    raise SystemExit("the server didn't start")
+
+
+def put_agreement(code, threshold):
+    pairs = ["".join(pair) for pair in itertools.product(string.ascii_uppercase, repeat=2)]
+    call("PUT", f"/agreements/{code}", {
+        "name": "n" * 200, "countries": pairs[:300], "threshold": threshold, "rolls_up": True,
+        "tariff_thresholds": {f"{n:06}": 50 for n in range(4500)} | {"8542": 50},
+    })
+
+
+def put_part(code, cost, suppliers):
+    call("PUT", f"/parts/{code}", {
+        "name": code, "estimated_cost": cost, "supplier": suppliers[0] if suppliers else None,
+        "approved_suppliers": suppliers,
+    })
+
+
+def put_assembly(code, own_value, parts, subassemblies, tariff_code="854232"):
+    call("PUT", f"/assemblies/{code}", {
+        "name": code, "made_in": "JP", "tariff_code": tariff_code, "own_value": own_value,
+        "parts": parts, "subassemblies": subassemblies,
+    })
+
+
+def worksheet(agreement, product, status=200):
+    began = time.monotonic()
+    sheet = call("GET", f"/agreements/{agreement}/worksheets/{product}", status=status)
+    print(f"{product} under {agreement}: {time.monotonic() - began:.2f} s")
+    for stage in sheet.get("stages", []):
+        assert stage["value"]["local"] + stage["value"]["foreign"] == stage["value"]["total"]
+    return sheet
+
+
+def expect_too_large(product, things):
+    refusal = worksheet("easy", product, status=422)
+    assert refusal["code"] == "bill_too_large" and things in refusal["error"], refusal
+
+
+def enter_parts():
+    """Every supplier declares every part, four at a time. Only the last one's are local."""
+    ids = [call("POST", "/accounts", {"name": f"supplier {n}", "role": "supplier"}, 201)["id"]
+           for n in range(SUPPLIERS)]
+    for n in range(PARTS):
+        put_part(f"p{n}", 1, ids)
+
+    def declare_all(supplier):
+        token = call("POST", f"/accounts/{supplier}/token", status=201)["token"]
+        declared = {"origin": "JP" if supplier == ids[-1] else "TW", "cost": 1}
+        for n in range(PARTS):
+            call("PUT", f"/declarations/p{n}", declared, token=token)
+        assert len(call("GET", "/declarations", status=200, token=token)["items"]) == 100
+
+    with ThreadPoolExecutor(4) as pool:
+        list(pool.map(declare_all, ids))
+    return ids
+
+
+def try_largest_bill(local_supplier):
+    """A rise in any part tips the subassemblies one at a time, so each is judged many times."""
+    put_assembly("a0", 0, {f"p{n}": 1 for n in range(PARTS)}, {})
+    for n in range(1, ASSEMBLIES - 1):
+        put_assembly(f"a{n}", 600 + n, {f"p{k}": 1 for k in range(43)}, {"a0": 1})
+    inner = {f"a{n}": 1 for n in range(1, ASSEMBLIES - 1)}
+    spare_lines = LINES - PARTS - 45 * len(inner)
+
+    def put_card(part_lines, subassemblies=inner):
+        parts = {f"p{n}": 1 for n in range(part_lines)}
+        put_assembly("card", 100_000_000, parts, subassemblies, "852351")
+
+    put_card(spare_lines)
+    easy = worksheet("easy", "card")
+    assert len(easy["stages"]) == ASSEMBLIES and len(easy["price_rises"]) == PARTS
+    assert sum(len(stage["lines"]) for stage in easy["stages"]) == LINES
+
+    # The subassemblies roll up, so only the parts that the card itself lists are foreign.
+    hard = worksheet("hard", "card")
+    assert not hard["qualifies"] and hard["supplier_changes"] == []
+
+    put_card(1)
+    assert worksheet("hard", "card")["supplier_changes"] == [
+        {"part": "p0", "supplier": local_supplier, "origin": "JP", "cost": 1}]
+
+    put_card(spare_lines + 1)
+    expect_too_large("card", "lines")
+    put_assembly("box", 0, {}, {"card": 1})
+    expect_too_large("box", "assemblies")
+    put_part("dearest", 100_000_000, [])
+    put_assembly("box", 0, {"dearest": 1}, {"a0": 1})
+    expect_too_large("box", "parts")
+
+
+def try_largest_amount():
+    put_assembly("box", 100_000_000, {"dearest": 999_999}, {})
+    assert worksheet("easy", "box")["stages"][0]["value"]["total"] == 10 ** 14
+    put_assembly("box", 100_000_000, {"dearest": 1_000_000}, {})
+    expect_too_large("box", "pieces")
+
+
+server = subprocess.Popen([os.environ["PROGRAM"]], env=os.environ | {"ADMIN_TOKEN": ADMIN},
+                          stderr=open("server.log", "w"))
+try:
+    wait_until_up()
+    put_agreement("easy", 40)
+    put_agreement("hard", 100)
+    assert len(call("GET", "/agreements/easy", status=200)["tariff_thresholds"]) == 4501
+    try_largest_bill(enter_parts()[-1])
+    try_largest_amount()
+finally:
+    server.terminate()
+    server.wait()
