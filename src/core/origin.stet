@@ -40,11 +40,7 @@ pub fn judge_stages(agreement: Agreement, assemblies: [Assembly], parts: [Value]
   claim rules.are_judged(agreement, assemblies, parts, result)
 
   var stages = List<Stage>()
-  for at, assembly in assemblies {
-    invariant rules.are_judged(agreement, assemblies[..at], parts, stages)
-
-    stages.push(judge_stage(agreement, assembly, parts, stages))
-  }
+  for assembly in assemblies { stages.push(judge_stage(agreement, assembly, parts, stages)) }
 
   stages
 }

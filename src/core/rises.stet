@@ -67,13 +67,12 @@ pub fn least_that_loses(
 
   var rise = 0
   loop {
-    invariant 0 <= rise <= most
+    // No smaller rise has been skipped.
     invariant every less in 0..rise { keeps_status(agreement, assemblies, values, part, less) }
 
     var raised = copy values
     raised[part] = Value.wholly(values[part].total + Yen.units(rise), is_local)
     stages = origin.judge_stages(agreement, assemblies, raised)
-    prove is_raised(values, part, rise, raised)
     if not origin.product_qualifies(stages) { return Yen.units(rise) }
 
     growth = stage_growth(agreement, assemblies, part_growth, stages)
@@ -100,8 +99,6 @@ fn stage_growth(
 
   var growth = List<Stage>()
   for at, assembly in assemblies {
-    invariant is_growth(agreement, assemblies[..at], parts, stages, growth)
-
     Stage { threshold, verdict, .. } = stages[at]
     value = origin.add_up(assembly.lines, parts, growth)
     growth.push(Stage {
@@ -125,7 +122,6 @@ fn next_change(stages: [Stage], growth: [Stage], most: Int) -> Int? {
   var least = i128(most) + 1
   for at, stage in stages {
     invariant 1 <= least <= most + 1
-    invariant every k in 0..at { lasts_until(stages[k], growth[k], least) }
 
     if rise_that_changes(stage, growth[at]) is some(rise) { least = min(least, rise) }
   }

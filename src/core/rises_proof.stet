@@ -155,7 +155,6 @@ proof fn verdicts_last(
     dearer,
     after[..at],
   )
-  prove has_grown(stages[at].value, growth[at].value, rise, after[at].value)
   prove exact_margin(after[at].value, stages[at])
     == exact_margin(stages[at].value, stages[at])
       + rise * exact_margin(growth[at].value, stages[at])

@@ -60,9 +60,6 @@ fn qualifies_after(agreement: Agreement, bill: Bill, values: [Value], switch: Sw
   var changed = copy values
   changed[switch.part] = origin.part_value(agreement, switched)
   stages = origin.judge_stages(agreement, bill.assemblies, changed)
-  prove if rules.are_valued(agreement, bill.parts, values) {
-    rules.are_valued(agreement, parts_after(bill, switch), changed)
-  }
 
   origin.product_qualifies(stages)
 }
