@@ -149,7 +149,7 @@ fn supplier_change(bill: Bill, switch: Switch) -> SupplierChange {
 // threshold never looks as if it reached it.
 fn local_percent(value: Value) -> Percent {
   claim every threshold: Threshold {
-    (result >= threshold) == (origin.margin(value, threshold) >= 0)
+    (result >= threshold) == (value.local.units * 10_000 >= value.total.units * threshold.units)
   }
 
   Percent.units(
