@@ -25,3 +25,25 @@
 6. The advice is true: the price rise shown loses the status and no smaller one does, and the
    supplier changes shown are exactly those that gain it.
 7. A supplier sees and changes only its own declarations.
+
+## Other rules
+- Amounts are in yen, with up to 4 decimal places, and a threshold is a percentage with up to 2. A
+  finer one is refused, and not rounded. A part costs more than 0, and at most 100,000,000.
+- A share that's exactly at its threshold qualifies. `local_percent` is rounded down, just to be shown.
+- Tariff thresholds are for 2, 4 or 6 digits, and the longest that matches an assembly's code applies.
+- An assembly's own value is local if it's made in one of the agreement's countries.
+- An assembly that's made outside them never qualifies, and is wholly foreign in the stage above,
+  even if it has local parts.
+- A product's origin is the country that its last stage is made in. It's null if it doesn't qualify.
+- A subassembly that's used in several places is judged and listed once.
+- Price rises are only shown for a product that qualifies, with the smallest first. A rise applies
+  to every piece of that part, and a part that no rise would lose the status by is left out.
+- Supplier changes are only shown for a product that doesn't qualify, and only to an approved
+  supplier that has declared the part.
+- A `PUT` replaces the whole thing. A supplier that's left out of a part's approved ones loses its
+  declaration, and the others keep theirs.
+- A supplier isn't shown a part's estimate, or whether it's the current supplier.
+- Staff have no route for declaring, but they do hand out suppliers' tokens.
+- A part or an assembly can't be deleted while it goes into an assembly. Accounts are never deleted.
+- A part has at most 20 approved suppliers. A worksheet covers at most 100 assemblies, 500 parts,
+  5,000 lines and 1,000,000 pieces in all, and a larger product gets 422.

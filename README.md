@@ -1,3 +1,77 @@
 # Where the Card Originates
 
-An HTTP service on Postgres that decides a memory card's country of origin, stage by stage.
+An HTTP service on Postgres that decides a memory card's country of origin, stage by stage. Staff
+enter agreements, parts and assemblies, and suppliers declare their parts' origins and costs. A
+worksheet judges the deepest assemblies first, and carries each verdict upward. It ends with the
+price rises that would lose the status, or the single supplier changes that would gain it.
+NOTES.md has the open questions, and the rules that the spec left to us.
+
+## Running it
+Build it with `stet build`. Then set `DATABASE_URL` to an empty Postgres database, and `ADMIN_TOKEN`
+to a secret of 16 bytes or more, and run `tmp/main`. It listens on `HOST` and `PORT`
+(127.0.0.1:8080), and `HOSTS` lists any other names that it answers to.
+
+```sh
+call() { curl -s -X "$2" "localhost:8080$3" -H "authorization: Bearer $1" --json "${4:-}"; }
+
+call "$ADMIN_TOKEN" POST /accounts '{"name":"Kofu Silicon","role":"supplier"}'  # {"id":2}
+kofu=$(call "$ADMIN_TOKEN" POST /accounts/2/token | cut -d'"' -f4)
+
+call "$ADMIN_TOKEN" PUT /agreements/rcep \
+  '{"name":"RCEP","countries":["JP","KR","CN"],"threshold":40,"rolls_up":true}'
+call "$ADMIN_TOKEN" PUT /parts/die \
+  '{"name":"NAND die","estimated_cost":20,"supplier":2,"approved_suppliers":[2]}'
+call "$ADMIN_TOKEN" PUT /parts/controller \
+  '{"name":"Controller","estimated_cost":50,"approved_suppliers":[]}'
+call "$ADMIN_TOKEN" PUT /parts/shell '{"name":"Shell","estimated_cost":95,"approved_suppliers":[]}'
+call "$kofu" PUT /declarations/die '{"origin":"JP","cost":20}'
+
+call "$ADMIN_TOKEN" PUT /assemblies/package '{"name":"Flash package","made_in":"JP",
+  "tariff_code":"854232","own_value":10,"parts":{"die":2,"controller":1}}'
+call "$ADMIN_TOKEN" PUT /assemblies/card '{"name":"Memory card","made_in":"JP",
+  "tariff_code":"852351","own_value":5,"parts":{"shell":1},"subassemblies":{"package":1}}'
+
+call "$ADMIN_TOKEN" GET /agreements/rcep/worksheets/card
+```
+The package is 50% local, so it qualifies and counts as wholly local. That makes the card 52.5%
+local, and its origin is JP. It would lose that if the controller cost 25.0001 yen more, or the
+shell 62.5001 more.
+
+| Route | Who | What |
+|-|-|-|
+| `GET`, `POST /accounts` | Staff | An account's `role` is `staff` or `supplier` |
+| `POST /accounts/:id/token` | Staff | A new token, which ends the last one |
+| `GET`, `PUT`, `DELETE /agreements/:code` | Staff | It may also have `"tariff_thresholds":{"8542":50}` |
+| `GET`, `PUT`, `DELETE /parts/:code` | Staff | `GET` shows each approved supplier's declaration |
+| `GET`, `PUT`, `DELETE /assemblies/:code` | Staff | `own_value` is labor, overhead and profit |
+| `GET /agreements`, `/parts`, `/assemblies` | Staff | Their codes and names |
+| `GET /agreements/:code/worksheets/:assembly` | Staff | `qualifies`, `origin`, `parts`, `stages`, `price_rises` and `supplier_changes` |
+| `GET /declarations` | A supplier | The parts that it's approved for |
+| `PUT`, `DELETE /declarations/:part` | A supplier | Declares a part, or withdraws that |
+
+A list has up to 100 `items`. Pass its `next` as `?after=` for the rest.
+
+## What's proved
+These hold for every bill and agreement, once they've been read from the database.
+- A part that its current supplier hasn't declared counts as foreign in each assembly that lists it.
+- Local and foreign value add up exactly to the total, and a stage's total is what it costs,
+  whatever the verdicts below it.
+- A stage qualifies exactly when it's made in one of the agreement's countries, and its unrounded
+  local share reaches the most specific threshold.
+- A subassembly's foreign value becomes local only if it qualifies and the agreement rolls up.
+  Without roll-up, no stage has more local value than was declared or added in those countries.
+- Counting a part as foreign at the same cost never makes a stage qualify.
+- The values and verdicts of a worksheet's parts and stages follow from its own bill and agreement.
+- The price rise that's found for a part loses the status, and no smaller one does. If none is
+  found, no cost that can be declared loses it.
+- The supplier changes that are found are exactly those, among the declarations, after which the
+  product qualifies.
+
+## What's only tested
+- Reading the right rows, putting the assemblies in order, and copying the lines, the origin and
+  the advice into the reply. Generated bills are sent over HTTP and compared with a plain model.
+- That requests under different agreements, or after a change, share no verdict. None is stored.
+- That suppliers are kept apart, and out of the routes for staff.
+- That no assembly goes into itself, even when staff act at the same time.
+- That the largest bill is answered, which takes about 4 seconds, and that the largest amounts fit.
+  Arithmetic is checked for overflow at run time.
