@@ -8,8 +8,11 @@
 2. **What does a subassembly that misses its threshold pass up?** Today, its own local and foreign
    value, unchanged, since the spec only has a qualifying one change the calculation. Some real
    agreements count all of it as foreign, and under one of those this service would be too generous.
-3. **What is an undeclared part worth?** Staff give each part an estimated cost, which stands until
-   its supplier declares. An estimate that's too low flatters the local share.
+3. **What is an undeclared part worth?** Staff give each part an estimated cost, which stands
+   whenever its supplier hasn't declared. **So a supplier's silence can gain the status.** If a
+   foreign declaration of 210 yen is withdrawn for an estimate of 45, a card can go from 48.63%
+   local to 55%. Under roll-up an estimate that's too high can do it too, since a subassembly that
+   still qualifies carries all of it up as local. The owner has asked to leave this for now.
 4. **Is one declaration good for every agreement?** Today a supplier declares one country for a
    part, and each agreement's list of countries says whether that's local.
 5. **What are an agreement's "thresholds"?** Today, one general threshold, and any number for

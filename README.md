@@ -60,7 +60,8 @@ These hold for every bill and agreement, once they've been read from the databas
   local share reaches the most specific threshold.
 - A subassembly's foreign value becomes local only if it qualifies and the agreement rolls up.
   Without roll-up, no stage has more local value than was declared or added in those countries.
-- Counting a part as foreign at the same cost never makes a stage qualify.
+- Counting a part as foreign at the same cost never makes a stage qualify. Withdrawing a
+  declaration can, since the part's cost then becomes its estimate (NOTES.md, question 3).
 - The values and verdicts of a worksheet's parts and stages follow from its own bill and agreement.
 - The price rise that's found for a part loses the status, and no smaller one does. If none is
   found, no cost that can be declared loses it.

@@ -106,35 +106,36 @@ pub proof fn local_is_real(
   }
 }
 
-// Nothing is gained by withholding an origin. If parts cost the same, and some of them count as
-// less local, then no stage qualifies that didn't before.
-pub proof fn silence_never_helps(
+// If every part costs the same as before, and some count as less local, then no stage qualifies
+// that didn't before. This doesn't cover a withdrawn declaration unless its cost was the estimate.
+// Any other changes what the part costs, and that can gain the status (NOTES.md, question 3).
+pub proof fn less_local_at_same_cost_never_helps(
   agreement: Agreement,
   assemblies: [Assembly],
   parts: [Value],
   stages: [Stage],
-  silent_parts: [Value],
-  silent_stages: [Stage],
+  new_parts: [Value],
+  new_stages: [Stage],
   at: Size,
 ) {
   require are_judged(agreement, assemblies, parts, stages), at < stages.size
-  require are_judged(agreement, assemblies, silent_parts, silent_stages)
-  require silent_parts.size == parts.size
-  require every k, part in parts { is_no_more_local(silent_parts[k], part) }
-  claim is_no_more_local(silent_stages[at].carried, stages[at].carried)
-  claim if silent_stages[at].verdict is :qualifies { stages[at].verdict is :qualifies }
+  require are_judged(agreement, assemblies, new_parts, new_stages)
+  require new_parts.size == parts.size
+  require every k, part in parts { is_no_more_local(new_parts[k], part) }
+  claim is_no_more_local(new_stages[at].carried, stages[at].carried)
+  claim if new_stages[at].verdict is :qualifies { stages[at].verdict is :qualifies }
   decreases at
 
   lines = assemblies[at].lines
-  prove every k in 0..at {
-    is_no_more_local(silent_stages[k].carried, stages[k].carried)
-  } by {
-    silence_never_helps(agreement, assemblies, parts, stages, silent_parts, silent_stages, k)
+  prove every k in 0..at { is_no_more_local(new_stages[k].carried, stages[k].carried) } by {
+    less_local_at_same_cost_never_helps(
+      agreement, assemblies, parts, stages, new_parts, new_stages, k,
+    )
   }
 
-  prove rules.total_in(lines, silent_parts, silent_stages[..at])
+  prove rules.total_in(lines, new_parts, new_stages[..at])
     == rules.total_in(lines, parts, stages[..at])
-  prove rules.local_in(lines, silent_parts, silent_stages[..at])
+  prove rules.local_in(lines, new_parts, new_stages[..at])
     <= rules.local_in(lines, parts, stages[..at])
 }
 

@@ -44,6 +44,31 @@ test "a part is foreign at its estimate until its own supplier declares it" {
   expect split(part_value(agreement, Part { ..part, supplier: none })) == (0, 25)
 }
 
+// These two record what happens today, and not what ought to (NOTES.md, question 3).
+test "withdrawing a foreign declaration can gain the status, if the estimate is lower" {
+  var bill = card(die: 693, controller: 522, shell: 210)
+  bill.parts[2].estimated_cost = 45
+  agreement = pact(50, rolls_up: false)
+  expect split(judge(agreement, bill).product().value) == (693, 732)  // 48.63%
+  expect judge(agreement, bill).product().verdict == :below_threshold
+
+  bill.parts[2].declarations.clear()
+  expect split(judge(agreement, bill).product().value) == (693, 567)  // 55%
+  expect judge(agreement, bill).product().verdict == :qualifies
+}
+
+test "under roll-up, withdrawing one can gain the status even if the estimate is higher" {
+  var bill = card(die: 60, controller: 10, shell: 100)
+  bill.parts[1].estimated_cost = 40
+  agreement = pact(50, rolls_up: true)
+  expect judge(agreement, bill).product().verdict == :below_threshold
+
+  // The package still qualifies, so it carries the whole estimate up as local.
+  bill.parts[1].declarations.clear()
+  expect split(judge(agreement, bill).product().value) == (100, 100)
+  expect judge(agreement, bill).product().verdict == :qualifies
+}
+
 test "the largest amounts are still tested exactly" {
   bill = Bill {
     parts: [declared("JP", 100_000_000), declared("CN", 0.0001)],
