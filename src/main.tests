@@ -8,6 +8,7 @@ import server/db { Schema }
 import server/scenarios { TestClient, anonymous, as_user }
 import server/test_db
 import ./model { World }
+import ./model_sheets { Tiny }
 
 with scenarios
 
@@ -397,15 +398,10 @@ test "a product that qualifies is shown the price rises that would lose its stat
 
 // ## Against the model
 
-// Neither their alphabetical order nor its reverse is the order of their depths.
-const model_names: List<Text> = ["card", "package", "board", "stack"]
-
-type Tiny = Decimal(4)
-
 fn by_name(quantities: [Int]) -> Map<Text, Int> {
   var lines = Map<Text, Int>()
   for at, quantity in quantities {
-    if quantity > 0 { lines[model_names[at]] = quantity }
+    if quantity > 0 { lines[model.names[at]] = quantity }
   }
 
   lines
@@ -422,7 +418,7 @@ fn enter_world(world: World, suppliers: [Supplier]) {
   expect admin().put("/agreements/drawn", agreement.finish()).status() == 204
 
   for at, part in world.parts {
-    code = model_names[at]
+    code = model.names[at]
     body = json.object()
       .text("name", code)
       .put("estimated_cost", Tiny.units(part.estimate))
@@ -441,60 +437,13 @@ fn enter_world(world: World, suppliers: [Supplier]) {
 
   for at, made in reverse world.assemblies {
     body = json.object()
-      .text("name", model_names[at])
+      .text("name", model.names[at])
       .text("made_in", made.made_in)
       .text("tariff_code", made.tariff_code)
       .put("own_value", Tiny.units(made.own))
       .put("parts", by_name(made.parts))
       .put("subassemblies", by_name(made.inner))
-    expect admin().put("/assemblies/{model_names[at]}", body.finish()).status() == 204
-  }
-}
-
-data Shares is json.Json { total: Tiny, local: Tiny, foreign: Tiny }
-data SeenLine is json.Json { value: Shares }
-
-data SeenStage is json.Json {
-  assembly: Text,
-  lines: List<SeenLine>,
-  own_value: Shares,
-  value: Shares,
-  verdict: Text,
-}
-
-data SeenRise is json.Json { part: Text, rise: Tiny }
-data SeenChange is json.Json { part: Text, supplier: Int }
-
-data Seen is json.Json {
-  qualifies: Bool,
-  stages: List<SeenStage>,
-  price_rises: List<SeenRise>,
-  supplier_changes: List<SeenChange>,
-}
-
-fn expect_agreement(world: World, suppliers: [Supplier], seen: Seen) {
-  expect seen.qualifies == world.qualifies(0)
-  for at, name in model_names {
-    stages = seen.stages.filter(stage => stage.assembly == name)
-    expect stages.size == if world.is_in(at, 0) { 1 } else { 0 }
-    for stage in stages {
-      sum = world.sum(at)
-      expect (stage.value.local.units, stage.value.foreign.units) == (sum.local, sum.foreign)
-      expect (stage.verdict == "qualifies") == world.qualifies(at)
-
-      shown = stage.lines.map(line => line.value) + [stage.own_value]
-      expect shown.sum(shares => shares.local) == stage.value.local
-      expect shown.sum(shares => shares.total) == stage.value.total
-    }
-
-    // The model tries every rise up to 100. The proof covers those beyond.
-    rise = seen.price_rises.first_where(entry => entry.part == name and entry.rise.units <= 100)
-    expect rise.map(entry => entry.rise.units) == world.rise_that_loses(at, 100)
-
-    for place, supplier in suppliers {
-      is_shown = seen.supplier_changes.has(SeenChange { part: name, supplier: supplier.id })
-      expect is_shown == world.would_gain(at, place)
-    }
+    expect admin().put("/assemblies/{model.names[at]}", body.finish()).status() == 204
   }
 }
 
@@ -506,7 +455,11 @@ test "worksheets agree with the model" (seed: u64) {
     for _ in 0..8 {
       world = model.draw(edit rng)
       enter_world(world, suppliers)
-      expect_agreement(world, suppliers, json.decode<Seen>(worksheet("drawn").body))
+      model_sheets.expect_sheet(
+        world,
+        suppliers.map(supplier => supplier.id),
+        worksheet("drawn").body,
+      )
     }
   })
 }

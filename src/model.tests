@@ -22,7 +22,7 @@ pub data World {
 
 pub data Sum { local: Int, foreign: Int }
 
-fn is_member(country: Str) -> Bool { country == "JP" or country == "KR" }
+pub fn is_member(country: Str) -> Bool { country == "JP" or country == "KR" }
 
 pub fn World.sum(self, assembly: Int) -> Sum {
   made = @assemblies[assembly]
@@ -38,7 +38,7 @@ pub fn World.sum(self, assembly: Int) -> Sum {
   Sum { local: pieces.sum(piece => piece.local), foreign: pieces.sum(piece => piece.foreign) }
 }
 
-fn from(country: Str, amount: Int) -> Sum {
+pub fn from(country: Str, amount: Int) -> Sum {
   if is_member(country) {
     Sum { local: amount, foreign: 0 }
   } else {
@@ -46,16 +46,14 @@ fn from(country: Str, amount: Int) -> Sum {
   }
 }
 
-fn World.bought(self, at: Int) -> Sum {
-  part = @parts[at]
-  if part.supplier is some(supplier) and part.offers[supplier] is some(offer) {
-    return from(offer.origin, offer.cost)
-  }
-
-  Sum { local: 0, foreign: part.estimate }
+pub fn World.bought(self, at: Int) -> Sum {
+  offer = @parts[at].declared() else return Sum { local: 0, foreign: @parts[at].estimate }
+  from(offer.origin, offer.cost)
 }
 
-fn World.passed_up(self, assembly: Int) -> Sum {
+pub fn Bought.declared(self) -> Offer? { @offers[try @supplier] }
+
+pub fn World.passed_up(self, assembly: Int) -> Sum {
   sum = @sum(assembly)
   made_in = @assemblies[assembly].made_in
   is_whole = not is_member(made_in) or (@rolls_up and @passes(assembly, sum))
@@ -65,9 +63,12 @@ fn World.passed_up(self, assembly: Int) -> Sum {
 pub fn World.qualifies(self, assembly: Int) -> Bool { @passes(assembly, @sum(assembly)) }
 
 fn World.passes(self, assembly: Int, sum: Sum) -> Bool {
-  made = @assemblies[assembly]
-  percent = if made.tariff_code.starts_with("8542") { @chip_threshold } else { @threshold }
-  is_member(made.made_in) and sum.local * (100 - percent) >= sum.foreign * percent
+  percent = @percent_needed(assembly)
+  is_member(@assemblies[assembly].made_in) and sum.local * (100 - percent) >= sum.foreign * percent
+}
+
+pub fn World.percent_needed(self, assembly: Int) -> Int {
+  if @assemblies[assembly].tariff_code.starts_with("8542") { @chip_threshold } else { @threshold }
 }
 
 pub fn World.is_in(self, assembly: Int, outer: Int) -> Bool {
@@ -81,18 +82,23 @@ pub fn World.is_in(self, assembly: Int, outer: Int) -> Bool {
 
 pub fn World.rise_that_loses(self, at: Int, most: Int) -> Int? {
   if not @qualifies(0) { return none }
-  var dearer = copy self
   for rise in 1..=most {
-    edit part = dearer.parts[at]
-    part.estimate += 1
-    for edit place in part.offers {
-      if edit place is some(offer) { offer.cost += 1 }
-    }
-
-    if not dearer.qualifies(0) { return rise }
+    if not @outlasts(at, rise) { return rise }
   }
 
   none
+}
+
+// Whether the product qualifies once this part costs so much more.
+pub fn World.outlasts(self, at: Int, rise: Int) -> Bool {
+  var dearer = copy self
+  edit part = dearer.parts[at]
+  part.estimate += rise
+  for edit place in part.offers {
+    if edit place is some(offer) { offer.cost += rise }
+  }
+
+  dearer.qualifies(0)
 }
 
 pub fn World.would_gain(self, at: Int, supplier: Int) -> Bool {
@@ -105,6 +111,10 @@ pub fn World.would_gain(self, at: Int, supplier: Int) -> Bool {
 
 pub const size = 4
 pub const supplier_count = 2
+
+// The codes of the parts, and of the assemblies. Neither their alphabetical order nor its reverse
+// is the order of their depths.
+pub const names: List<Text> = ["card", "package", "board", "stack"]
 
 pub fn draw(edit rng: Rng) -> World {
   World {
