@@ -7,7 +7,7 @@ import server/access_test { Customer }
 import server/db { Schema }
 import server/scenarios { TestClient, anonymous, as_user }
 import server/test_db
-import ./model { World }
+import ./model { Bought, Made, Offer, Pact, World }
 import ./model_sheets { Tiny }
 
 with scenarios
@@ -354,6 +354,33 @@ test "a verdict is never reused, under another agreement or after a change" {
   })
 }
 
+test "a verdict is never reused under an agreement that differs only in its countries" {
+  with_server(() => {
+    _ = enter_card()
+    with_taiwan = rcep.replace(`"CN"`, `"TW"`)
+    expect admin().put("/agreements/with-tw", with_taiwan).status() == 204
+    expect admin().put("/agreements/without-jp", rcep.replace(`"JP"`, `"TW"`)).status() == 204
+
+    // The die and the work are Japanese, and the controller is Taiwanese.
+    packages = [
+      ("rcep", split(40, 60), "qualifies"),
+      ("with-tw", split(100, 0), "qualifies"),
+      ("without-jp", split(60, 40), "made_outside"),
+    ]
+
+    _ = tasks.map_index(2 * packages.size, at => {
+      (agreement, value, verdict) = packages[at % packages.size]
+      sheet = worksheet(agreement)
+      expect sheet.json_at("stages.0.value") == value
+      expect sheet.text_at("stages.0.verdict") == verdict
+      expect sheet.json_at("origin") == if verdict == "qualifies" { `"JP"` } else { "null" }
+    })
+
+    expect admin().put("/agreements/rcep", with_taiwan).status() == 204
+    expect worksheet("rcep").json_at("stages.0.value") == split(100, 0)
+  })
+}
+
 test "a worksheet is for staff, and needs an agreement and a product that can be added up" {
   with_server(() => {
     (kofu, _) = enter_card()
@@ -407,59 +434,68 @@ fn by_name(quantities: [Int]) -> Map<Text, Int> {
   lines
 }
 
-// This replaces the last world, whose parts and assemblies had the same codes.
-fn enter_world(world: World, suppliers: [Supplier]) {
-  agreement = json.object()
+fn enter_pact(code: Str, pact: Pact) {
+  body = json.object()
     .text("name", "Drawn")
-    .put("countries", ["JP", "KR"])
-    .int("threshold", world.threshold)
-    .object("tariff_thresholds", json.object().int("8542", world.chip_threshold))
-    .put("rolls_up", world.rolls_up)
-  expect admin().put("/agreements/drawn", agreement.finish()).status() == 204
+    .put("countries", pact.members)
+    .int("threshold", pact.threshold)
+    .object("tariff_thresholds", json.object().int("8542", pact.chip_threshold))
+    .put("rolls_up", pact.rolls_up)
+  expect admin().put("/agreements/{code}", body.finish()).status() == 204
+}
 
-  for at, part in world.parts {
-    code = model.names[at]
-    body = json.object()
-      .text("name", code)
-      .put("estimated_cost", Tiny.units(part.estimate))
-      .put("supplier", part.supplier.map(place => suppliers[place].id))
-      .put("approved_suppliers", suppliers.map(supplier => supplier.id))
-    expect admin().put("/parts/{code}", body.finish()).status() == 204
+fn enter_part(at: Int, part: Bought, suppliers: [Supplier]) {
+  body = json.object()
+    .text("name", model.names[at])
+    .put("estimated_cost", Tiny.units(part.estimate))
+    .put("supplier", part.supplier.map(place => suppliers[place].id))
+    .put("approved_suppliers", suppliers.map(supplier => supplier.id))
+  expect admin().put("/parts/{model.names[at]}", body.finish()).status() == 204
+}
 
-    for place, supplier in suppliers {
-      if part.offers[place] is some(offer) {
-        supplier.declare(code, offer.origin, Tiny.units(offer.cost).text())
-      } else {
-        expect supplier.client.delete("/declarations/{code}").status() == 204
-      }
-    }
-  }
-
-  for at, made in reverse world.assemblies {
-    body = json.object()
-      .text("name", model.names[at])
-      .text("made_in", made.made_in)
-      .text("tariff_code", made.tariff_code)
-      .put("own_value", Tiny.units(made.own))
-      .put("parts", by_name(made.parts))
-      .put("subassemblies", by_name(made.inner))
-    expect admin().put("/assemblies/{model.names[at]}", body.finish()).status() == 204
+fn enter_offer(at: Int, offer: Offer?, supplier: Supplier) {
+  if offer is some(made) {
+    supplier.declare(model.names[at], made.origin, Tiny.units(made.cost).text())
+  } else {
+    expect supplier.client.delete("/declarations/{model.names[at]}").status() == 204
   }
 }
 
-test "worksheets agree with the model" (seed: u64) {
+fn enter_assembly(at: Int, made: Made) {
+  body = json.object()
+    .text("name", model.names[at])
+    .text("made_in", made.made_in)
+    .text("tariff_code", made.tariff_code)
+    .put("own_value", Tiny.units(made.own))
+    .put("parts", by_name(made.parts))
+    .put("subassemblies", by_name(made.inner))
+  expect admin().put("/assemblies/{model.names[at]}", body.finish()).status() == 204
+}
+
+// This replaces the last world, whose parts and assemblies had the same codes.
+fn enter_world(world: World, suppliers: [Supplier]) {
+  enter_pact("drawn", world.pact)
+  for at, part in world.parts {
+    enter_part(at, part, suppliers)
+    for place, supplier in suppliers { enter_offer(at, part.offers[place], supplier) }
+  }
+
+  for at, made in reverse world.assemblies { enter_assembly(at, made) }
+}
+
+test "worksheets agree with the model, under each of two agreements" (seed: u64) {
   set_time_limit(120s)
   with_server(() => {
     suppliers = List.filled_by(model.supplier_count, at => add_supplier("supplier {at}"))
+    ids = suppliers.map(supplier => supplier.id)
     var rng = random.new(seed)
     for _ in 0..8 {
       world = model.draw(edit rng)
+      other = World { ..world, pact: model.draw_pact(edit rng) }
       enter_world(world, suppliers)
-      model_sheets.expect_sheet(
-        world,
-        suppliers.map(supplier => supplier.id),
-        worksheet("drawn").body,
-      )
+      enter_pact("other", other.pact)
+      model_sheets.expect_sheet(world, ids, worksheet("drawn").body)
+      model_sheets.expect_sheet(other, ids, worksheet("other").body)
     }
   })
 }

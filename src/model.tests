@@ -11,22 +11,25 @@ pub data Bought { estimate: Int, supplier: Int?, offers: List<Offer?> }
 // Each list has the quantity of every part or assembly, which is 0 if it isn't used.
 pub data Made { made_in: Text, tariff_code: Text, own: Int, parts: List<Int>, inner: List<Int> }
 
-// Japan and Korea are the members, and the first assembly is the product.
-pub data World {
+pub data Pact {
+  members: List<Text>,
   threshold: Int,
   chip_threshold: Int,  // For the tariff heading 8542.
   rolls_up: Bool,
-  parts: List<Bought>,
-  assemblies: List<Made>,
 }
+
+// The first assembly is the product.
+pub data World { pact: Pact, parts: List<Bought>, assemblies: List<Made> }
 
 pub data Sum { local: Int, foreign: Int }
 
-pub fn is_member(country: Str) -> Bool { country == "JP" or country == "KR" }
+pub fn World.is_member(self, country: Str) -> Bool {
+  @pact.members.any(member => member == country)
+}
 
 pub fn World.sum(self, assembly: Int) -> Sum {
   made = @assemblies[assembly]
-  var pieces: List<Sum> = [from(made.made_in, made.own)]
+  var pieces: List<Sum> = [@from(made.made_in, made.own)]
   for at, quantity in made.parts {
     for _ in 0..quantity { pieces.push(@bought(at)) }
   }
@@ -38,8 +41,8 @@ pub fn World.sum(self, assembly: Int) -> Sum {
   Sum { local: pieces.sum(piece => piece.local), foreign: pieces.sum(piece => piece.foreign) }
 }
 
-pub fn from(country: Str, amount: Int) -> Sum {
-  if is_member(country) {
+pub fn World.from(self, country: Str, amount: Int) -> Sum {
+  if @is_member(country) {
     Sum { local: amount, foreign: 0 }
   } else {
     Sum { local: 0, foreign: amount }
@@ -48,7 +51,7 @@ pub fn from(country: Str, amount: Int) -> Sum {
 
 pub fn World.bought(self, at: Int) -> Sum {
   offer = @parts[at].declared() else return Sum { local: 0, foreign: @parts[at].estimate }
-  from(offer.origin, offer.cost)
+  @from(offer.origin, offer.cost)
 }
 
 pub fn Bought.declared(self) -> Offer? { @offers[try @supplier] }
@@ -56,19 +59,23 @@ pub fn Bought.declared(self) -> Offer? { @offers[try @supplier] }
 pub fn World.passed_up(self, assembly: Int) -> Sum {
   sum = @sum(assembly)
   made_in = @assemblies[assembly].made_in
-  is_whole = not is_member(made_in) or (@rolls_up and @passes(assembly, sum))
-  if is_whole { from(made_in, sum.local + sum.foreign) } else { sum }
+  is_whole = not @is_member(made_in) or (@pact.rolls_up and @passes(assembly, sum))
+  if is_whole { @from(made_in, sum.local + sum.foreign) } else { sum }
 }
 
 pub fn World.qualifies(self, assembly: Int) -> Bool { @passes(assembly, @sum(assembly)) }
 
 fn World.passes(self, assembly: Int, sum: Sum) -> Bool {
   percent = @percent_needed(assembly)
-  is_member(@assemblies[assembly].made_in) and sum.local * (100 - percent) >= sum.foreign * percent
+  @is_member(@assemblies[assembly].made_in) and sum.local * (100 - percent) >= sum.foreign * percent
 }
 
 pub fn World.percent_needed(self, assembly: Int) -> Int {
-  if @assemblies[assembly].tariff_code.starts_with("8542") { @chip_threshold } else { @threshold }
+  if @assemblies[assembly].tariff_code.starts_with("8542") {
+    @pact.chip_threshold
+  } else {
+    @pact.threshold
+  }
 }
 
 pub fn World.is_in(self, assembly: Int, outer: Int) -> Bool {
@@ -118,11 +125,20 @@ pub const names: List<Text> = ["card", "package", "board", "stack"]
 
 pub fn draw(edit rng: Rng) -> World {
   World {
+    pact: draw_pact(edit rng),
+    parts: List.filled_by(size, _ => draw_part(edit rng)),
+    assemblies: List.filled_by(size, at => draw_assembly(edit rng, at)),
+  }
+}
+
+// Most things are made in Japan, so it's usually a member.
+pub fn draw_pact(edit rng: Rng) -> Pact {
+  choices: List<List<Text>> = [["JP", "KR"], ["JP", "CN"], ["TW", "JP"], ["JP"], ["KR", "CN", "TW"]]
+  Pact {
+    members: choices[if rng.below(3) == 0 { 0 } else { rng.below(choices.size) }],
     threshold: 30 + 10 * rng.below(4),
     chip_threshold: 25 * (1 + rng.below(3)),
     rolls_up: rng.below(3) > 0,
-    parts: List.filled_by(size, _ => draw_part(edit rng)),
-    assemblies: List.filled_by(size, at => draw_assembly(edit rng, at)),
   }
 }
 

@@ -96,13 +96,13 @@ fn stage(world: World, at: Int) -> Stage {
     made_in: made.made_in,
     tariff_code: made.tariff_code,
     lines: lines(world, at),
-    own_value: shares(model.from(made.made_in, made.own)),
+    own_value: shares(world.from(made.made_in, made.own)),
     value: shares(sum),
     local_percent: Hundredths.units(sum.local * 10_000 / (sum.local + sum.foreign)),
     threshold: Hundredths.units(world.percent_needed(at) * 100),
     verdict: if world.qualifies(at) {
       "qualifies"
-    } else if model.is_member(made.made_in) {
+    } else if world.is_member(made.made_in) {
       "below_threshold"
     } else {
       "made_outside"
