@@ -22,6 +22,14 @@ pub fn Part.declaration(self) -> Declaration? { @declarations.get(try @supplier)
 // A position in one of the bill's lists.
 pub type Component = part(Size) | subassembly(Size)
 
+// Whether it's one of the first so many parts, or of the first so many assemblies.
+pub fn Component.is_among(self, parts: Int, assemblies: Int) -> Bool {
+  match self {
+    :part(at) => at < parts
+    :subassembly(at) => at < assemblies
+  }
+}
+
 pub data Line { component: Component, quantity: Quantity }
 
 // Something that's made. Its own value is what making it adds: labor, overhead and profit.
@@ -33,5 +41,9 @@ pub data Assembly {
   lines: List<Line>,
 } where lines.size > 0
 
-// Each assembly comes after those that go into it, so the product is last.
-pub data Bill { parts: List<Part>, assemblies: List<Assembly> } where assemblies.size > 0
+// The deepest are first: an assembly only lists the bill's parts, and the assemblies before it. So
+// none goes into itself. The product is last.
+pub data Bill { parts: List<Part>, assemblies: List<Assembly> }
+  where assemblies.size > 0 and every at, assembly in assemblies {
+    every line in assembly.lines { line.component.is_among(parts.size, at) }
+  }

@@ -5,7 +5,8 @@ import ./origin { Stage }
 import ./rules { are_judged, are_valued, declaration_of, local_of, total_of }
 import ./terms { Agreement }
 
-// What one piece costs, when it's simply added up. Only the first `made` assemblies can be in it.
+// What one piece costs, when it's simply added up. Only the first `made` assemblies can be in it,
+// and a Bill's order means that no line of one is ever counted as 0.
 pub spec fn cost(bill: Bill, component: Component, made: Int) -> Int {
   decreases max(made, 0)
 

@@ -14,6 +14,17 @@ pub data TooManyPieces {}
 
 // `drafts` and `parts` have to be just the product and what goes into it, with no circle.
 pub fn lay_out(product: Code, drafts: Map<Code, Draft>, take parts: List<Part>) -> Bill {
+  // The product is last, and every assembly is just as it was drafted.
+  claim if succeeds {
+    identical(result.parts, old parts)
+      and result.assemblies.size == drafts.size
+      and result.assemblies[result.assemblies.size - 1].code == product
+      and every assembly in result.assemblies {
+        drafts.get(assembly.code) is some(draft)
+          and is_as_drafted(assembly, draft, result.parts, result.assemblies)
+      }
+  }
+
   order = top_down(product, drafts).reversed()
   check_pieces(order, drafts)
 
@@ -37,7 +48,25 @@ pub fn lay_out(product: Code, drafts: Map<Code, Draft>, take parts: List<Part>) 
   Bill { parts, assemblies }
 }
 
+// Its lines name the draft's subassemblies and then its parts, in the same quantities.
+spec fn is_as_drafted(assembly: Assembly, draft: Draft, parts: [Part], all: [Assembly]) -> Bool {
+  made = draft.subassemblies.size
+  assembly.made_in == draft.made_in
+    and assembly.tariff_code == draft.tariff_code
+    and assembly.own_value == draft.own_value
+    and assembly.lines.size == made + draft.parts.size
+    and every k, line in assembly.lines {
+      (code, quantity) = if k < made { draft.subassemblies[k] } else { draft.parts[k - made] }
+      line.quantity == quantity and match line.component {
+        :subassembly(at) => k < made and at < all.size and all[at].code == code
+        :part(at) => k >= made and at < parts.size and parts[at].code == code
+      }
+    }
+}
+
 fn positions(codes: [Code]) -> Map<Code, Size> {
+  claim every code, at in result { at < codes.size and codes[at] == code }
+
   var found = Map<Code, Size>()
   for at, code in codes { found[code] = at }
   found
@@ -45,6 +74,8 @@ fn positions(codes: [Code]) -> Map<Code, Size> {
 
 // The assemblies a level at a time. One that's used at several depths is put at its deepest.
 fn top_down(product: Code, drafts: Map<Code, Draft>) -> List<Code> {
+  claim result.size == drafts.size and result.first() == product
+
   var users_left = Map<Code, Int>()
   for _, draft in drafts {
     for (inner, _) in draft.subassemblies { users_left.increment(inner) }

@@ -30,3 +30,20 @@ test "a product has at most a million pieces, counting itself" {
     ("card", draft([("die", 1)], [("stack", 1001)])),
   ]) fails TooManyPieces {}
 }
+
+type Place = Int where 0 <= it < 8
+
+test "any assemblies without a circle are laid out, each once" (pairs: List<(Place, Place)>) {
+  // An assembly only lists those with higher numbers, and every one goes into the card somehow.
+  codes: List<Code> = ["card", "g", "b", "f", "a", "e", "c", "d"]
+  var drafts = Map.of_pairs([(codes[0], draft([("die", 1)], []))])
+  for (a, b) in pairs.map(((a, b)) => (min(a, b), max(a, b))).sorted() {
+    edit outer = drafts.get(codes[a]) else continue
+    if a == b { continue }
+    outer.subassemblies.push_unique((codes[b], 1))
+    _ = drafts.get_or_insert(codes[b], draft([("die", 1)], []))
+  }
+
+  bill = lay_out("card", drafts, [Part { ..declared("JP", 1), code: "die" }])
+  expect bill.assemblies.map(assembly => assembly.code).sorted() == drafts.keys().sorted()
+}

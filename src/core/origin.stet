@@ -66,6 +66,7 @@ pub fn own_value(agreement: Agreement, assembly: Assembly) -> Value {
 }
 
 pub fn add_up(lines: [Line], parts: [Value], below: [Stage]) -> Value {
+  claim rules.are_known(lines, parts, below)
   claim result.total.units == rules.total_in(lines, parts, below)
   claim result.local.units == rules.local_in(lines, parts, below)
 

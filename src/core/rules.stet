@@ -55,13 +55,24 @@ pub spec fn is_judged(
   qualifies = is_inside and local * 100 * 100 >= total * stage.threshold.units
   carried = if qualifies and agreement.rolls_up { total } else if is_inside { local } else { 0 }
 
-  stage.threshold == agreement.threshold_for(assembly.tariff_code)
+  are_known(assembly.lines, parts, below)
+    and stage.threshold == agreement.threshold_for(assembly.tariff_code)
     and stage.value.total.units == total
     and stage.value.local.units == local
     and (stage.verdict is :qualifies) == qualifies
     and (stage.verdict is :made_outside) == not is_inside
     and stage.carried.total.units == total
     and stage.carried.local.units == carried
+}
+
+// No stage is judged before all that goes into it has been.
+pub spec fn are_known(lines: [Line], parts: [Value], below: [Stage]) -> Bool {
+  every line in lines {
+    match line.component {
+      :part(at) => at < parts.size
+      :subassembly(at) => at < below.size
+    }
+  }
 }
 
 pub spec fn total_in(lines: [Line], parts: [Value], below: [Stage]) -> Int {
@@ -72,6 +83,7 @@ pub spec fn local_in(lines: [Line], parts: [Value], below: [Stage]) -> Int {
   lines.sum(line => line.quantity * local_of(line.component, parts, below))
 }
 
+// A spec function needs a value for every input, but `are_known` keeps these zeros out of a stage.
 pub spec fn total_of(component: Component, parts: [Value], below: [Stage]) -> Int {
   match component {
     :part(at) => if at < parts.size { parts[at].total.units } else { 0 }
