@@ -1,8 +1,10 @@
 // What must never happen to those who rely on a judgment, said without the rules that reach it.
 import ./amounts { Value }
 import ./bills { Assembly, Bill, Component, Part }
-import ./origin { Stage }
+import ./origin { Judgment, Stage }
 import ./rules { are_judged, are_valued, declaration_of, local_of, total_of }
+import ./sheets { Worksheet }
+import ./shown
 import ./terms { Agreement }
 
 // What one piece costs, when it's simply added up. Only the first `made` assemblies can be in it,
@@ -142,4 +144,36 @@ pub proof fn less_local_at_same_cost_never_helps(
 
 pub spec fn is_no_more_local(a: Value, b: Value) -> Bool {
   a.total == b.total and a.local <= b.local
+}
+
+// An auditor who adds up a stage's lines and its own value gets the value that it was judged on.
+pub proof fn lines_add_up(
+  agreement: Agreement,
+  bill: Bill,
+  judgment: Judgment,
+  sheet: Worksheet,
+  at: Size,
+) {
+  require are_judged(agreement, bill.assemblies, judgment.parts, judgment.stages)
+  require shown.has_stages(sheet, agreement, bill, judgment), at < sheet.stages.size
+
+  spec entry = sheet.stages[at]
+  claim entry.own_value.total.units + entry.lines.sum(line => line.value.total.units)
+    == entry.value.total.units
+  claim entry.own_value.local.units + entry.lines.sum(line => line.value.local.units)
+    == entry.value.local.units
+
+  lines = bill.assemblies[at].lines
+  below = judgment.stages[..at]
+  prove every k, line in lines {
+    entry.lines[k].value.total.units
+        == line.quantity * total_of(line.component, judgment.parts, below)
+      and entry.lines[k].value.local.units
+        == line.quantity * local_of(line.component, judgment.parts, below)
+  }
+
+  prove entry.lines.sum(line => line.value.total.units)
+    == rules.total_in(lines, judgment.parts, below)
+  prove entry.lines.sum(line => line.value.local.units)
+    == rules.local_in(lines, judgment.parts, below)
 }

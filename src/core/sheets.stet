@@ -5,6 +5,7 @@ import ./amounts { Value }
 import ./bills { Assembly, Bill, Line, Part, SupplierId }
 import ./origin { Judgment, Stage, Verdict }
 import ./rises
+import ./shown
 import ./switches { Switch }
 import ./terms { Agreement }
 
@@ -45,7 +46,10 @@ pub data SupplierChange { part: Code, supplier: SupplierId, origin: Country, cos
 
 pub fn fill_in(agreement: Agreement, bill: Bill) -> Worksheet uses nothing {
   // What's shown is what was judged, for this bill and under this agreement.
-  claim is_shown(origin.judge(agreement, bill), result)
+  spec judged = origin.judge(agreement, bill)
+  claim shown.has_verdict(result, bill, judged)
+  claim shown.has_parts(result, bill, judged)
+  claim shown.has_stages(result, agreement, bill, judged)
 
   judgment = origin.judge(agreement, bill)
   qualifies = origin.product_qualifies(judgment.stages)
@@ -63,22 +67,6 @@ pub fn fill_in(agreement: Agreement, bill: Bill) -> Worksheet uses nothing {
   }
 }
 
-spec fn is_shown(judgment: Judgment, sheet: Worksheet) -> Bool {
-  sheet.parts.size == judgment.parts.size
-    and sheet.stages.size == judgment.stages.size
-    and every at, value in judgment.parts { sheet.parts[at].value == value }
-    and every at, stage in judgment.stages {
-      entry = sheet.stages[at]
-      Stage {
-        value: entry.value,
-        threshold: entry.threshold,
-        verdict: entry.verdict,
-        carried: entry.carried,
-      } == stage
-    }
-    and sheet.qualifies == (sheet.stages.last() is some(product) and product.verdict is :qualifies)
-}
-
 fn part_entry(part: Part, value: Value) -> PartEntry {
   PartEntry {
     part: part.code,
@@ -89,6 +77,10 @@ fn part_entry(part: Part, value: Value) -> PartEntry {
 }
 
 fn stage_entry(agreement: Agreement, bill: Bill, judgment: Judgment, at: Size) -> StageEntry {
+  claim shown.is_assembly(result, agreement, bill.assemblies[at])
+  claim shown.is_stage(result, judgment.stages[at])
+  claim shown.are_lines(result.lines, bill.assemblies[at].lines, bill, judgment)
+
   assembly = bill.assemblies[at]
   Stage { value, threshold, verdict, carried } = judgment.stages[at]
   StageEntry {
@@ -106,6 +98,8 @@ fn stage_entry(agreement: Agreement, bill: Bill, judgment: Judgment, at: Size) -
 }
 
 fn line_entry(bill: Bill, judgment: Judgment, line: Line) -> LineEntry {
+  claim shown.is_line(result, line, bill, judgment)
+
   Line { component, quantity } = line
   value = origin.value_of(component, judgment.parts, judgment.stages).times(quantity)
   match component {

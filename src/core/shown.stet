@@ -1,0 +1,94 @@
+// What a worksheet has to say, as the claims on `fill_in` state it. None of this runs.
+import ./amounts { Value }
+import ./bills { Assembly, Bill, Line, Part }
+import ./origin { Judgment, Stage }
+import ./rules
+import ./sheets { LineEntry, PartEntry, StageEntry, Worksheet }
+import ./terms { Agreement }
+
+// ## The verdict
+
+// The product is the bill's last assembly, and it only has an origin if it qualifies.
+pub spec fn has_verdict(sheet: Worksheet, bill: Bill, judgment: Judgment) -> Bool {
+  product = bill.assemblies[bill.assemblies.size - 1]
+  sheet.qualifies == (judgment.stages.last() is some(stage) and stage.verdict is :qualifies)
+    and if sheet.qualifies { sheet.origin == some(product.made_in) } else { sheet.origin is none }
+}
+
+// ## Parts
+
+pub spec fn has_parts(sheet: Worksheet, bill: Bill, judgment: Judgment) -> Bool {
+  sheet.parts.size == bill.parts.size
+    and sheet.parts.size == judgment.parts.size
+    and every at, entry in sheet.parts { is_part(entry, bill.parts[at], judgment.parts[at]) }
+}
+
+pub spec fn is_part(entry: PartEntry, part: Part, value: Value) -> Bool {
+  entry.part == part.code
+    and entry.supplier == part.supplier
+    and entry.value == value
+    and if rules.declaration_of(part) is some(declared) {
+      entry.declared_origin == some(declared.origin)
+    } else {
+      entry.declared_origin is none
+    }
+}
+
+// ## Stages
+
+pub spec fn has_stages(
+  sheet: Worksheet,
+  agreement: Agreement,
+  bill: Bill,
+  judgment: Judgment,
+) -> Bool {
+  sheet.stages.size == bill.assemblies.size
+    and sheet.stages.size == judgment.stages.size
+    and every at, entry in sheet.stages {
+      is_assembly(entry, agreement, bill.assemblies[at])
+        and is_stage(entry, judgment.stages[at])
+        and are_lines(entry.lines, bill.assemblies[at].lines, bill, judgment)
+    }
+}
+
+pub spec fn is_assembly(entry: StageEntry, agreement: Agreement, assembly: Assembly) -> Bool {
+  entry.assembly == assembly.code
+    and entry.made_in == assembly.made_in
+    and entry.tariff_code == assembly.tariff_code
+    and entry.own_value.total == assembly.own_value
+    and if agreement.countries.has(assembly.made_in) {
+      entry.own_value.foreign == 0
+    } else {
+      entry.own_value.local == 0
+    }
+}
+
+// The percentage has two places, and is rounded down.
+pub spec fn is_stage(entry: StageEntry, stage: Stage) -> Bool {
+  percent = entry.local_percent.units
+  total = stage.value.total.units
+  entry.value == stage.value
+    and entry.threshold == stage.threshold
+    and entry.verdict == stage.verdict
+    and entry.carried == stage.carried
+    and percent * total <= stage.value.local.units * 100 * 100 < (percent + 1) * total
+}
+
+pub spec fn are_lines(entries: [LineEntry], lines: [Line], bill: Bill, judgment: Judgment) -> Bool {
+  entries.size == lines.size
+    and every at, entry in entries { is_line(entry, lines[at], bill, judgment) }
+}
+
+// A subassembly's line has what it carries up, which may be more local than its own value.
+pub spec fn is_line(entry: LineEntry, line: Line, bill: Bill, judgment: Judgment) -> Bool {
+  Line { component, quantity } = line
+  entry.quantity == quantity
+    and entry.value.total.units
+      == quantity * rules.total_of(component, judgment.parts, judgment.stages)
+    and entry.value.local.units
+      == quantity * rules.local_of(component, judgment.parts, judgment.stages)
+    and match component {
+      :part(at) => entry.kind is :part and bill.parts.get(at)?.code == entry.code
+      :subassembly(at) => entry.kind is :subassembly and bill.assemblies.get(at)?.code == entry.code
+    }
+}
