@@ -97,3 +97,66 @@ pub spec fn local_of(component: Component, parts: [Value], below: [Stage]) -> In
     :subassembly(at) => if at < below.size { below[at].carried.local.units } else { 0 }
   }
 }
+
+// ## Products
+
+// Whether the rules have the last of these assemblies qualify, if it's made from these parts.
+pub spec fn would_qualify(agreement: Agreement, parts: [Part], assemblies: [Assembly]) -> Bool {
+  any values: List<Value> {
+    any stages: List<Stage> {
+      are_valued(agreement, parts, values)
+        and are_judged(agreement, assemblies, values, stages)
+        and last_qualifies(stages)
+    }
+  }
+}
+
+pub spec fn last_qualifies(stages: [Stage]) -> Bool {
+  stages.size > 0 and stages[stages.size - 1].verdict is :qualifies
+}
+
+// The rules leave no choice, so any judgment that follows them settles whether a product qualifies.
+pub proof fn judgment_settles(
+  agreement: Agreement,
+  parts: [Part],
+  assemblies: [Assembly],
+  values: List<Value>,
+  stages: List<Stage>,
+) {
+  require are_valued(agreement, parts, values), are_judged(agreement, assemblies, values, stages)
+  claim would_qualify(agreement, parts, assemblies) == last_qualifies(stages)
+
+  prove every other_values: List<Value> {
+    every other: List<Stage> {
+      if are_valued(agreement, parts, other_values)
+          and are_judged(agreement, assemblies, other_values, other) {
+        last_qualifies(other) == last_qualifies(stages)
+      }
+    }
+  } by {
+    if are_valued(agreement, parts, other_values)
+        and are_judged(agreement, assemblies, other_values, other) {
+      prove other_values == values
+      stages_agree(agreement, assemblies, values, stages, other, stages.size)
+    }
+  }
+}
+
+pub proof fn stages_agree(
+  agreement: Agreement,
+  assemblies: [Assembly],
+  values: [Value],
+  stages: [Stage],
+  other: [Stage],
+  count: Int,
+) {
+  require are_judged(agreement, assemblies, values, stages), 0 <= count <= stages.size
+  require are_judged(agreement, assemblies, values, other)
+  claim other[..count] == stages[..count]
+  decreases count
+
+  if count > 0 {
+    stages_agree(agreement, assemblies, values, stages, other, count - 1)
+    prove other[count - 1] == stages[count - 1]
+  }
+}

@@ -5,6 +5,7 @@ import ./amounts { Value }
 import ./bills { Assembly, Bill, Line, Part, SupplierId }
 import ./origin { Judgment, Stage, Verdict }
 import ./rises
+import ./rules
 import ./shown
 import ./switches { Switch }
 import ./terms { Agreement }
@@ -50,8 +51,19 @@ pub fn fill_in(agreement: Agreement, bill: Bill) -> Worksheet uses nothing {
   claim shown.has_verdict(result, bill, judged)
   claim shown.has_parts(result, bill, judged)
   claim shown.has_stages(result, agreement, bill, judged)
+  claim result.qualifies == rules.would_qualify(agreement, bill.parts, bill.assemblies)
+
+  // The advice is true, and none is left out.
+  claim if result.qualifies {
+    result.supplier_changes.is_empty()
+  } else {
+    shown.are_supplier_changes(result.supplier_changes, agreement, bill)
+  }
 
   judgment = origin.judge(agreement, bill)
+  proof rules.judgment_settles(
+    agreement, bill.parts, bill.assemblies, judgment.parts, judgment.stages,
+  )
   qualifies = origin.product_qualifies(judgment.stages)
   Worksheet {
     qualifies,
@@ -125,6 +137,9 @@ fn price_rises(agreement: Agreement, bill: Bill, values: [Value]) -> List<PriceR
 }
 
 fn supplier_changes(agreement: Agreement, bill: Bill, values: [Value]) -> List<SupplierChange> {
+  proved require rules.are_valued(agreement, bill.parts, values)
+  claim shown.are_supplier_changes(result, agreement, bill)
+
   switches.that_qualify(agreement, bill, values).map(switch => supplier_change(bill, switch))
 }
 

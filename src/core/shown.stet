@@ -3,7 +3,8 @@ import ./amounts { Value }
 import ./bills { Assembly, Bill, Line, Part }
 import ./origin { Judgment, Stage }
 import ./rules
-import ./sheets { LineEntry, PartEntry, StageEntry, Worksheet }
+import ./sheets { LineEntry, PartEntry, StageEntry, SupplierChange, Worksheet }
+import ./switches { Switch }
 import ./terms { Agreement }
 
 // ## The verdict
@@ -91,4 +92,34 @@ pub spec fn is_line(entry: LineEntry, line: Line, bill: Bill, judgment: Judgment
       :part(at) => entry.kind is :part and bill.parts.get(at)?.code == entry.code
       :subassembly(at) => entry.kind is :subassembly and bill.assemblies.get(at)?.code == entry.code
     }
+}
+
+// ## Supplier changes
+
+// Each one that's shown is a declaration that would gain the status, and every such one is shown.
+pub spec fn are_supplier_changes(
+  changes: [SupplierChange],
+  agreement: Agreement,
+  bill: Bill,
+) -> Bool {
+  every change in changes {
+    any at, part in bill.parts {
+      is_offer(change, part)
+        and switches.gains(agreement, bill, Switch { part: at, supplier: change.supplier })
+    }
+  }
+    and every at, part in bill.parts {
+      every supplier, _ in part.declarations {
+        if switches.gains(agreement, bill, Switch { part: at, supplier }) {
+          any change in changes { change.supplier == supplier and is_offer(change, part) }
+        }
+      }
+    }
+}
+
+pub spec fn is_offer(change: SupplierChange, part: Part) -> Bool {
+  change.part == part.code
+    and part.declarations.get(change.supplier) is some(declared)
+    and change.origin == declared.origin
+    and change.cost == declared.cost
 }

@@ -11,13 +11,11 @@ pub data Switch { part: Size, supplier: SupplierId }
 // `values` are what the bill's parts count as today. Every declaration is tried, since a cheaper
 // foreign part can gain the status, and a dearer local one can too.
 pub fn that_qualify(agreement: Agreement, bill: Bill, values: [Value]) -> List<Switch> {
-  claim every switch in result {
-    is_offered(bill, switch) and qualifies_after(agreement, bill, values, switch)
-  }
-
+  proved require rules.are_valued(agreement, bill.parts, values)
+  claim every switch in result { is_offered(bill, switch) and gains(agreement, bill, switch) }
   claim every at, part in bill.parts {
     every supplier, _ in part.declarations {
-      if qualifies_after(agreement, bill, values, Switch { part: at, supplier }) {
+      if gains(agreement, bill, Switch { part: at, supplier }) {
         result.has(Switch { part: at, supplier })
       }
     }
@@ -45,23 +43,26 @@ fn offered(bill: Bill) -> List<Switch> {
 }
 
 fn qualifies_after(agreement: Agreement, bill: Bill, values: [Value], switch: Switch) -> Bool {
-  // It's the verdict of the rules on the same bill, with just that part's supplier changed.
   claim if rules.are_valued(agreement, bill.parts, values) {
-    any after: List<Value> {
-      any judged: List<Stage> {
-        rules.are_valued(agreement, parts_after(bill, switch), after)
-          and rules.are_judged(agreement, bill.assemblies, after, judged)
-          and result == (judged[judged.size - 1].verdict is :qualifies)
-      }
-    }
+    result == gains(agreement, bill, switch)
   }
 
   switched = Part { ..bill.parts[switch.part], supplier: switch.supplier }
   var changed = copy values
   changed[switch.part] = origin.part_value(agreement, switched)
   stages = origin.judge_stages(agreement, bill.assemblies, changed)
+  prove if rules.are_valued(agreement, bill.parts, values) {
+    gains(agreement, bill, switch) == rules.last_qualifies(stages)
+  } by {
+    rules.judgment_settles(agreement, parts_after(bill, switch), bill.assemblies, changed, stages)
+  }
 
   origin.product_qualifies(stages)
+}
+
+// Whether the rules have the same bill qualify, with just that part's supplier changed.
+pub spec fn gains(agreement: Agreement, bill: Bill, switch: Switch) -> Bool {
+  rules.would_qualify(agreement, parts_after(bill, switch), bill.assemblies)
 }
 
 spec fn parts_after(bill: Bill, switch: Switch) -> [Part] {
