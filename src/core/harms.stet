@@ -2,6 +2,7 @@
 import ./amounts { Value }
 import ./bills { Assembly, Bill, Component, Part }
 import ./origin { Judgment, Stage }
+import ./rises
 import ./rules { are_judged, are_valued, declaration_of, local_of, total_of }
 import ./sheets { Worksheet }
 import ./shown
@@ -176,4 +177,43 @@ pub proof fn lines_add_up(
     == rules.total_in(lines, judgment.parts, below)
   prove entry.lines.sum(line => line.value.local.units)
     == rules.local_in(lines, judgment.parts, below)
+}
+
+// The advice on a price comes true. If one part then really costs that much more, and nothing else
+// has changed, the new verdict is the one that was foretold.
+pub proof fn rise_comes_true(
+  agreement: Agreement,
+  bill: Bill,
+  judgment: Judgment,
+  dearer: [Part],
+  after: Judgment,
+  at: Size,
+  rise: Int,
+) {
+  require are_valued(agreement, bill.parts, judgment.parts), dearer.size == bill.parts.size
+  require every k, part in bill.parts {
+    price(dearer[k]) == price(part) + (if k == at { rise } else { 0 })
+      and is_declared_local(agreement, dearer[k]) == is_declared_local(agreement, part)
+  }
+
+  require are_valued(agreement, dearer, after.parts)
+  require are_judged(agreement, bill.assemblies, after.parts, after.stages)
+  claim rules.last_qualifies(after.stages)
+    == rises.keeps_status(agreement, bill.assemblies, judgment.parts, at, rise)
+
+  prove rises.is_raised(judgment.parts, at, rise, after.parts)
+  prove every raised: List<Value> {
+    every stages: List<Stage> {
+      if rises.is_raised(judgment.parts, at, rise, raised)
+          and are_judged(agreement, bill.assemblies, raised, stages) {
+        rules.last_qualifies(stages) == rules.last_qualifies(after.stages)
+      }
+    }
+  } by {
+    if rises.is_raised(judgment.parts, at, rise, raised)
+        and are_judged(agreement, bill.assemblies, raised, stages) {
+      prove raised == after.parts
+      rules.stages_agree(agreement, bill.assemblies, after.parts, after.stages, stages, stages.size)
+    }
+  }
 }

@@ -50,7 +50,8 @@ pub fn least_that_loses(
   require part < values.size, values[part].total <= max_cost
   require values[part].local == 0 or values[part].foreign == 0
   claim if result is some(least) {
-    not keeps_status(agreement, assemblies, values, part, least.units)
+    least >= 0
+      and not keeps_status(agreement, assemblies, values, part, least.units)
       and every less in 0..least.units { keeps_status(agreement, assemblies, values, part, less) }
       and values[part].total + least <= max_cost
   } else {

@@ -55,6 +55,12 @@ pub fn fill_in(agreement: Agreement, bill: Bill) -> Worksheet uses nothing {
 
   // The advice is true, and none is left out.
   claim if result.qualifies {
+    shown.are_price_rises(result.price_rises, agreement, bill, judged.parts)
+  } else {
+    result.price_rises.is_empty()
+  }
+
+  claim if result.qualifies {
     result.supplier_changes.is_empty()
   } else {
     shown.are_supplier_changes(result.supplier_changes, agreement, bill)
@@ -125,10 +131,20 @@ fn line_entry(bill: Bill, judgment: Judgment, line: Line) -> LineEntry {
   }
 }
 
-// The smallest rise is first.
 fn price_rises(agreement: Agreement, bill: Bill, values: [Value]) -> List<PriceRise> {
+  claim shown.are_price_rises(result, agreement, bill, values)
+
   var found = List<PriceRise>()
   for at, part in bill.parts {
+    invariant every entry in found {
+      any k in 0..at { shown.is_least_rise(entry, agreement, bill, values, k) }
+    }
+
+    invariant every k in 0..at {
+      shown.is_safe(agreement, bill, values, k)
+        or any entry in found { shown.is_least_rise(entry, agreement, bill, values, k) }
+    }
+
     rise = rises.least_that_loses(agreement, bill.assemblies, values, at) else continue
     found.push(PriceRise { part: part.code, cost: values[at].total, rise })
   }

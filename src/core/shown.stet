@@ -1,9 +1,11 @@
 // What a worksheet has to say, as the claims on `fill_in` state it. None of this runs.
+import /src/values { max_cost }
 import ./amounts { Value }
 import ./bills { Assembly, Bill, Line, Part }
 import ./origin { Judgment, Stage }
+import ./rises { keeps_status }
 import ./rules
-import ./sheets { LineEntry, PartEntry, StageEntry, SupplierChange, Worksheet }
+import ./sheets { LineEntry, PartEntry, PriceRise, StageEntry, SupplierChange, Worksheet }
 import ./switches { Switch }
 import ./terms { Agreement }
 
@@ -92,6 +94,49 @@ pub spec fn is_line(entry: LineEntry, line: Line, bill: Bill, judgment: Judgment
       :part(at) => entry.kind is :part and bill.parts.get(at)?.code == entry.code
       :subassembly(at) => entry.kind is :subassembly and bill.assemblies.get(at)?.code == entry.code
     }
+}
+
+// ## Price rises
+
+// Each one that's shown is the least that would lose the status, and the smallest is first. A part
+// is only left out if no cost that can be declared would lose it.
+pub spec fn are_price_rises(
+  entries: [PriceRise],
+  agreement: Agreement,
+  bill: Bill,
+  values: [Value],
+) -> Bool {
+  every entry in entries {
+    any at in 0..bill.parts.size { is_least_rise(entry, agreement, bill, values, at) }
+  }
+    and every at in 0..bill.parts.size {
+      is_safe(agreement, bill, values, at)
+        or any entry in entries { is_least_rise(entry, agreement, bill, values, at) }
+    }
+    and every at in 1..entries.size { entries[at - 1].rise <= entries[at].rise }
+}
+
+pub spec fn is_least_rise(
+  entry: PriceRise,
+  agreement: Agreement,
+  bill: Bill,
+  values: [Value],
+  at: Int,
+) -> Bool {
+  bill.parts.get(at)?.code == entry.part
+    and values.get(at)?.total == entry.cost
+    and entry.rise >= 0
+    and entry.cost.units + entry.rise.units <= max_cost.units
+    and not keeps_status(agreement, bill.assemblies, values, at, entry.rise.units)
+    and every less in 0..entry.rise.units {
+      keeps_status(agreement, bill.assemblies, values, at, less)
+    }
+}
+
+pub spec fn is_safe(agreement: Agreement, bill: Bill, values: [Value], at: Int) -> Bool {
+  values.get(at) is some(value) and every rise in 0..=max_cost.units - value.total.units {
+    keeps_status(agreement, bill.assemblies, values, at, rise)
+  }
 }
 
 // ## Supplier changes
