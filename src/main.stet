@@ -18,6 +18,9 @@ import ./declarations
 import ./parts
 import ./worksheets
 
+// A bill is always read in the same snapshot as an agreement.
+claim before worksheets.read_bill(_, _, _) inside db.snapshot { agreements.find returned _ }
+
 fn add_routes(edit router: http.Router<Text>) {
   accounts.add_routes(edit router)
   agreements.add_routes(edit router)

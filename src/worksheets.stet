@@ -28,6 +28,17 @@ fn show_worksheet(
   agreement: Code,
   product: Code,
 ) -> Worksheet {
+  // The reply is worked out afresh, from the agreement and the product that were asked for.
+  claim if succeeds {
+    any agreements.find(_, _, code) returned terms {
+      code == agreement and any read_bill(_, _, top) returned bill {
+        top == product and any sheets.fill_in(used_terms, used_bill) returned sheet {
+          identical(used_terms, terms) and identical(used_bill, bill) and result == sheet
+        }
+      }
+    }
+  }
+
   // One snapshot, so that a worksheet never mixes the rows from before and after a change.
   (terms, bill) = db.snapshot(tx => {
     (agreements.find(staff, edit tx, agreement), read_bill(staff, edit tx, product))
