@@ -1,7 +1,8 @@
 // These tests run the real server beside an empty database, on a simulated network and clock.
+import concurrency_check { Timing }
 import json
 import keys { FakeKeys }
-import random
+import random { Rng }
 import tasks
 import server/access_test { Customer }
 import server/db { Schema }
@@ -497,6 +498,81 @@ test "worksheets agree with the model, under each of two agreements" (seed: u64)
       model_sheets.expect_sheet(world, ids, worksheet("drawn").body)
       model_sheets.expect_sheet(other, ids, worksheet("other").body)
     }
+  })
+}
+
+// ## Reading while others write
+
+// Each Int is a position in one of the world's lists.
+type Step =
+  | read
+  | set_pact(Pact)
+  | set_part(Int, Bought)
+  | set_offer(Int, Int, Offer?)
+  | set_assembly(Int, Made)
+
+// Returns the worksheet, if the step reads one.
+fn take_step(step: Step, suppliers: [Supplier]) -> Text {
+  match step {
+    :read => return worksheet("drawn").body
+    :set_pact(pact) => enter_pact("drawn", pact)
+    :set_part(at, part) => enter_part(at, part, suppliers)
+    :set_offer(at, place, offer) => enter_offer(at, offer, suppliers[place])
+    :set_assembly(at, made) => enter_assembly(at, made)
+  }
+
+  ""
+}
+
+fn apply_step(edit world: World, step: Step) {
+  match step {
+    :read => {}
+    :set_pact(pact) => world.pact = pact
+    :set_part(at, part) => world.parts[at] = Bought { ..part, offers: world.parts[at].offers }
+    :set_offer(at, place, offer) => world.parts[at].offers[place] = offer
+    :set_assembly(at, made) => world.assemblies[at] = made
+  }
+}
+
+// One change of each kind, in any order. The product always lists the first part.
+fn draw_changes(edit rng: Rng) -> List<Step> {
+  next = model.draw(edit rng)
+  assembly = rng.below(2)
+  var steps: List<Step> = [
+    :set_pact(next.pact),
+    :set_part(0, next.parts[0]),
+    :set_offer(0, 0, next.parts[0].offers[0]),
+    :set_offer(0, 1, next.parts[0].offers[1]),
+    :set_assembly(assembly, next.assemblies[assembly]),
+  ]
+
+  rng.shuffle(edit steps)
+  steps
+}
+
+test "a worksheet that's read during changes is that of one moment" (seed: u64) {
+  set_time_limit(120s)
+  with_server(() => {
+    suppliers = List.filled_by(model.supplier_count, at => add_supplier("supplier {at}"))
+    ids = suppliers.map(supplier => supplier.id)
+    var rng = random.new(seed)
+    first = model.draw(edit rng)
+    enter_world(first, suppliers)
+
+    reads = List.filled(5, Step.read)
+    callers = [draw_changes(edit rng), draw_changes(edit rng), reads, reads]
+    calls = concurrency_check.merge(simulate(only: [], () => tasks.map(callers, steps => {
+      steps.map(step => concurrency_check.call(step, Timing {}, it => take_step(it, suppliers)))
+    })))
+
+    // Some order of the calls explains every worksheet, and none misses a change that was answered.
+    expect calls.all(call => call.result is not none)
+    unexplained = concurrency_check.find_violation(first, calls, (edit world, call) => {
+      apply_step(edit world, call.request)
+      call.request is not :read or model_sheets.is_sheet_of(world, ids, call.result else "")
+    })
+
+    expect unexplained is none
   })
 }
 

@@ -47,6 +47,15 @@ pub fn expect_sheet(world: World, ids: [Int], body: Str) {
     == changes(world, ids)
 }
 
+// Whether the worksheet has this world's parts and stages, from which the rest follows.
+pub fn is_sheet_of(world: World, ids: [Int], body: Str) -> Bool {
+  seen = json.decode<Sheet>(body)
+  seen_stages = seen.stages.map(entry => Stage { ..entry, lines: in_order(entry.lines) })
+  stages = used_assemblies(world).map(at => stage(world, at))
+  seen.parts.sorted_by(entry => entry.part) == parts(world, ids)
+    and seen_stages.sorted_by(entry => entry.assembly) == stages.sorted_by(entry => entry.assembly)
+}
+
 fn shares(sum: Sum, quantity: Int = 1) -> Shares {
   Shares {
     total: Tiny.units((sum.local + sum.foreign) * quantity),
