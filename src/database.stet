@@ -1,8 +1,20 @@
 // The tables.
 import server/db
+import server/db_rules
 import server/idempotency_sql
 
 pub type Migrations {}
+
+// A line's assembly is neither its component, nor anything that goes into that. Migrations use
+// this, so it can't be edited.
+const closes_no_circle: Literal = """
+  not exists (
+    with recursive below (code) as (
+      select new.component
+      union
+      select line.component from subassembly_line line join below on line.assembly = below.code)
+    select from below where below.code = new.assembly)
+  """
 
 // At startup the server runs any of these that it hasn't run before. To change a table, add a step
 // at the end, and never edit one that has run.
@@ -87,5 +99,7 @@ pub Migrations is db.Schema {
         create index on subassembly_line (component)
         """,
     ),
+    db_rules.on_insert("new_line_closes_no_circle", "subassembly_line", closes_no_circle),
+    db_rules.on_update("changed_line_closes_no_circle", "subassembly_line", closes_no_circle),
   ]
 }

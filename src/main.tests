@@ -3,6 +3,7 @@ import concurrency_check { Timing }
 import json
 import keys { FakeKeys }
 import random { Rng }
+import sql
 import tasks
 import server/access_test { Customer }
 import server/db { Schema }
@@ -277,6 +278,29 @@ test "staff who act at the same time can't close a circle between them" {
     })
 
     expect statuses.sorted() == [204, 204, 409]
+  })
+}
+
+// Sends a statement straight to the database, as a route that forgot its check would.
+fn is_saved(statement: sql.Statement) -> Bool {
+  with db.Pool = db.new_pool(), db.Db = test_db.of_scene() {
+    db.transaction(tx => tx.execute(statement)) catch _ { return false }
+  }
+
+  true
+}
+
+test "the database itself refuses a circle" {
+  with_server(() => {
+    put_part("die", 300, [])
+    expect put_assembly("stack", 0, `{"die":1}`, `{}`) == 204
+    expect put_assembly("package", 0, `{}`, `{"stack":1}`) == 204
+    expect put_assembly("card", 0, `{}`, `{"package":1}`) == 204
+
+    expect not is_saved("insert into subassembly_line values ('stack', 'stack', 1)")
+    expect not is_saved("insert into subassembly_line values ('stack', 'card', 1)")
+    expect not is_saved("update subassembly_line set component = 'card' where component = 'stack'")
+    expect is_saved("insert into subassembly_line values ('card', 'stack', 1)")
   })
 }
 
