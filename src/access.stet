@@ -90,6 +90,15 @@ pub fn sources(staff: Staff<Text>) -> sql.Writable<Sources, sql.Everyone> {
 }
 
 pub fn own_sources(caller: SignedIn<Text>) -> sql.Writable<Sources> {
+  // They're the rows that the library holds to be this caller's.
+  claim if succeeds {
+    any SignedIn<Text>.owner(who) returned owner {
+      who.id == caller.id and any tables.OfMember.writable<Sources>(member, _) returned rows {
+        identical(member, owner) and identical(result, rows)
+      }
+    }
+  }
+
   Sources.writable(caller.owner())
 }
 

@@ -22,6 +22,15 @@ import ./worksheets
 claim before worksheets.read_bill(_, _, _) inside db.snapshot { agreements.find returned _ }
 
 fn add_routes(edit router: http.Router<Text>) {
+  // A supplier can only call the routes for its declarations, and the health check.
+  claim before http.Router.adds(_, route, _) {
+    route.entry is :staff
+      or route.text == "GET /declarations"
+      or route.text == "PUT /declarations/:part"
+      or route.text == "DELETE /declarations/:part"
+      or route.text == "GET /healthz"
+  }
+
   accounts.add_routes(edit router)
   agreements.add_routes(edit router)
   parts.add_routes(edit router)
