@@ -7,8 +7,10 @@ import sql
 import tasks
 import server/access_test { Customer }
 import server/db { Schema }
+import server/request_search
 import server/scenarios { TestClient, anonymous, as_user }
 import server/test_db
+import server/two_worlds
 import ./model { Bought, Made, Offer, Pact, World }
 import ./model_sheets { Tiny }
 
@@ -181,6 +183,8 @@ test "a supplier sees and changes only its own declarations" {
     expect kofu.client.put("/declarations/shell", `{"origin":"JP","cost":4}`).status() == 404
     expect kofu.client.delete("/declarations/shell").status() == 404
     expect kofu.client.get("/parts/die").status() == 403
+    expect admin().put("/declarations/die", `{"origin":"CN","cost":4}`).status() == 404
+    expect admin().delete("/declarations/die").status() == 404
 
     expect kofu.client.get("/declarations").json_at("items")
       == `[{"part":"die","name":"A part","origin":"JP","cost":310.5000}]`
@@ -607,6 +611,17 @@ test "each route keeps suppliers apart, and out of what's for staff" {
   access_test.run(with_server, set_up_supplier, read_rows: test_db.rows)
 }
 
+// Each seed takes 10 s. For a longer search, take a `request_search.Seed` as the test's parameter.
+test "no request panics, or breaks a rule of the database" {
+  set_time_limit(5m)
+  request_search.run(with_server, each(0, 1), set_up_with_staff, requests: 100)
+}
+
+// The search only sends requests as a customer's own people.
+fn set_up_with_staff(name: Str) -> Customer {
+  Customer { people: [admin()] + set_up_supplier(name).people }
+}
+
 fn set_up_supplier(name: Str) -> Customer {
   supplier = add_supplier(name)
   for part in ["{name}-die", "{name}-shell"] {
@@ -639,4 +654,39 @@ fn set_up_supplier(name: Str) -> Customer {
     ],
     never_sees: [([supplier.client], "select estimated_cost::text from part")],
   }
+}
+
+// ## What a supplier can't find out
+
+type Secret = rival_declaration | estimate | current_supplier | rival_approved | rival_part
+
+test "no reply to a supplier depends on a rival, an estimate or who is current" {
+  set_time_limit(5m)
+  secret = each(Secret.all)
+  two_worlds.run(with_server, worlds => {
+    (kofu, rival) = (add_supplier("kofu"), add_supplier("hsinchu"))
+    put_part("die", 300, [kofu.id, rival.id])
+    kofu.declare("die", "JP", "310")
+
+    _ = worlds.secretly(owner: admin(), outsiders: [kofu.client, anonymous()], () => match secret {
+      :rival_declaration => rival.client.put("/declarations/die", `{"origin":"TW","cost":280}`)
+      :estimate => admin().put("/parts/die", part_json(200, [kofu.id, rival.id]))
+      :current_supplier => admin().put("/parts/die", part_json(300, [rival.id, kofu.id]))
+      :rival_approved => admin().put("/parts/die", part_json(300, [kofu.id]))
+      :rival_part => admin().put("/parts/shell", part_json(5, [rival.id]))
+    })
+
+    // These costs are on each side of the rival's, and of each estimate.
+    for part in ["die", "shell"] {
+      for cost in [1, 250, 280, 290, 400] {
+        _ = kofu.client.put("/declarations/{part}", "\{\"origin\":\"TW\",\"cost\":{cost}}")
+      }
+    }
+
+    for client in [kofu.client, anonymous()] {
+      _ = client.put("/assemblies/card", assembly_json(5, `{"die":1,"shell":1}`, `{}`))
+    }
+
+    worlds.also_get(["/declarations?limit=1"])
+  })
 }
