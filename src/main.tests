@@ -79,6 +79,16 @@ test "only staff hand out tokens, and a new token ends the last one" {
   })
 }
 
+test "staff can add other staff, and a supplier can't" {
+  with_server(() => {
+    body = `{"name":"aiko","role":"staff"}`
+    expect add_supplier("kofu").client.post("/accounts", body).status() == 403
+    id = admin().post("/accounts", body).int_at("id")
+    aiko = with_token("aiko", admin().post("/accounts/{id}/token", "").text_at("token"))
+    expect aiko.put("/agreements/rcep", rcep).status() == 204
+  })
+}
+
 test "only staff enter an agreement, and its terms have to make sense" {
   with_server(() => {
     expect anonymous().put("/agreements/rcep", rcep).status() == 401
@@ -167,6 +177,14 @@ test "a part costs something, and is bought from an approved supplier" {
     }
 
     expect admin().get("/parts/die").status() == 404
+  })
+}
+
+test "a part has at most 20 approved suppliers" {
+  with_server(() => {
+    ids = List.filled_by(21, at => add_supplier("supplier {at}").id)
+    put_part("die", 300, ids[..20])
+    expect admin().put("/parts/die", part_json(300, ids)).status() == 400
   })
 }
 
