@@ -172,11 +172,6 @@ pub proof fn lines_add_up(
       and entry.lines[k].value.local.units
         == line.quantity * local_of(line.component, judgment.parts, below)
   }
-
-  prove entry.lines.sum(line => line.value.total.units)
-    == rules.total_in(lines, judgment.parts, below)
-  prove entry.lines.sum(line => line.value.local.units)
-    == rules.local_in(lines, judgment.parts, below)
 }
 
 // The advice on a price comes true. If one part then really costs that much more, and nothing else
@@ -201,7 +196,6 @@ pub proof fn rise_comes_true(
   claim rules.last_qualifies(after.stages)
     == rises.keeps_status(agreement, bill.assemblies, judgment.parts, at, rise)
 
-  prove rises.is_raised(judgment.parts, at, rise, after.parts)
   prove every raised: List<Value> {
     every stages: List<Stage> {
       if rises.is_raised(judgment.parts, at, rise, raised)

@@ -122,8 +122,6 @@ fn next_change(stages: [Stage], growth: [Stage], most: Int) -> Int? {
 
   var least = i128(most) + 1
   for at, stage in stages {
-    invariant 1 <= least <= most + 1
-
     if rise_that_changes(stage, growth[at]) is some(rise) { least = min(least, rise) }
   }
 

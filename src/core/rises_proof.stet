@@ -155,6 +155,8 @@ proof fn verdicts_last(
     dearer,
     after[..at],
   )
+
+  // So the margin grows in proportion too, which is what `holds_after` tests.
   prove exact_margin(after[at].value, stages[at])
     == exact_margin(stages[at].value, stages[at])
       + rise * exact_margin(growth[at].value, stages[at])

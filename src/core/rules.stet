@@ -142,6 +142,7 @@ pub proof fn judgment_settles(
   }
 }
 
+// Two judgments of the same values are the same, stage by stage.
 pub proof fn stages_agree(
   agreement: Agreement,
   assemblies: [Assembly],
@@ -157,6 +158,5 @@ pub proof fn stages_agree(
 
   if count > 0 {
     stages_agree(agreement, assemblies, values, stages, other, count - 1)
-    prove other[count - 1] == stages[count - 1]
   }
 }
