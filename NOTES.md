@@ -26,8 +26,10 @@
 4. A verdict under one agreement is never reused under another.
 5. A subassembly counts as wholly local only if it qualifies, and the agreement says that it may.
 6. The advice is true: the price rise shown loses the status and no smaller one does, and the
-   supplier changes shown are exactly those that gain it.
+   supplier changes shown are exactly those, among the declarations, that gain it.
 7. A supplier sees and changes only its own declarations.
+8. No assembly goes into itself, and each is judged after all that go into it.
+9. A worksheet is that of one moment, and never mixes rows from before and after a change.
 
 ## Other rules
 - Amounts are in yen, with up to 4 decimal places, and a threshold is a percentage with up to 2. A

@@ -52,27 +52,51 @@ shell 62.5001 more.
 A list has up to 100 `items`. Pass its `next` as `?after=` for the rest.
 
 ## What's proved
-These hold for every bill and agreement, once they've been read from the database.
+These hold for every bill and agreement once they've been read from the database, and for every
+worksheet that's returned. They don't say that one is returned.
 - A part that its current supplier hasn't declared counts as foreign in each assembly that lists it.
 - Local and foreign value add up exactly to the total, and a stage's total is what it costs,
   whatever the verdicts below it.
-- A stage qualifies exactly when it's made in one of the agreement's countries, and its unrounded
-  local share reaches the most specific threshold.
+- A stage is judged after all that goes into it. It qualifies exactly when it's made in one of the
+  agreement's countries, and its unrounded local share reaches the most specific threshold.
 - A subassembly's foreign value becomes local only if it qualifies and the agreement rolls up.
   Without roll-up, no stage has more local value than was declared or added in those countries.
 - Counting a part as foreign at the same cost never makes a stage qualify. Withdrawing a
   declaration can, since the part's cost then becomes its estimate (NOTES.md, question 3).
-- The values and verdicts of a worksheet's parts and stages follow from its own bill and agreement.
-- The price rise that's found for a part loses the status, and no smaller one does. If none is
-  found, no cost that can be declared loses it.
-- The supplier changes that are found are exactly those, among the declarations, after which the
-  product qualifies.
+- Putting the assemblies in order leaves the product last, and changes none of their lines.
+- A worksheet shows each part, stage and line as it was judged, and a stage's lines and own value
+  add up to its value. The origin is where the product is made, and is null unless it qualifies.
+- A product that qualifies is shown its price rises, with the smallest first. Each would lose the
+  status, and no smaller rise in that part would. A part is only left out if no higher cost that
+  can be declared would lose it.
+- A product that doesn't qualify is shown exactly the changes, among the declarations, after which
+  it would. Each has its supplier's declared origin and cost.
+
+These are about the server.
+- Each worksheet is worked out afresh, from what that request read for the agreement and the product
+  in its path. A bill is only read in a snapshot that has read an agreement.
+- Every route is for staff, but for the three under `/declarations` and `/healthz`.
+- A supplier's sources are asked for in its own name. The compiler checks that statements take their
+  tables from src/access.stet, where only those and the parts' names can be had without being staff.
+
+No proof covers which rows a statement reads or writes, how they're gathered into parts and
+assemblies, who a token belongs to, or the JSON that's sent.
+
+## What's checked at run time
+- That no assembly goes into itself. The route refuses a circle, and so does the database, at the
+  commit of any line that's added or changed.
+- That a bill has the deepest first. Its type tests that whenever one is made, so a wrong order
+  would fail the request and give no verdict.
+- That no amount overflows. One that did would fail the request too.
 
 ## What's only tested
-- Reading the right rows, putting the assemblies in order, and copying the lines, the origin and
-  the advice into the reply. Generated bills are sent over HTTP and compared with a plain model.
-- That requests under different agreements, or after a change, share no verdict. None is stored.
-- That suppliers are kept apart, and out of the routes for staff.
-- That no assembly goes into itself, even when staff act at the same time.
-- That the largest bill is answered, which takes about 4 seconds, and that the largest amounts fit.
-  Arithmetic is checked for overflow at run time.
+- Reading the right rows, finding an order for the assemblies, repeating no advice, and writing the
+  JSON. Generated bills are sent over HTTP, and every field of their worksheets is compared with a
+  plain model, under pairs of agreements with different countries and terms.
+- That a worksheet which is read while its bill, declarations and agreement are changing is that of
+  one moment, and misses no change that had been answered.
+- That a supplier changes only its own declarations, and that no reply to it depends on a rival's
+  declarations or approvals, on an estimate, or on who is the current supplier.
+- That staff who act at the same time can't close a circle between them.
+- That the largest amounts fit, and that a bill at every size limit is answered. The one that's
+  tried takes about 4 seconds, but a contrived one could reach a request's limit of 30.

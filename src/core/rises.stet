@@ -40,7 +40,7 @@ pub spec fn is_raised(values: [Value], part: Int, rise: Int, raised: [Value]) ->
 }
 
 // `values` are what the bill's parts count as today. It's none if the product would keep its status
-// at every cost that can be declared.
+// at every higher cost that can be declared.
 pub fn least_that_loses(
   agreement: Agreement,
   assemblies: [Assembly],

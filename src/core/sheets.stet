@@ -53,7 +53,7 @@ pub fn fill_in(agreement: Agreement, bill: Bill) -> Worksheet uses nothing {
   claim shown.has_stages(result, agreement, bill, judged)
   claim result.qualifies == rules.would_qualify(agreement, bill.parts, bill.assemblies)
 
-  // The advice is true, and none is left out.
+  // The advice is true, and none is left out. That none is repeated is only tested.
   claim if result.qualifies {
     shown.are_price_rises(result.price_rises, agreement, bill, judged.parts)
   } else {

@@ -99,7 +99,7 @@ pub spec fn is_line(entry: LineEntry, line: Line, bill: Bill, judgment: Judgment
 // ## Price rises
 
 // Each one that's shown is the least that would lose the status, and the smallest is first. A part
-// is only left out if no cost that can be declared would lose it.
+// is only left out if no higher cost that can be declared would lose it.
 pub spec fn are_price_rises(
   entries: [PriceRise],
   agreement: Agreement,
