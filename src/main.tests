@@ -8,7 +8,7 @@ import tasks
 import server/access_test { Customer }
 import server/db { Schema }
 import server/request_search
-import server/scenarios { TestClient, anonymous, as_user }
+import server/scenarios { TestClient, anonymous, as_user, wait }
 import server/test_db
 import server/two_worlds
 import ./model { Bought, Made, Offer, Pact, World }
@@ -32,11 +32,19 @@ fn admin() -> TestClient { with_token("admin", admin_token) }
 
 data Supplier { id: Int, client: TestClient }
 
+fn add_account(name: Str, role: Str) -> Int {
+  admin()
+    .post("/accounts", json.object().text("name", name).text("role", role).finish())
+    .int_at("id")
+}
+
+fn with_new_token(name: Str, id: Int) -> TestClient {
+  with_token(name, admin().post("/accounts/{id}/token", "").text_at("token"))
+}
+
 fn add_supplier(name: Str) -> Supplier {
-  body = json.object().text("name", name).text("role", "supplier").finish()
-  id = admin().post("/accounts", body).int_at("id")
-  token = admin().post("/accounts/{id}/token", "").text_at("token")
-  Supplier { id, client: with_token(name, token) }
+  id = add_account(name, "supplier")
+  Supplier { id, client: with_new_token(name, id) }
 }
 
 // The first of the suppliers is the current one.
@@ -76,6 +84,31 @@ test "only staff hand out tokens, and a new token ends the last one" {
     expect kofu.client.post("/accounts/{kofu.id}/token", "").status() == 403
     expect admin().post("/accounts/{kofu.id}/token", "").status() == 201
     expect kofu.client.post("/accounts/{kofu.id}/token", "").status() == 401
+  })
+}
+
+// Replaces an account's token while a request is still sending its body. Returns that request's
+// status, and a client with the new token.
+fn end_token_during(id: Int, client: TestClient, request: (Str, Str, Str)) -> (Int, TestClient) {
+  (method, path, body) = request
+  (successor, status) = tasks.all(
+    () => {
+      wait(200ms)
+      with_new_token("successor", id)
+    },
+    () => client.with_slow_body(1s).call(method, path, body).status(),
+  )
+
+  (status, successor)
+}
+
+test "a token that has just been ended can't get itself a new one" {
+  with_server(() => {
+    id = add_account("aiko", "staff")
+    stolen = with_new_token("thief", id)
+    (status, aiko) = end_token_during(id, stolen, ("POST", "/accounts/{id}/token", `{}`))
+    expect status == 401
+    expect aiko.get("/accounts").status() == 200
   })
 }
 
