@@ -9,3 +9,6 @@ limits src/main.stet
   // and an opt-out could reach another supplier's without a Staff.
   only src/access may use server/tables
   nobody may use db.unchecked, other opt-outs
+
+  // The library only looks a token up as a request begins. The callers in src/access look again.
+  only src/access may use http.SignedIn.admit, http.Staff.admit, http.MaybeStaff.admit

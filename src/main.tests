@@ -707,6 +707,47 @@ fn set_up_supplier(name: Str) -> Customer {
   }
 }
 
+// ## Tokens that end
+
+// One request that works for each route that writes, once there's a card and a spare part.
+const staff_writes: List<(Str, Str, Str)> = [
+  ("POST", "/accounts", `{"name":"mole","role":"staff"}`),
+  ("POST", "/accounts/2/token", `{}`),
+  ("PUT", "/agreements/traced", rcep),
+  ("DELETE", "/agreements/traced", `{}`),
+  ("PUT", "/parts/die", `{"name":"A part","estimated_cost":1,"approved_suppliers":[]}`),
+  ("DELETE", "/parts/spare", `{}`),
+  ("PUT", "/assemblies/card", assembly_json(1, `{"die":1}`, `{}`)),
+  ("DELETE", "/assemblies/card", `{}`),
+]
+
+const supplier_writes: List<(Str, Str, Str)> = [
+  ("PUT", "/declarations/die", `{"origin":"KR","cost":1}`),
+  ("DELETE", "/declarations/die", `{}`),
+]
+
+test "no route serves a request whose token ended while it was being sent" {
+  with_server(() => {
+    (kofu, _) = enter_card()
+    put_part("spare", 1, [])
+    for (id, requests) in [
+      (kofu.id, supplier_writes + [("GET", "/declarations", `{}`)]),
+      (
+        add_account("aiko", "staff"),
+        [("GET", "/agreements/rcep/worksheets/card", `{}`)] + staff_writes,
+      ),
+    ] {
+      for (method, path, body) in requests {
+        (status, successor) = end_token_during(id, with_new_token("old", id), (method, path, body))
+        expect status == 401
+
+        // A token that's still good isn't refused for being slow.
+        expect successor.with_slow_body(1s).call(method, path, body).status() is 200 | 201 | 204
+      }
+    }
+  })
+}
+
 // ## What a supplier can't find out
 
 type Secret = rival_declaration | estimate | current_supplier | rival_approved | rival_part
