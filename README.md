@@ -87,6 +87,8 @@ assemblies, who a token belongs to, or the JSON that's sent.
   commit of any line that's added or changed.
 - That a bill has the deepest first. Its type tests that whenever one is made, so a wrong order
   would fail the request and give no verdict.
+- That a stored token hasn't been replaced while its request was arriving. It's looked up again in
+  each write's own transaction, and the compiler checks that no route skips that.
 - That no amount overflows. One that did would fail the request too.
 
 ## What's only tested

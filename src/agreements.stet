@@ -3,13 +3,13 @@ import error
 import json { Json }
 import sql { Row }
 import server/db { Tx }
-import server/http { Staff }
+import server/http
 import server/verbs { Verbs }
-import ./access
+import ./access { Staff }
 import ./core/terms { Agreement }
 import ./values { Code, Country, Listed, Name, Paging, TariffPrefix, Threshold }
 
-pub fn add_routes(edit router: http.Router<Text>) {
+pub fn add_routes(edit router: http.Router<access.Bearer>) {
   router.query("GET /agreements", list_agreements)
   router.query("GET /agreements/:code", find_terms)
   router.change("PUT /agreements/:code", put_agreement)
@@ -29,11 +29,11 @@ data Terms is Json {
 data AgreementRow is Row { name: Name, countries: Countries, threshold: Threshold, rolls_up: Bool }
 data TariffRow is Row { agreement: Code, prefix: TariffPrefix, threshold: Threshold }
 
-fn list_agreements(staff: Staff<Text>, edit tx: Tx, paging: Paging) -> db.Page<Listed> {
+fn list_agreements(staff: Staff, edit tx: Tx, paging: Paging) -> db.Page<Listed> {
   tx.page<Listed>(access.agreements(staff), "code", paging.page())
 }
 
-fn find_terms(staff: Staff<Text>, edit tx: Tx, code: Code) -> Terms {
+fn find_terms(staff: Staff, edit tx: Tx, code: Code) -> Terms {
   AgreementRow { name, countries, threshold, rolls_up } = error.found(
     tx.one<AgreementRow>("select * from {access.agreements(staff)} where code = {code}")
   )
@@ -46,12 +46,12 @@ fn find_terms(staff: Staff<Text>, edit tx: Tx, code: Code) -> Terms {
   Terms { name, countries, threshold, tariff_thresholds, rolls_up }
 }
 
-pub fn find(staff: Staff<Text>, edit tx: Tx, code: Code) -> Agreement {
+pub fn find(staff: Staff, edit tx: Tx, code: Code) -> Agreement {
   Terms { countries, threshold, tariff_thresholds, rolls_up, .. } = find_terms(staff, edit tx, code)
   Agreement { countries: Set.of(countries), threshold, tariff_thresholds, rolls_up }
 }
 
-fn put_agreement(staff: Staff<Text>, edit tx: Tx, code: Code, entered: Terms) {
+fn put_agreement(staff: Staff, edit tx: Tx, code: Code, entered: Terms) {
   tx.execute("""
     insert into {access.agreements(staff)} (code, name, countries, threshold, rolls_up)
     values ({code}, {entered.name}, {entered.countries}::text[], {entered.threshold}, {entered.rolls_up})
@@ -69,6 +69,6 @@ fn put_agreement(staff: Staff<Text>, edit tx: Tx, code: Code, entered: Terms) {
   }))
 }
 
-fn delete_agreement(staff: Staff<Text>, edit tx: Tx, code: Code) {
+fn delete_agreement(staff: Staff, edit tx: Tx, code: Code) {
   tx.must_change("delete from {access.agreements(staff)} where code = {code}")
 }

@@ -3,12 +3,12 @@ import error
 import json { Json }
 import sql { Row }
 import server/db { Tx }
-import server/http { Staff }
+import server/http
 import server/verbs { Verbs }
-import ./access
+import ./access { Staff }
 import ./values { Code, Country, Listed, Name, OwnValue, Paging, Quantity, TariffCode }
 
-pub fn add_routes(edit router: http.Router<Text>) {
+pub fn add_routes(edit router: http.Router<access.Bearer>) {
   router.query("GET /assemblies", list_assemblies)
   router.query("GET /assemblies/:code", show_assembly)
   router.change("PUT /assemblies/:code", put_assembly)
@@ -33,11 +33,11 @@ data AssemblyRow is Row {
 
 data LineRow is Row { assembly: Code, component: Code, quantity: Quantity }
 
-fn list_assemblies(staff: Staff<Text>, edit tx: Tx, paging: Paging) -> db.Page<Listed> {
+fn list_assemblies(staff: Staff, edit tx: Tx, paging: Paging) -> db.Page<Listed> {
   tx.page<Listed>(access.assemblies(staff), "code", paging.page())
 }
 
-fn show_assembly(staff: Staff<Text>, edit tx: Tx, code: Code) -> Recipe {
+fn show_assembly(staff: Staff, edit tx: Tx, code: Code) -> Recipe {
   AssemblyRow { name, made_in, tariff_code, own_value } =
     error.found(tx.one<AssemblyRow>("select * from {access.assemblies(staff)} where code = {code}"))
   parts = quantities(
@@ -57,7 +57,7 @@ fn quantities(lines: [LineRow]) -> Map<Code, Quantity> {
   Map.of(lines, line => (line.component, line.quantity))
 }
 
-fn put_assembly(staff: Staff<Text>, edit tx: Tx, code: Code, recipe: Recipe) {
+fn put_assembly(staff: Staff, edit tx: Tx, code: Code, recipe: Recipe) {
   check_components(staff, edit tx, code, recipe)
   tx.execute("""
     insert into {access.assemblies(staff)} (code, name, made_in, tariff_code, own_value)
@@ -77,7 +77,7 @@ fn line_rows(assembly: Code, lines: Map<Code, Quantity>) -> List<LineRow> {
   lines.map((component, quantity) => LineRow { assembly, component, quantity })
 }
 
-fn check_components(staff: Staff<Text>, edit tx: Tx, code: Code, recipe: Recipe) {
+fn check_components(staff: Staff, edit tx: Tx, code: Code, recipe: Recipe) {
   parts = recipe.parts.keys()
   subassemblies = recipe.subassemblies.keys()
   if parts.is_empty() and subassemblies.is_empty() {
@@ -106,7 +106,7 @@ fn check_known(field: Str, wanted: [Code], found: [Code]) {
 }
 
 // These assemblies, and all that go into them at any depth.
-pub fn with_all_below(staff: Staff<Text>, edit tx: Tx, codes: [Code]) -> List<Code> {
+pub fn with_all_below(staff: Staff, edit tx: Tx, codes: [Code]) -> List<Code> {
   tx.all<Code>("""
     with recursive reached (code) as (
       select unnest({codes}::text[])
@@ -116,7 +116,7 @@ pub fn with_all_below(staff: Staff<Text>, edit tx: Tx, codes: [Code]) -> List<Co
     """)
 }
 
-fn delete_assembly(staff: Staff<Text>, edit tx: Tx, code: Code) {
+fn delete_assembly(staff: Staff, edit tx: Tx, code: Code) {
   user = tx.one<Code>(
     "select assembly from {access.subassembly_lines(staff)} where component = {code} limit 1"
   )

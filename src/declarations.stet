@@ -2,13 +2,13 @@
 import json { Json }
 import sql { Row }
 import server/db { Tx }
-import server/http { SignedIn }
+import server/http
 import server/verbs { Verbs }
-import ./access
+import ./access { Caller }
 import ./core/bills { Declaration }
 import ./values { Code, Cost, Country, Name, Paging }
 
-pub fn add_routes(edit router: http.Router<Text>) {
+pub fn add_routes(edit router: http.Router<access.Bearer>) {
   router.query("GET /declarations", list_declarations)
   router.change("PUT /declarations/:part", declare)
   router.change("DELETE /declarations/:part", withdraw)
@@ -18,7 +18,7 @@ pub fn add_routes(edit router: http.Router<Text>) {
 data Supplied is Row { part: Code, name: Name, origin: Country?, cost: Cost? }
 Supplied is Json { writes_null = true }
 
-fn list_declarations(caller: SignedIn<Text>, edit tx: Tx, paging: Paging) -> db.Page<Supplied> {
+fn list_declarations(caller: Caller, edit tx: Tx, paging: Paging) -> db.Page<Supplied> {
   rows: sql.Rows<Supplied> = """
     select source.part, part.name, source.origin, source.cost
     from {access.own_sources(caller)} join {access.part_names()} on part.code = source.part
@@ -27,14 +27,14 @@ fn list_declarations(caller: SignedIn<Text>, edit tx: Tx, paging: Paging) -> db.
 }
 
 // A part that the caller isn't approved for gets 404, just like one that doesn't exist.
-fn declare(caller: SignedIn<Text>, edit tx: Tx, part: Code, declared: Declaration) {
+fn declare(caller: Caller, edit tx: Tx, part: Code, declared: Declaration) {
   tx.must_change("""
     update {access.own_sources(caller)} set origin = {declared.origin}, cost = {declared.cost}
     where part = {part}
     """)
 }
 
-fn withdraw(caller: SignedIn<Text>, edit tx: Tx, part: Code) {
+fn withdraw(caller: Caller, edit tx: Tx, part: Code) {
   tx.must_change(
     "update {access.own_sources(caller)} set origin = null, cost = null where part = {part}"
   )

@@ -21,7 +21,7 @@ import ./worksheets
 // A bill is always read in the same snapshot as an agreement.
 claim before worksheets.read_bill(_, _, _) inside db.snapshot { agreements.find returned _ }
 
-fn add_routes(edit router: http.Router<Text>) {
+fn add_routes(edit router: http.Router<access.Bearer>) {
   // A supplier can only call the routes for its declarations, and the health check.
   claim before http.Router.adds(_, route, _) {
     route.entry is :staff

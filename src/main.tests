@@ -112,6 +112,21 @@ test "a token that has just been ended can't get itself a new one" {
   })
 }
 
+test "a thief who races to renew a token never ends up with the one that works" {
+  with_server(() => {
+    id = add_account("aiko", "staff")
+    stolen = with_new_token("thief", id)
+    (aiko, renewal) = simulate(only: [], () => {
+      tasks.all(() => with_new_token("aiko", id), () => stolen.post("/accounts/{id}/token", ""))
+    })
+
+    expect aiko.get("/accounts").status() == 200
+    if renewal.status() != 401 {
+      expect with_token("thief", renewal.text_at("token")).get("/accounts").status() == 401
+    }
+  })
+}
+
 test "staff can add other staff, and a supplier can't" {
   with_server(() => {
     body = `{"name":"aiko","role":"staff"}`

@@ -3,20 +3,20 @@ import error
 import json { Json }
 import sql { Row }
 import server/db { Tx }
-import server/http { Staff }
+import server/http
 import server/verbs { Verbs }
-import ./access
+import ./access { Staff }
 import ./core/bills { SupplierId }
 import ./values { Code, Cost, Country, Listed, Name, Paging }
 
-pub fn add_routes(edit router: http.Router<Text>) {
+pub fn add_routes(edit router: http.Router<access.Bearer>) {
   router.query("GET /parts", list_parts)
   router.query("GET /parts/:code", show_part)
   router.change("PUT /parts/:code", put_part)
   router.change("DELETE /parts/:code", delete_part)
 }
 
-fn list_parts(staff: Staff<Text>, edit tx: Tx, paging: Paging) -> db.Page<Listed> {
+fn list_parts(staff: Staff, edit tx: Tx, paging: Paging) -> db.Page<Listed> {
   tx.page<Listed>(access.parts(staff), "code", paging.page())
 }
 
@@ -27,7 +27,7 @@ Source is Json { writes_null = true }
 
 data PartView is Json { name: Name, estimated_cost: Cost, sources: List<Source> }
 
-fn show_part(staff: Staff<Text>, edit tx: Tx, code: Code) -> PartView {
+fn show_part(staff: Staff, edit tx: Tx, code: Code) -> PartView {
   PartRow { name, estimated_cost } =
     error.found(tx.one<PartRow>("select * from {access.parts(staff)} where code = {code}"))
   sources =
@@ -45,7 +45,7 @@ data NewPart is Json {
 }
 
 // A supplier that stays approved keeps its declaration, and one that doesn't loses it.
-fn put_part(staff: Staff<Text>, edit tx: Tx, code: Code, part: NewPart) {
+fn put_part(staff: Staff, edit tx: Tx, code: Code, part: NewPart) {
   approved = part.approved_suppliers
   if part.supplier is some(supplier) and not approved.has(supplier) {
     fail error.new(422, "The supplier has to be an approved one.", code: "not_approved")
@@ -79,7 +79,7 @@ fn put_part(staff: Staff<Text>, edit tx: Tx, code: Code, part: NewPart) {
   )
 }
 
-fn delete_part(staff: Staff<Text>, edit tx: Tx, code: Code) {
+fn delete_part(staff: Staff, edit tx: Tx, code: Code) {
   user =
     tx.one<Code>("select assembly from {access.part_lines(staff)} where component = {code} limit 1")
 

@@ -3,9 +3,9 @@
 import error
 import sql { Row }
 import server/db { Tx }
-import server/http { Staff }
+import server/http
 import server/verbs { Verbs }
-import ./access
+import ./access { Staff }
 import ./agreements
 import ./assemblies
 import ./core/bills { Bill, Declaration, Part, SupplierId }
@@ -13,7 +13,7 @@ import ./core/layout { Draft }
 import ./core/sheets { Worksheet }
 import ./values { Code, Cost, Country, OwnValue, Quantity, TariffCode, max_pieces }
 
-pub fn add_routes(edit router: http.Router<Text>) {
+pub fn add_routes(edit router: http.Router<access.Bearer>) {
   router.read("GET /agreements/:agreement/worksheets/:product", show_worksheet)
 }
 
@@ -23,7 +23,7 @@ const max_parts = 500
 const max_lines = 5_000
 
 fn show_worksheet(
-  staff: Staff<Text>,
+  staff: Staff,
   request: http.Request,
   agreement: Code,
   product: Code,
@@ -47,7 +47,7 @@ fn show_worksheet(
   request.compute(() => sheets.fill_in(terms, bill))
 }
 
-fn read_bill(staff: Staff<Text>, edit tx: Tx, product: Code) -> Bill {
+fn read_bill(staff: Staff, edit tx: Tx, product: Code) -> Bill {
   drafts = read_drafts(staff, edit tx, product)
   codes = Set.of(drafts.values().flat_map(draft => draft.parts.map(((code, _)) => code))).keys()
   check_size(codes.size, max_parts, "parts")
@@ -66,7 +66,7 @@ data AssemblyRow is Row {
 
 data LineRow is Row { assembly: Code, is_part: Bool, component: Code, quantity: Quantity }
 
-fn read_drafts(staff: Staff<Text>, edit tx: Tx, product: Code) -> Map<Code, Draft> {
+fn read_drafts(staff: Staff, edit tx: Tx, product: Code) -> Map<Code, Draft> {
   codes = assemblies.with_all_below(staff, edit tx, [product])
   check_size(codes.size, max_assemblies, "assemblies")
 
@@ -107,7 +107,7 @@ data SourceRow is Row {
   cost: Cost?,
 }
 
-fn read_parts(staff: Staff<Text>, edit tx: Tx, codes: [Code]) -> List<Part> {
+fn read_parts(staff: Staff, edit tx: Tx, codes: [Code]) -> List<Part> {
   rows =
     tx.all<PartRow>("select * from {access.parts(staff)} where code = any({codes}) order by code")
   var parts = Map.of(rows, row => {
