@@ -127,6 +127,13 @@ test "a thief who races to renew a token never ends up with the one that works" 
   })
 }
 
+test "the admin isn't given a second token, which wouldn't end the first" {
+  with_server(() => {
+    refusal = admin().post("/accounts/1/token", "")
+    expect refusal.status() == 409 and refusal.text_at("code") == "admin_token"
+  })
+}
+
 test "staff can add other staff, and a supplier can't" {
   with_server(() => {
     body = `{"name":"aiko","role":"staff"}`
