@@ -101,5 +101,14 @@ pub Migrations is db.Schema {
     ),
     db_rules.on_insert("new_line_closes_no_circle", "subassembly_line", closes_no_circle),
     db_rules.on_update("changed_line_closes_no_circle", "subassembly_line", closes_no_circle),
+    // The admin's one token is ADMIN_TOKEN, so changing that setting ends all access as the admin.
+    db.step(
+      "admin_has_no_stored_token",
+      """
+        update account set token_hash = null where id = 1;
+        alter table account add constraint admin_has_no_stored_token
+          check (id <> 1 or token_hash is null)
+        """,
+    ),
   ]
 }

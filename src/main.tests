@@ -381,6 +381,14 @@ test "the database itself refuses a circle" {
   })
 }
 
+test "the database itself refuses a token for the admin" {
+  with_server(() => {
+    expect add_account("aiko", "staff") == 2
+    expect not is_saved("update account set token_hash = sha256('a') where id = 1")
+    expect is_saved("update account set token_hash = sha256('a') where id = 2")
+  })
+}
+
 // A package that's exactly 40% local, in a card that has as much foreign value again.
 fn enter_card() -> (Supplier, Supplier) {
   kofu = add_supplier("kofu")
