@@ -40,7 +40,7 @@ shell 62.5001 more.
 | Route | Who | What |
 |-|-|-|
 | `GET`, `POST /accounts` | Staff | An account's `role` is `staff` or `supplier` |
-| `POST /accounts/:id/token` | Staff | A new token, which ends the last one |
+| `POST /accounts/:id/token` | Staff | A new token, which ends the last one. For the admin, change `ADMIN_TOKEN` instead |
 | `GET`, `PUT`, `DELETE /agreements/:code` | Staff | It may also have `"tariff_thresholds":{"8542":50}` |
 | `GET`, `PUT`, `DELETE /parts/:code` | Staff | `GET` shows each approved supplier's declaration |
 | `GET`, `PUT`, `DELETE /assemblies/:code` | Staff | `own_value` is labor, overhead and profit |

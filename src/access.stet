@@ -20,7 +20,7 @@ pub Role is Json
 pub Role is Row
 
 // The first migration adds this account, which is staff.
-const admin_id = 1
+pub const admin_id = 1
 
 // Whose a token was when its request began. The admin's has no hash, since it isn't stored.
 pub type Bearer { account: Int, token_hash: [u8; 32]? }
