@@ -297,6 +297,24 @@ test "a declaration lasts as long as its supplier is approved" {
   })
 }
 
+test "a supplier can't fill the database with idempotency keys" {
+  with_server(() => {
+    kofu = add_supplier("kofu")
+    put_part("die", 300, [kofu.id])
+    for at, (method, path, body) in supplier_writes {
+      client = kofu.client.with_header("idempotency-key", "key {at}")
+      expect client.call(method, path, body).status() == 204
+    }
+
+    // That's the library's table of keys. Staff's are kept, so that a retry adds no second account.
+    expect test_db.rows("select count(*)::text from acted_once") == [["0"]]
+    retrying = admin().with_header("idempotency-key", "key")
+    for _ in 0..2 {
+      expect retrying.post("/accounts", `{"name":"hsinchu","role":"supplier"}`).int_at("id") == 3
+    }
+  })
+}
+
 test "an assembly is read back and replaced, and nothing in use is deleted" {
   with_server(() => {
     put_part("die", 300, [])
