@@ -50,6 +50,8 @@
   declaration, and the others keep theirs.
 - A supplier isn't shown a part's estimate, or whether it's the current supplier.
 - Staff have no route for declaring, but they do hand out suppliers' tokens.
+- A write that repeats an `idempotency-key` within a day gets the first reply, and isn't done again.
+  Declaring, withdrawing and asking for a token ignore that header, and are done every time.
 - A part or an assembly can't be deleted while it goes into an assembly. Accounts are never deleted.
 - A part has at most 20 approved suppliers. A worksheet covers at most 100 assemblies, 500 parts,
   5,000 lines and 1,000,000 pieces in all, and a larger product gets 422.

@@ -10,8 +10,10 @@ import ./values { Code, Cost, Country, Name, Paging }
 
 pub fn add_routes(edit router: http.Router<access.Bearer>) {
   router.query("GET /declarations", list_declarations)
-  router.change("PUT /declarations/:part", declare)
-  router.change("DELETE /declarations/:part", withdraw)
+
+  // These are safe to repeat. Storing their idempotency keys would let a supplier fill the disk.
+  router.change("PUT /declarations/:part", declare, key: :ignored)
+  router.change("DELETE /declarations/:part", withdraw, key: :ignored)
 }
 
 // The origin and the cost are null until the part is declared.
