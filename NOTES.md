@@ -5,6 +5,8 @@
    both "always counts as foreign" and "wholly local". Today the part is foreign in the test of each
    assembly that lists it. If that assembly qualifies anyway, and the agreement rolls up, all of its
    value is local in the stage above, just as if the part had been declared foreign.
+   **This decides verdicts.** README.md's card qualifies at 52.5%, and would fail at 27.5% if its
+   undeclared controller stayed foreign all the way up.
 2. **What does a subassembly that misses its threshold pass up?** Today, its own local and foreign
    value, unchanged, since the spec only has a qualifying one change the calculation. Some real
    agreements count all of it as foreign, and under one of those this service would be too generous.
@@ -18,6 +20,8 @@
 5. **What are an agreement's "thresholds"?** Today, one general threshold, and any number for
    particular tariff codes.
 6. **Which price rises?** Today, the unit cost of one bought part, with all the others unchanged.
+7. **Should a verdict be sent without its price rises, if those take too long?** Today a worksheet
+   is whole or it isn't sent, and gets 504 after 30 seconds. Only contrived bills have come near that.
 
 ## Rules that must always hold
 1. A part that its current supplier hasn't declared counts as foreign.
@@ -50,6 +54,8 @@
   declaration, and the others keep theirs.
 - A supplier isn't shown a part's estimate, or whether it's the current supplier.
 - Staff have no route for declaring, but they do hand out suppliers' tokens.
+- Replacing a staff member's token doesn't end the accounts that they added, or the other tokens
+  that they were shown.
 - A write that repeats an `idempotency-key` within a day gets the first reply, and isn't done again.
   Declaring, withdrawing and asking for a token ignore that header, and are done every time.
 - A part or an assembly can't be deleted while it goes into an assembly. Accounts are never deleted.

@@ -85,8 +85,8 @@ assemblies, who a token belongs to, or the JSON that's sent.
 ## What's checked at run time
 - That no assembly goes into itself. The route refuses a circle, and so does the database, at the
   commit of any line that's added or changed.
-- That a bill has the deepest first. Its type tests that whenever one is made, so a wrong order
-  would fail the request and give no verdict.
+- That a bill has each assembly after all that go into it. Its type tests that whenever one is made,
+  so a wrong order would fail the request and give no verdict.
 - That a stored token hasn't been replaced while its request was arriving. It's looked up again in
   each write's own transaction, and the compiler checks that no route skips that.
 - That no amount overflows. One that did would fail the request too.
@@ -100,5 +100,7 @@ assemblies, who a token belongs to, or the JSON that's sent.
 - That a supplier changes only its own declarations, and that no reply to it depends on a rival's
   declarations or approvals, on an estimate, or on who is the current supplier.
 - That staff who act at the same time can't close a circle between them.
+- That a supplier's requests store no idempotency keys.
 - That the largest amounts fit, and that a bill at every size limit is answered. The one that's
-  tried takes about 4 seconds, but a contrived one could reach a request's limit of 30.
+  tried takes about 4 seconds, but a contrived one could reach a request's limit of 30 (NOTES.md,
+  question 7).
