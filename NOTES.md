@@ -35,6 +35,7 @@
 8. No assembly goes into itself, and each is judged after all that go into it.
 9. A worksheet is that of one moment, and never mixes rows from before and after a change.
 10. A token that has been replaced does nothing more, even in a request that it had begun to send.
+    Work that the server had already begun may finish, and counts as done before the replacement.
 
 ## Other rules
 - Amounts are in yen, with up to 4 decimal places, and a threshold is a percentage with up to 2. A
