@@ -66,6 +66,10 @@ fn Supplier.declare(self, part: Str, origin: Str, cost: Str) {
   expect @client.put("/declarations/{part}", body).status() == 204
 }
 
+fn Supplier.withdraw(self, part: Str) {
+  expect @client.delete("/declarations/{part}").status() == 204
+}
+
 // Each list of lines is a JSON object, such as `{"die":2}`.
 fn assembly_json(own_value: Int, parts: Str, subassemblies: Str) -> Text {
   `{"name":"An assembly","made_in":"JP","tariff_code":"852351",`
@@ -551,6 +555,68 @@ test "a product that qualifies is shown the price rises that would lose its stat
   })
 }
 
+// ## Undeclared parts
+
+// The agreement lists Japan alone. `rolling` is the rest of its JSON.
+fn put_japan(code: Str, threshold: Int, rolling: Str = `"rolls_up":true`) {
+  body = `{"name":"Japan","countries":["JP"],` + "\"threshold\":{threshold},{rolling}}"
+  expect admin().put("/agreements/{code}", body).status() == 204
+}
+
+// The last stage's verdict and local percentage.
+fn outcome(sheet: scenarios.Reply) -> (Text, Text) {
+  product = "stages.{sheet.int_at("stages.size") - 1}"
+  (sheet.text_at("{product}.verdict"), sheet.json_at("{product}.local_percent"))
+}
+
+// Only the dies are declared. The supplier is approved for the controller, but isn't its current
+// one.
+fn enter_undeclared_card(own_value: Int) -> Supplier {
+  kofu = add_supplier("kofu")
+  put_japan("japan", 40)
+  put_part("die", 20, [kofu.id])
+  put_part("controller", 50, [add_supplier("hsinchu").id, kofu.id])
+  put_part("shell", 95, [])
+  kofu.declare("die", "JP", "20")
+  expect put_assembly("package", 10, `{"die":2,"controller":1}`, `{}`) == 204
+  expect put_assembly("card", own_value, `{"shell":1}`, `{"package":1}`) == 204
+  kofu
+}
+
+test "an undeclared part stays foreign above a subassembly that qualifies" {
+  with_server(() => {
+    _ = enter_undeclared_card(own_value: 5)
+    sheet = worksheet("japan")
+    expect sheet.text_at("stages.0.verdict") == "qualifies"
+    expect sheet.json_at("stages.0.local_percent") == "50.00"
+    expect sheet.json_at("stages.0.carried") == split(50, 50)
+    expect sheet.json_at("stages.1.value") == split(55, 145)
+    expect outcome(sheet) == ("below_threshold", "27.50")
+    expect sheet.json_at("qualifies") == "false" and sheet.json_at("origin") == "null"
+  })
+}
+
+test "a high estimate isn't carried up as local when a declaration is withdrawn" {
+  with_server(() => {
+    kofu = add_supplier("kofu")
+    put_japan("japan", 50)
+    for part in ["die", "controller", "shell"] { put_part(part, 50, [kofu.id]) }
+    kofu.declare("die", "JP", "60")
+    kofu.declare("controller", "TW", "20")
+    kofu.declare("shell", "TW", "100")
+    expect put_assembly("package", 0, `{"die":1,"controller":1}`, `{}`) == 204
+    expect put_assembly("card", 0, `{"shell":1}`, `{"package":1}`) == 204
+    expect outcome(worksheet("japan")) == ("below_threshold", "44.44")
+
+    kofu.withdraw("controller")
+    sheet = worksheet("japan")
+    expect outcome(sheet) == ("below_threshold", "28.57")
+    expect sheet.text_at("stages.0.verdict") == "qualifies"
+    expect sheet.json_at("stages.0.local_percent") == "54.54"
+    expect sheet.json_at("stages.0.carried") == split(60, 50)
+  })
+}
+
 // ## Against the model
 
 fn by_name(quantities: [Int]) -> Map<Text, Int> {
@@ -585,7 +651,7 @@ fn enter_offer(at: Int, offer: Offer?, supplier: Supplier) {
   if offer is some(made) {
     supplier.declare(model.names[at], made.origin, Tiny.units(made.cost).text())
   } else {
-    expect supplier.client.delete("/declarations/{model.names[at]}").status() == 204
+    supplier.withdraw(model.names[at])
   }
 }
 
