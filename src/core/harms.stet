@@ -59,6 +59,26 @@ pub spec fn is_declared_local(agreement: Agreement, part: Part) -> Bool {
   declaration_of(part) is some(declared) and agreement.countries.has(declared.origin)
 }
 
+// How much of one piece's cost is that of parts which aren't declared, however deep they are.
+pub spec fn really_undeclared(bill: Bill, component: Component, made: Int) -> Int {
+  decreases max(made, 0)
+
+  match component {
+    :part(at) => if at < bill.parts.size and declaration_of(bill.parts[at]) is none {
+      price(bill.parts[at])
+    } else {
+      0
+    }
+    :subassembly(at) => if at < made and at < bill.assemblies.size {
+      bill.assemblies[at].lines.sum(
+        line => line.quantity * really_undeclared(bill, line.component, at)
+      )
+    } else {
+      0
+    }
+  }
+}
+
 // No verdict makes value appear or vanish: a stage's total is what it costs, under any agreement.
 pub proof fn total_is_cost(
   agreement: Agreement,
@@ -107,6 +127,36 @@ pub proof fn local_is_real(
   prove every line in lines {
     local_of(line.component, parts, stages[..at])
       <= really_local(agreement, bill, line.component, at)
+  }
+}
+
+// No agreement has an undeclared part's value passed off as local, at any stage above it.
+pub proof fn undeclared_stays_foreign(
+  agreement: Agreement,
+  bill: Bill,
+  parts: [Value],
+  stages: [Stage],
+  at: Size,
+) {
+  require are_valued(agreement, bill.parts, parts)
+  require are_judged(agreement, bill.assemblies, parts, stages), at < stages.size
+
+  spec undeclared = really_undeclared(bill, :subassembly(at), stages.size)
+  claim stages[at].value.foreign.units >= undeclared
+  claim stages[at].carried.foreign.units >= undeclared
+
+  decreases at
+
+  lines = bill.assemblies[at].lines
+  prove every k in 0..at {
+    stages[k].carried.foreign.units >= really_undeclared(bill, :subassembly(k), stages.size)
+  } by {
+    undeclared_stays_foreign(agreement, bill, parts, stages, k)
+  }
+
+  prove every line in lines {
+    local_of(line.component, parts, stages[..at]) + really_undeclared(bill, line.component, at)
+      <= total_of(line.component, parts, stages[..at])
   }
 }
 
