@@ -1,20 +1,13 @@
 # Notes
 
 ## Open questions
-1. **Is an undeclared part absorbed by a subassembly that counts as wholly local?** The spec says
-   both "always counts as foreign" and "wholly local". Today the part is foreign in the test of each
-   assembly that lists it. If that assembly qualifies anyway, and the agreement rolls up, all of its
-   value is local in the stage above, just as if the part had been declared foreign.
-   **This decides verdicts.** README.md's card qualifies at 52.5%, and would fail at 27.5% if its
-   undeclared controller stayed foreign all the way up.
 2. **What does a subassembly that misses its threshold pass up?** Today, its own local and foreign
    value, unchanged, since the spec only has a qualifying one change the calculation. Some real
    agreements count all of it as foreign, and under one of those this service would be too generous.
 3. **What is an undeclared part worth?** Staff give each part an estimated cost, which stands
    whenever its supplier hasn't declared. **So a supplier's silence can gain the status.** If a
    foreign declaration of 210 yen is withdrawn for an estimate of 45, a card can go from 48.63%
-   local to 55%. Under roll-up an estimate that's too high can do it too, since a subassembly that
-   still qualifies carries all of it up as local. The owner has asked to leave this for now.
+   local to 55%.
 4. **Is one declaration good for every agreement?** Today a supplier declares one country for a
    part, and each agreement's list of countries says whether that's local.
 5. **What are an agreement's "thresholds"?** Today, one general threshold, and any number for
@@ -24,11 +17,13 @@
    is whole or it isn't sent, and gets 504 after 30 seconds. Only contrived bills have come near that.
 
 ## Rules that must always hold
-1. A part that its current supplier hasn't declared counts as foreign.
+1. A part that its current supplier hasn't declared counts as foreign. None of its value is ever
+   local, at any stage, under any agreement.
 2. Local and foreign value add up exactly to the total, at every stage.
 3. A stage qualifies only if its exact local share reaches the threshold. Nothing is rounded first.
 4. A verdict under one agreement is never reused under another.
-5. A subassembly counts as wholly local only if it qualifies, and the agreement says that it may.
+5. A subassembly's foreign value becomes local only if it qualifies, and the agreement rolls up.
+   Then all of it does, but for what's undeclared.
 6. The advice is true: the price rise shown loses the status and no smaller one does, and the
    supplier changes shown are exactly those, among the declarations, that gain it.
 7. A supplier sees and changes only its own declarations.

@@ -22,9 +22,10 @@ call "$ADMIN_TOKEN" PUT /agreements/rcep \
 call "$ADMIN_TOKEN" PUT /parts/die \
   '{"name":"NAND die","estimated_cost":20,"supplier":2,"approved_suppliers":[2]}'
 call "$ADMIN_TOKEN" PUT /parts/controller \
-  '{"name":"Controller","estimated_cost":50,"approved_suppliers":[]}'
+  '{"name":"Controller","estimated_cost":50,"supplier":2,"approved_suppliers":[2]}'
 call "$ADMIN_TOKEN" PUT /parts/shell '{"name":"Shell","estimated_cost":95,"approved_suppliers":[]}'
 call "$kofu" PUT /declarations/die '{"origin":"JP","cost":20}'
+call "$kofu" PUT /declarations/controller '{"origin":"TW","cost":50}'
 
 call "$ADMIN_TOKEN" PUT /assemblies/package '{"name":"Flash package","made_in":"JP",
   "tariff_code":"854232","own_value":10,"parts":{"die":2,"controller":1}}'
@@ -36,6 +37,11 @@ call "$ADMIN_TOKEN" GET /agreements/rcep/worksheets/card
 The package is 50% local, so it qualifies and counts as wholly local. That makes the card 52.5%
 local, and its origin is JP. It would lose that if the controller cost 25.0001 yen more, or the
 shell 62.5001 more.
+
+An undeclared part, such as the shell, stays foreign in every stage above it, even under roll-up.
+Each stage's `undeclared` is the value of all such parts in one piece of it, at any depth. Without
+the controller's declaration, the package would carry up only 50 as local, and the card would fail
+at 27.5%.
 
 | Route | Who | What |
 |-|-|-|
@@ -54,7 +60,8 @@ A list has up to 100 `items`. Pass its `next` as `?after=` for the rest.
 ## What's proved
 These hold for every bill and agreement once they've been read from the database, and for every
 worksheet that's returned. They don't say that one is returned.
-- A part that its current supplier hasn't declared counts as foreign in each assembly that lists it.
+- A part that its current supplier hasn't declared counts as foreign in every stage above it, under
+  any agreement. A stage's `undeclared` is exactly the value of those parts.
 - Local and foreign value add up exactly to the total, and a stage's total is what it costs,
   whatever the verdicts below it.
 - A stage is judged after all that goes into it. It qualifies exactly when it's made in one of the

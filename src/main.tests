@@ -589,10 +589,47 @@ test "an undeclared part stays foreign above a subassembly that qualifies" {
     sheet = worksheet("japan")
     expect sheet.text_at("stages.0.verdict") == "qualifies"
     expect sheet.json_at("stages.0.local_percent") == "50.00"
+    expect sheet.json_at("stages.0.undeclared") == "50.0000"
     expect sheet.json_at("stages.0.carried") == split(50, 50)
     expect sheet.json_at("stages.1.value") == split(55, 145)
+    expect sheet.json_at("stages.1.undeclared") == "145.0000"
     expect outcome(sheet) == ("below_threshold", "27.50")
     expect sheet.json_at("qualifies") == "false" and sheet.json_at("origin") == "null"
+  })
+}
+
+test "a part that's declared foreign is rolled up, so that change can gain the status" {
+  with_server(() => {
+    kofu = enter_undeclared_card(own_value: 5)
+    kofu.declare("controller", "TW", "50")
+    expect worksheet("japan").json_at("supplier_changes")
+      == `[{"part":"controller","supplier":2,"origin":"TW","cost":50.0000}]`
+
+    put_part("controller", 50, [kofu.id])
+    sheet = worksheet("japan")
+    expect sheet.json_at("stages.0.undeclared") == "0.0000"
+    expect sheet.json_at("stages.0.carried") == split(100, 0)
+    expect outcome(sheet) == ("qualifies", "52.50")
+    expect sheet.json_at("price_rises")
+      == `[{"part":"controller","cost":50.0000,"rise":25.0001},`
+        + `{"part":"shell","cost":95.0000,"rise":62.5001}]`
+  })
+}
+
+test "an undeclared part stays foreign two stages up, and so does a rise in its cost" {
+  with_server(() => {
+    _ = enter_undeclared_card(own_value: 105)
+    expect put_assembly("pack", 40, `{}`, `{"card":2}`) == 204
+    expect outcome(worksheet("japan")) == ("qualifies", "51.66")
+
+    sheet = admin().get("/agreements/japan/worksheets/pack")
+    expect sheet.json_at("stages.1.carried") == split(155, 145)
+    expect outcome(sheet) == ("qualifies", "54.68")
+    expect sheet.json_at("stages.2.value") == split(350, 290)
+    expect sheet.json_at("stages.2.undeclared") == "290.0000"
+    expect sheet.json_at("price_rises")
+      == `[{"part":"controller","cost":50.0000,"rise":117.5001},`
+        + `{"part":"shell","cost":95.0000,"rise":117.5001}]`
   })
 }
 

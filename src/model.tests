@@ -59,8 +59,26 @@ pub fn Bought.declared(self) -> Offer? { @offers[try @supplier] }
 pub fn World.passed_up(self, assembly: Int) -> Sum {
   sum = @sum(assembly)
   made_in = @assemblies[assembly].made_in
-  is_whole = not @is_member(made_in) or (@pact.rolls_up and @passes(assembly, sum))
-  if is_whole { @from(made_in, sum.local + sum.foreign) } else { sum }
+  total = sum.local + sum.foreign
+  if not @is_member(made_in) { return Sum { local: 0, foreign: total } }
+  if not (@pact.rolls_up and @passes(assembly, sum)) { return sum }
+
+  foreign = @undeclared(assembly)
+  Sum { local: total - foreign, foreign }
+}
+
+// The value of all the undeclared parts in one piece, at any depth.
+pub fn World.undeclared(self, assembly: Int) -> Int {
+  var found = 0
+  for at, quantity in @assemblies[assembly].parts {
+    if @parts[at].declared() is none { found += quantity * @bought(at).foreign }
+  }
+
+  for at, quantity in @assemblies[assembly].inner {
+    if quantity > 0 { found += quantity * @undeclared(at) }
+  }
+
+  found
 }
 
 pub fn World.qualifies(self, assembly: Int) -> Bool { @passes(assembly, @sum(assembly)) }

@@ -16,6 +16,7 @@ data Stage is Json {
   lines: List<Line>,
   own_value: Shares,
   value: Shares,
+  undeclared: Tiny,
   local_percent: Hundredths,
   threshold: Hundredths,
   verdict: Text,
@@ -107,6 +108,7 @@ fn stage(world: World, at: Int) -> Stage {
     lines: lines(world, at),
     own_value: shares(world.from(made.made_in, made.own)),
     value: shares(sum),
+    undeclared: Tiny.units(world.undeclared(at)),
     local_percent: Hundredths.units(sum.local * 10_000 / (sum.local + sum.foreign)),
     threshold: Hundredths.units(world.percent_needed(at) * 100),
     verdict: if world.qualifies(at) {

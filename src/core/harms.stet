@@ -144,25 +144,27 @@ pub proof fn undeclared_stays_foreign(
   spec undeclared = really_undeclared(bill, :subassembly(at), stages.size)
   claim stages[at].value.foreign.units >= undeclared
   claim stages[at].carried.foreign.units >= undeclared
+  claim stages[at].value.undeclared.units == undeclared
 
   decreases at
 
   lines = bill.assemblies[at].lines
   prove every k in 0..at {
-    stages[k].carried.foreign.units >= really_undeclared(bill, :subassembly(k), stages.size)
+    stages[k].value.undeclared.units == really_undeclared(bill, :subassembly(k), stages.size)
   } by {
     undeclared_stays_foreign(agreement, bill, parts, stages, k)
   }
 
   prove every line in lines {
-    local_of(line.component, parts, stages[..at]) + really_undeclared(bill, line.component, at)
-      <= total_of(line.component, parts, stages[..at])
+    rules.undeclared_of(line.component, parts, stages[..at])
+      == really_undeclared(bill, line.component, at)
   }
 }
 
-// If every part costs the same as before, and some count as less local, then no stage qualifies
-// that didn't before. This doesn't cover a withdrawn declaration unless its cost was the estimate.
-// Any other changes what the part costs, and that can gain the status (NOTES.md, question 3).
+// If every part costs the same as before, and some count as less local or aren't declared, then no
+// stage qualifies that didn't before. This doesn't cover a withdrawn declaration unless its cost
+// was the estimate. Any other changes what the part costs, and that can gain the status (NOTES.md,
+// question 3).
 pub proof fn less_local_at_same_cost_never_helps(
   agreement: Agreement,
   assemblies: [Assembly],
@@ -191,10 +193,12 @@ pub proof fn less_local_at_same_cost_never_helps(
     == rules.total_in(lines, parts, stages[..at])
   prove rules.local_in(lines, new_parts, new_stages[..at])
     <= rules.local_in(lines, parts, stages[..at])
+  prove rules.undeclared_in(lines, new_parts, new_stages[..at])
+    >= rules.undeclared_in(lines, parts, stages[..at])
 }
 
 pub spec fn is_no_more_local(a: Value, b: Value) -> Bool {
-  a.total == b.total and a.local <= b.local
+  a.total == b.total and a.local <= b.local and a.undeclared >= b.undeclared
 }
 
 // An auditor who adds up a stage's lines and its own value gets the value that it was judged on.
@@ -239,6 +243,7 @@ pub proof fn rise_comes_true(
   require every k, part in bill.parts {
     price(dearer[k]) == price(part) + (if k == at { rise } else { 0 })
       and is_declared_local(agreement, dearer[k]) == is_declared_local(agreement, part)
+      and (declaration_of(dearer[k]) is none) == (declaration_of(part) is none)
   }
 
   require are_valued(agreement, dearer, after.parts)

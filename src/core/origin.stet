@@ -32,7 +32,7 @@ pub fn part_value(agreement: Agreement, part: Part) -> Value {
   if part.declaration() is some(declared) {
     Value.wholly(declared.cost, is_local: agreement.countries.has(declared.origin))
   } else {
-    Value.wholly(part.estimated_cost, is_local: false)
+    Value.wholly_undeclared(part.estimated_cost)
   }
 }
 
@@ -69,11 +69,13 @@ pub fn add_up(lines: [Line], parts: [Value], below: [Stage]) -> Value {
   claim rules.are_known(lines, parts, below)
   claim result.total.units == rules.total_in(lines, parts, below)
   claim result.local.units == rules.local_in(lines, parts, below)
+  claim result.undeclared.units == rules.undeclared_in(lines, parts, below)
 
   var sum = Value.wholly(0, is_local: false)
   for at, line in lines {
     invariant sum.total.units == rules.total_in(lines[..at], parts, below)
     invariant sum.local.units == rules.local_in(lines[..at], parts, below)
+    invariant sum.undeclared.units == rules.undeclared_in(lines[..at], parts, below)
 
     sum = sum.plus(value_of(line.component, parts, below).times(line.quantity))
   }
@@ -97,9 +99,9 @@ pub fn margin(value: Value, threshold: Threshold) -> i128 {
 
 pub fn carry(agreement: Agreement, verdict: Verdict, value: Value) -> Value {
   match verdict {
-    :qualifies if agreement.rolls_up => Value.wholly(value.total, is_local: true)
+    :qualifies if agreement.rolls_up => value.rolled_up()
     :qualifies | :below_threshold => value
-    :made_outside => Value.wholly(value.total, is_local: false)
+    :made_outside => value.as_foreign()
   }
 }
 

@@ -44,7 +44,7 @@ test "a part is foreign at its estimate until its own supplier declares it" {
   expect split(part_value(agreement, Part { ..part, supplier: none })) == (0, 25)
 }
 
-// These two record what happens today, and not what ought to (NOTES.md, question 3).
+// This records what happens today, and not what ought to (NOTES.md, question 3).
 test "withdrawing a foreign declaration can gain the status, if the estimate is lower" {
   var bill = card(die: 693, controller: 522, shell: 210)
   bill.parts[2].estimated_cost = 45
@@ -57,16 +57,26 @@ test "withdrawing a foreign declaration can gain the status, if the estimate is 
   expect judge(agreement, bill).product().verdict == :qualifies
 }
 
-test "under roll-up, withdrawing one can gain the status even if the estimate is higher" {
+test "under roll-up, withdrawing one doesn't gain the status if the estimate is higher" {
   var bill = card(die: 60, controller: 10, shell: 100)
   bill.parts[1].estimated_cost = 40
   agreement = pact(50, rolls_up: true)
   expect judge(agreement, bill).product().verdict == :below_threshold
 
-  // The package still qualifies, so it carries the whole estimate up as local.
+  // The package still qualifies, but carries the estimate up as foreign.
   bill.parts[1].declarations.clear()
-  expect split(judge(agreement, bill).product().value) == (100, 100)
-  expect judge(agreement, bill).product().verdict == :qualifies
+  expect judge(agreement, bill).stages[0].verdict == :qualifies
+  expect split(judge(agreement, bill).product().value) == (60, 140)
+  expect judge(agreement, bill).product().verdict == :below_threshold
+}
+
+test "an undeclared part stays foreign when one that's made outside is rolled up" {
+  var bill = card(die: 10, controller: 20, shell: 30)
+  bill.parts[1].declarations.clear()
+  bill.parts[1].estimated_cost = 20
+  bill.assemblies[0].made_in = "CN"
+  bill.assemblies[1].own_value = 40
+  expect split(judge(pact(40, rolls_up: true), bill).product().carried) == (80, 20)
 }
 
 test "the largest amounts are still tested exactly" {

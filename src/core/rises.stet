@@ -30,12 +30,14 @@ pub spec fn keeps_status(
   }
 }
 
-// A part's origin doesn't change with its cost.
+// A part's origin doesn't change with its cost, and nor does whether it's declared.
 pub spec fn is_raised(values: [Value], part: Int, rise: Int, raised: [Value]) -> Bool {
   raised.size == values.size and every at, value in values {
     raised[at].total.units == value.total.units + (if at == part { rise } else { 0 })
       and raised[at].local.units
         == value.local.units + (if at == part and value.foreign == 0 { rise } else { 0 })
+      and raised[at].undeclared.units
+        == value.undeclared.units + (if at == part and value.undeclared > 0 { rise } else { 0 })
   }
 }
 
@@ -49,6 +51,7 @@ pub fn least_that_loses(
 ) -> Yen? {
   require part < values.size, values[part].total <= max_cost
   require values[part].local == 0 or values[part].foreign == 0
+  require values[part].undeclared == 0 or values[part].undeclared == values[part].total
   claim if result is some(least) {
     least >= 0
       and not keeps_status(agreement, assemblies, values, part, least.units)
@@ -60,11 +63,10 @@ pub fn least_that_loses(
     }
   }
 
-  is_local = values[part].foreign == 0
   most = (max_cost - values[part].total).units
 
-  var part_growth = List.filled(values.size, Value.wholly(0, is_local))
-  part_growth[part] = Value.wholly(Yen.units(1), is_local)
+  var part_growth = List.filled(values.size, Value.wholly(0, is_local: false))
+  part_growth[part] = at_cost(values[part], Yen.units(1))
 
   var rise = 0
   loop {
@@ -72,7 +74,7 @@ pub fn least_that_loses(
     invariant every less in 0..rise { keeps_status(agreement, assemblies, values, part, less) }
 
     var raised = copy values
-    raised[part] = Value.wholly(values[part].total + Yen.units(rise), is_local)
+    raised[part] = at_cost(values[part], values[part].total + Yen.units(rise))
     stages = origin.judge_stages(agreement, assemblies, raised)
     if not origin.product_qualifies(stages) { return Yen.units(rise) }
 
@@ -86,6 +88,15 @@ pub fn least_that_loses(
     }
 
     rise += try step
+  }
+}
+
+// What the same part would count as at another cost.
+fn at_cost(part: Value, cost: Yen) -> Value {
+  if part.undeclared > 0 {
+    Value.wholly_undeclared(cost)
+  } else {
+    Value.wholly(cost, is_local: part.foreign == 0)
   }
 }
 

@@ -26,18 +26,21 @@ spec fn grows(
 ) -> Bool {
   total = rules.total_in(assembly.lines, parts, below)
   local = rules.local_in(assembly.lines, parts, below)
+  undeclared = rules.undeclared_in(assembly.lines, parts, below)
   carried = if stage.verdict is :made_outside {
     0
   } else if stage.verdict is :qualifies and agreement.rolls_up {
-    total
+    total - undeclared
   } else {
     local
   }
 
   growth.value.total.units == total
     and growth.value.local.units == local
+    and growth.value.undeclared.units == undeclared
     and growth.carried.total.units == total
     and growth.carried.local.units == carried
+    and growth.carried.undeclared.units == undeclared
 }
 
 spec fn exact_margin(value: Value, stage: Stage) -> Int {
@@ -63,6 +66,7 @@ spec fn lasts_until(stage: Stage, growth: Stage, end: Int) -> Bool {
 spec fn has_grown(before: Value, growth: Value, rise: Int, after: Value) -> Bool {
   after.total.units == before.total.units + rise * growth.total.units
     and after.local.units == before.local.units + rise * growth.local.units
+    and after.undeclared.units == before.undeclared.units + rise * growth.undeclared.units
 }
 
 proof fn status_lasts(
@@ -84,6 +88,8 @@ proof fn status_lasts(
   require every at, value in values {
     part_growth[at].total.units == (if at == part { 1 } else { 0 })
       and part_growth[at].local.units == (if at == part and value.foreign == 0 { 1 } else { 0 })
+      and part_growth[at].undeclared.units
+        == (if at == part and value.undeclared > 0 { 1 } else { 0 })
   }
 
   require is_growth(agreement, assemblies, part_growth, stages, growth)
@@ -183,6 +189,9 @@ proof fn lines_grow(
     == rules.total_in(lines, parts, stages) + rise * rules.total_in(lines, part_growth, growth)
   claim rules.local_in(lines, dearer, after)
     == rules.local_in(lines, parts, stages) + rise * rules.local_in(lines, part_growth, growth)
+  claim rules.undeclared_in(lines, dearer, after)
+    == rules.undeclared_in(lines, parts, stages)
+      + rise * rules.undeclared_in(lines, part_growth, growth)
   decreases lines.size
 
   if lines.last() is some(line) {
@@ -193,5 +202,8 @@ proof fn lines_grow(
     prove rules.local_of(line.component, dearer, after)
       == rules.local_of(line.component, parts, stages)
         + rise * rules.local_of(line.component, part_growth, growth)
+    prove rules.undeclared_of(line.component, dearer, after)
+      == rules.undeclared_of(line.component, parts, stages)
+        + rise * rules.undeclared_of(line.component, part_growth, growth)
   }
 }

@@ -14,9 +14,12 @@ pub spec fn are_valued(agreement: Agreement, parts: [Part], values: [Value]) -> 
 pub spec fn is_valued(agreement: Agreement, part: Part, value: Value) -> Bool {
   // A part that its current supplier hasn't declared is all foreign.
   declared = declaration_of(part)
-    else return value.total == part.estimated_cost and value.foreign == value.total
+    else return value.total == part.estimated_cost
+      and value.foreign == value.total
+      and value.undeclared == value.total
 
   value.total == declared.cost
+    and value.undeclared == 0
     and if agreement.countries.has(declared.origin) { value.foreign == 0 } else { value.local == 0 }
 }
 
@@ -50,19 +53,28 @@ pub spec fn is_judged(
   own = assembly.own_value.units
   total = own + total_in(assembly.lines, parts, below)
   local = (if is_inside { own } else { 0 }) + local_in(assembly.lines, parts, below)
+  undeclared = undeclared_in(assembly.lines, parts, below)
 
   // local / total >= threshold / 100, where the threshold has two decimal places.
   qualifies = is_inside and local * 100 * 100 >= total * stage.threshold.units
-  carried = if qualifies and agreement.rolls_up { total } else if is_inside { local } else { 0 }
+  carried = if qualifies and agreement.rolls_up {
+    total - undeclared
+  } else if is_inside {
+    local
+  } else {
+    0
+  }
 
   are_known(assembly.lines, parts, below)
     and stage.threshold == agreement.threshold_for(assembly.tariff_code)
     and stage.value.total.units == total
     and stage.value.local.units == local
+    and stage.value.undeclared.units == undeclared
     and (stage.verdict is :qualifies) == qualifies
     and (stage.verdict is :made_outside) == not is_inside
     and stage.carried.total.units == total
     and stage.carried.local.units == carried
+    and stage.carried.undeclared.units == undeclared
 }
 
 // No stage is judged before all that goes into it has been.
@@ -83,6 +95,10 @@ pub spec fn local_in(lines: [Line], parts: [Value], below: [Stage]) -> Int {
   lines.sum(line => line.quantity * local_of(line.component, parts, below))
 }
 
+pub spec fn undeclared_in(lines: [Line], parts: [Value], below: [Stage]) -> Int {
+  lines.sum(line => line.quantity * undeclared_of(line.component, parts, below))
+}
+
 // A spec function needs a value for every input, but `are_known` keeps these zeros out of a stage.
 pub spec fn total_of(component: Component, parts: [Value], below: [Stage]) -> Int {
   match component {
@@ -95,6 +111,13 @@ pub spec fn local_of(component: Component, parts: [Value], below: [Stage]) -> In
   match component {
     :part(at) => if at < parts.size { parts[at].local.units } else { 0 }
     :subassembly(at) => if at < below.size { below[at].carried.local.units } else { 0 }
+  }
+}
+
+pub spec fn undeclared_of(component: Component, parts: [Value], below: [Stage]) -> Int {
+  match component {
+    :part(at) => if at < parts.size { parts[at].undeclared.units } else { 0 }
+    :subassembly(at) => if at < below.size { below[at].carried.undeclared.units } else { 0 }
   }
 }
 

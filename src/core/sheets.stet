@@ -31,6 +31,7 @@ pub data StageEntry {
   lines: List<LineEntry>,
   own_value: Value,
   value: Value,
+  undeclared: Yen,  // From all of the undeclared parts in one piece, at any depth.
   local_percent: Percent,
   threshold: Threshold,
   verdict: Verdict,
@@ -108,6 +109,7 @@ fn stage_entry(agreement: Agreement, bill: Bill, judgment: Judgment, at: Size) -
     lines: assembly.lines.map(line => line_entry(bill, judgment, line)),
     own_value: origin.own_value(agreement, assembly),
     value,
+    undeclared: value.undeclared,
     local_percent: local_percent(value),
     threshold,
     verdict,

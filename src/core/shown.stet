@@ -71,6 +71,7 @@ pub spec fn is_stage(entry: StageEntry, stage: Stage) -> Bool {
   percent = entry.local_percent.units
   total = stage.value.total.units
   entry.value == stage.value
+    and entry.undeclared == stage.value.undeclared
     and entry.threshold == stage.threshold
     and entry.verdict == stage.verdict
     and entry.carried == stage.carried

@@ -5,7 +5,7 @@ pub data Agreement {
   countries: Set<Country>,  // Value from any of these is local.
   threshold: Threshold,
   tariff_thresholds: Map<TariffPrefix, Threshold>,
-  rolls_up: Bool,  // Whether a qualifying subassembly counts as wholly local.
+  rolls_up: Bool,  // Whether a qualifying subassembly counts as local, but for what's undeclared.
 }
 
 // The most specific threshold applies.
