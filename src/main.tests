@@ -654,6 +654,36 @@ test "a high estimate isn't carried up as local when a declaration is withdrawn"
   })
 }
 
+// ## Withdrawals
+
+// The controller's declared cost is far above its estimate. Returns its supplier.
+fn enter_card_with_low_estimate() -> Supplier {
+  (kofu, hsinchu) = (add_supplier("kofu"), add_supplier("hsinchu"))
+  put_japan("japan", 55)
+  put_part("die", 200, [kofu.id])
+  put_part("controller", 45, [hsinchu.id])
+  kofu.declare("die", "JP", "200")
+  hsinchu.declare("controller", "TW", "210")
+  expect put_assembly("card", 0, `{"die":1,"controller":1}`, `{}`) == 204
+  hsinchu
+}
+
+test "a supplier that withdraws a dear foreign part doesn't gain the card its status" {
+  with_server(() => {
+    hsinchu = enter_card_with_low_estimate()
+    expect outcome(worksheet("japan")) == ("below_threshold", "48.78")
+
+    for _ in 0..2 { hsinchu.withdraw("controller") }
+    put_part("controller", 45, [hsinchu.id])
+    sheet = worksheet("japan")
+    expect outcome(sheet) == ("below_threshold", "48.78")
+    expect sheet.json_at("parts.0")
+      == `{"part":"controller","supplier":3,"declared_origin":null,"value":` + split(0, 210) + "}"
+    expect hsinchu.client.get("/declarations").json_at("items")
+      == `[{"part":"controller","name":"A part","origin":null,"cost":null}]`
+  })
+}
+
 // ## Against the model
 
 fn by_name(quantities: [Int]) -> Map<Text, Int> {
