@@ -761,6 +761,29 @@ test "worksheets agree with the model, under each of two agreements" (seed: u64)
   })
 }
 
+// It only compares the server's answers with each other, so it shares no mistake with the model.
+test "no withdrawal makes a stage qualify, or raises its local share" (seed: u64) {
+  set_time_limit(120s)
+  with_server(() => {
+    suppliers = List.filled_by(model.supplier_count, at => add_supplier("supplier {at}"))
+    var rng = random.new(seed)
+    for _ in 0..3 {
+      enter_world(model.draw(edit rng), suppliers)
+
+      // Every supplier withdraws every part twice, in any order.
+      var turns = List.filled_by(2 * model.size * suppliers.size, turn => Int(turn))
+      rng.shuffle(edit turns)
+      var before = worksheet("drawn").body
+      for turn in turns {
+        suppliers[turn / model.size % suppliers.size].withdraw(model.names[turn % model.size])
+        after = worksheet("drawn").body
+        model_sheets.expect_no_gain(before, after)
+        before = after
+      }
+    }
+  })
+}
+
 // ## Reading while others write
 
 // Each Int is a position in one of the world's lists.

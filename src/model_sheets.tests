@@ -57,6 +57,17 @@ pub fn is_sheet_of(world: World, ids: [Int], body: Str) -> Bool {
     and seen_stages.sorted_by(entry => entry.assembly) == stages.sorted_by(entry => entry.assembly)
 }
 
+// Both worksheets are of one product, and no stage fares better in the second.
+pub fn expect_no_gain(before: Str, after: Str) {
+  earlier = json.decode<Sheet>(before).stages
+  later = json.decode<Sheet>(after).stages
+  expect later.map(entry => entry.assembly) == earlier.map(entry => entry.assembly)
+  for at, entry in later {
+    expect entry.verdict != "qualifies" or earlier[at].verdict == "qualifies"
+    expect entry.local_percent <= earlier[at].local_percent
+  }
+}
+
 fn shares(sum: Sum, quantity: Int = 1) -> Shares {
   Shares {
     total: Tiny.units((sum.local + sum.foreign) * quantity),
