@@ -4,10 +4,6 @@
 2. **What does a subassembly that misses its threshold pass up?** Today, its own local and foreign
    value, unchanged, since the spec only has a qualifying one change the calculation. Some real
    agreements count all of it as foreign, and under one of those this service would be too generous.
-3. **What is an undeclared part worth?** Staff give each part an estimated cost, which stands
-   whenever its supplier hasn't declared. **So a supplier's silence can gain the status.** If a
-   foreign declaration of 210 yen is withdrawn for an estimate of 45, a card can go from 48.63%
-   local to 55%.
 4. **Is one declaration good for every agreement?** Today a supplier declares one country for a
    part, and each agreement's list of countries says whether that's local.
 5. **What are an agreement's "thresholds"?** Today, one general threshold, and any number for
@@ -31,6 +27,7 @@
 9. A worksheet is that of one moment, and never mixes rows from before and after a change.
 10. A token that has been replaced does nothing more, even in a request that it had begun to send.
     Work that the server had already begun may finish, and counts as done before the replacement.
+11. Withdrawing a declaration never makes any stage qualify that didn't before.
 
 ## Other rules
 - Amounts are in yen, with up to 4 decimal places, and a threshold is a percentage with up to 2. A
@@ -45,10 +42,10 @@
 - Price rises are only shown for a product that qualifies, with the smallest first. A rise applies
   to every piece of that part, and a part that no rise would lose the status by is left out.
 - Supplier changes are only shown for a product that doesn't qualify, and only to an approved
-  supplier that has declared the part.
+  supplier that has declared the part. A withdrawn cost is never offered.
 - A `PUT` replaces the whole thing. A supplier that's left out of a part's approved ones loses its
-  declaration, and the others keep theirs.
-- A supplier isn't shown a part's estimate, or whether it's the current supplier.
+  declaration or withdrawn cost, and the others keep theirs.
+- A supplier isn't shown a part's estimate, its own withdrawn cost, or whether it's the current supplier.
 - Staff have no route for declaring, but they do hand out suppliers' tokens.
 - Replacing a staff member's token doesn't end the accounts that they added, or the other tokens
   that they were shown.

@@ -43,12 +43,18 @@ Each stage's `undeclared` is the value of all such parts in one piece of it, at 
 the controller's declaration, the package would carry up only 50 as local, and the card would fail
 at 27.5%.
 
+An undeclared part is worth its estimate. But a withdrawal keeps the cost that was withdrawn, and
+while that supplier is the current one, the part is worth the higher of the two. That lasts until
+the supplier declares again, or is left out of the part's approved ones. **A part that was never
+declared has only its estimate, and one that's too low can make a product qualify.** So has one that
+was withdrawn before this service kept such costs.
+
 | Route | Who | What |
 |-|-|-|
 | `GET`, `POST /accounts` | Staff | An account's `role` is `staff` or `supplier` |
 | `POST /accounts/:id/token` | Staff | A new token, which ends the last one. For the admin, change `ADMIN_TOKEN` instead |
 | `GET`, `PUT`, `DELETE /agreements/:code` | Staff | It may also have `"tariff_thresholds":{"8542":50}` |
-| `GET`, `PUT`, `DELETE /parts/:code` | Staff | `GET` shows each approved supplier's declaration |
+| `GET`, `PUT`, `DELETE /parts/:code` | Staff | `GET` shows each approved supplier's declaration and `withdrawn_cost` |
 | `GET`, `PUT`, `DELETE /assemblies/:code` | Staff | `own_value` is labor, overhead and profit |
 | `GET /agreements`, `/parts`, `/assemblies` | Staff | Their codes and names |
 | `GET /agreements/:code/worksheets/:assembly` | Staff | `qualifies`, `origin`, `parts`, `stages`, `price_rises` and `supplier_changes` |
@@ -68,8 +74,7 @@ worksheet that's returned. They don't say that one is returned.
   agreement's countries, and its unrounded local share reaches the most specific threshold.
 - A subassembly's foreign value becomes local only if it qualifies and the agreement rolls up.
   Without roll-up, no stage has more local value than was declared or added in those countries.
-- Counting a part as foreign at the same cost never makes a stage qualify. Withdrawing a
-  declaration can, since the part's cost then becomes its estimate (NOTES.md, question 3).
+- Counting a part as foreign at the same cost never makes a stage qualify.
 - Putting the assemblies in order leaves the product last, and changes none of their lines.
 - A worksheet shows each part, stage and line as it was judged, and a stage's lines and own value
   add up to its value. The origin is where the product is made, and is null unless it qualifies.

@@ -110,5 +110,14 @@ pub Migrations is db.Schema {
           check (id <> 1 or token_hash is null)
         """,
     ),
+    // A source keeps the cost of a declaration that was withdrawn, until it has a new one.
+    db.step(
+      "add_source_withdrawn_cost",
+      """
+        alter table source
+          add column withdrawn_cost numeric(13, 4) check (withdrawn_cost > 0),
+          add constraint declared_or_withdrawn check (cost is null or withdrawn_cost is null)
+        """,
+    ),
   ]
 }

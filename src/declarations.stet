@@ -31,13 +31,17 @@ fn list_declarations(caller: Caller, edit tx: Tx, paging: Paging) -> db.Page<Sup
 // A part that the caller isn't approved for gets 404, just like one that doesn't exist.
 fn declare(caller: Caller, edit tx: Tx, part: Code, declared: Declaration) {
   tx.must_change("""
-    update {access.own_sources(caller)} set origin = {declared.origin}, cost = {declared.cost}
+    update {access.own_sources(caller)}
+    set origin = {declared.origin}, cost = {declared.cost}, withdrawn_cost = null
     where part = {part}
     """)
 }
 
+// The cost is kept, so that a lower estimate can't take over. Withdrawing again changes nothing.
 fn withdraw(caller: Caller, edit tx: Tx, part: Code) {
-  tx.must_change(
-    "update {access.own_sources(caller)} set origin = null, cost = null where part = {part}"
-  )
+  tx.must_change("""
+    update {access.own_sources(caller)}
+    set origin = null, cost = null, withdrawn_cost = coalesce(cost, withdrawn_cost)
+    where part = {part}
+    """)
 }

@@ -207,7 +207,8 @@ test "a part is read back, replaced and deleted" {
     put_part("die", 250, [hsinchu.id])
     expect admin().get("/parts/die").body
       == `{"name":"A part","estimated_cost":250.0000,`
-        + `"sources":[{"supplier":3,"is_current":true,"origin":null,"cost":null}]}`
+        + `"sources":[{"supplier":3,"is_current":true,"origin":null,"cost":null,`
+        + `"withdrawn_cost":null}]}`
 
     put_part("shell", 5, [])
     expect admin().get("/parts/shell").json_at("sources") == "[]"
@@ -482,7 +483,7 @@ test "a verdict is never reused, under another agreement or after a change" {
     expect admin().put("/agreements/strict", rcep).status() == 204
     expect worksheet("strict").json_at("qualifies") == "true"
     expect kofu.client.delete("/declarations/die").status() == 204
-    expect worksheet("strict").json_at("stages.0.value") == split(10, 80)
+    expect worksheet("strict").json_at("stages.0.value") == split(10, 90)
   })
 }
 
@@ -668,6 +669,10 @@ fn enter_card_with_low_estimate() -> Supplier {
   hsinchu
 }
 
+fn withdrawn_cost() -> Text {
+  admin().get("/parts/controller").json_at("sources.0.withdrawn_cost")
+}
+
 test "a supplier that withdraws a dear foreign part doesn't gain the card its status" {
   with_server(() => {
     hsinchu = enter_card_with_low_estimate()
@@ -679,8 +684,47 @@ test "a supplier that withdraws a dear foreign part doesn't gain the card its st
     expect outcome(sheet) == ("below_threshold", "48.78")
     expect sheet.json_at("parts.0")
       == `{"part":"controller","supplier":3,"declared_origin":null,"value":` + split(0, 210) + "}"
+    expect withdrawn_cost() == "210.0000"
     expect hsinchu.client.get("/declarations").json_at("items")
       == `[{"part":"controller","name":"A part","origin":null,"cost":null}]`
+  })
+}
+
+test "a withdrawn cost lasts until there's a new declaration, or its supplier is dropped" {
+  with_server(() => {
+    hsinchu = enter_card_with_low_estimate()
+    hsinchu.withdraw("controller")
+    hsinchu.declare("controller", "TW", "100")
+    expect withdrawn_cost() == "null"
+    expect outcome(worksheet("japan")) == ("qualifies", "66.66")
+
+    hsinchu.withdraw("controller")
+    expect withdrawn_cost() == "100.0000"
+    expect outcome(worksheet("japan")) == ("qualifies", "66.66")
+    expect worksheet("japan").json_at("price_rises")
+      == `[{"part":"controller","cost":100.0000,"rise":63.6364}]`
+
+    put_part("controller", 45, [])
+    put_part("controller", 45, [hsinchu.id])
+    expect withdrawn_cost() == "null"
+    expect outcome(worksheet("japan")) == ("qualifies", "81.63")
+  })
+}
+
+test "a withdrawn cost only counts while its supplier is current, and is never offered as a change" {
+  with_server(() => {
+    hsinchu = enter_card_with_low_estimate()
+    osaka = add_supplier("osaka")
+    put_part("controller", 45, [hsinchu.id, osaka.id])
+    osaka.declare("controller", "JP", "100")
+    expect worksheet("japan").int_at("supplier_changes.size") == 1
+    for supplier in [osaka, hsinchu] { supplier.withdraw("controller") }
+    expect worksheet("japan").json_at("supplier_changes") == "[]"
+
+    put_part("controller", 45, [osaka.id, hsinchu.id])
+    expect outcome(worksheet("japan")) == ("qualifies", "66.66")
+    put_part("controller", 45, [hsinchu.id, osaka.id])
+    expect outcome(worksheet("japan")) == ("below_threshold", "48.78")
   })
 }
 
@@ -737,8 +781,15 @@ fn enter_assembly(at: Int, made: Made) {
 fn enter_world(world: World, suppliers: [Supplier]) {
   enter_pact("drawn", world.pact)
   for at, part in world.parts {
+    put_part(model.names[at], 1, [])  // This ends the costs that were withdrawn in the last world.
     enter_part(at, part, suppliers)
-    for place, supplier in suppliers { enter_offer(at, part.offers[place], supplier) }
+    for place, supplier in suppliers {
+      if part.withdrawn[place] is some(cost) {
+        enter_offer(at, Offer { origin: "JP", cost }, supplier)
+      }
+
+      enter_offer(at, part.offers[place], supplier)
+    }
   }
 
   for at, made in reverse world.assemblies { enter_assembly(at, made) }
@@ -811,8 +862,12 @@ fn apply_step(edit world: World, step: Step) {
   match step {
     :read => {}
     :set_pact(pact) => world.pact = pact
-    :set_part(at, part) => world.parts[at] = Bought { ..part, offers: world.parts[at].offers }
-    :set_offer(at, place, offer) => world.parts[at].offers[place] = offer
+    :set_part(at, part) => world.parts[at] = Bought {
+      ..world.parts[at],
+      estimate: part.estimate,
+      supplier: part.supplier,
+    }
+    :set_offer(at, place, offer) => world.parts[at].set_offer(place, offer)
     :set_assembly(at, made) => world.assemblies[at] = made
   }
 }
@@ -954,7 +1009,13 @@ test "no route serves a request whose token ended while it was being sent" {
 
 // ## What a supplier can't find out
 
-type Secret = rival_declaration | estimate | current_supplier | rival_approved | rival_part
+type Secret =
+  | rival_declaration
+  | rival_withdrawal
+  | estimate
+  | current_supplier
+  | rival_approved
+  | rival_part
 
 test "no reply to a supplier depends on a rival, an estimate or who is current" {
   set_time_limit(5m)
@@ -963,9 +1024,11 @@ test "no reply to a supplier depends on a rival, an estimate or who is current" 
     (kofu, rival) = (add_supplier("kofu"), add_supplier("hsinchu"))
     put_part("die", 300, [kofu.id, rival.id])
     kofu.declare("die", "JP", "310")
+    if secret is :rival_withdrawal { rival.declare("die", "TW", "280") }
 
     _ = worlds.secretly(owner: admin(), outsiders: [kofu.client, anonymous()], () => match secret {
       :rival_declaration => rival.client.put("/declarations/die", `{"origin":"TW","cost":280}`)
+      :rival_withdrawal => rival.client.delete("/declarations/die")
       :estimate => admin().put("/parts/die", part_json(200, [kofu.id, rival.id]))
       :current_supplier => admin().put("/parts/die", part_json(300, [rival.id, kofu.id]))
       :rival_approved => admin().put("/parts/die", part_json(300, [kofu.id]))

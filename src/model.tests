@@ -5,8 +5,9 @@ import random { Rng }
 
 pub data Offer { origin: Text, cost: Int }
 
-// `offers` has a place for each supplier, and `supplier` is one of those places.
-pub data Bought { estimate: Int, supplier: Int?, offers: List<Offer?> }
+// Each list has a place for each supplier, and `supplier` is one of those places. `withdrawn` has
+// the cost of an offer that was withdrawn.
+pub data Bought { estimate: Int, supplier: Int?, offers: List<Offer?>, withdrawn: List<Int?> }
 
 // Each list has the quantity of every part or assembly, which is 0 if it isn't used.
 pub data Made { made_in: Text, tariff_code: Text, own: Int, parts: List<Int>, inner: List<Int> }
@@ -50,11 +51,31 @@ pub fn World.from(self, country: Str, amount: Int) -> Sum {
 }
 
 pub fn World.bought(self, at: Int) -> Sum {
-  offer = @parts[at].declared() else return Sum { local: 0, foreign: @parts[at].estimate }
+  offer = @parts[at].declared() else return Sum { local: 0, foreign: @parts[at].guess() }
   @from(offer.origin, offer.cost)
 }
 
 pub fn Bought.declared(self) -> Offer? { @offers[try @supplier] }
+
+// What the part is worth if it isn't declared.
+fn Bought.guess(self) -> Int {
+  if @supplier is some(place) and @withdrawn[place] is some(cost) and cost > @estimate {
+    cost
+  } else {
+    @estimate
+  }
+}
+
+// A supplier declares the part, or withdraws if it has no offer.
+pub fn Bought.set_offer(edit self, place: Int, offer: Offer?) {
+  if offer is not none {
+    @withdrawn[place] = none
+  } else if @offers[place] is some(last) {
+    @withdrawn[place] = last.cost
+  }
+
+  @offers[place] = offer
+}
 
 pub fn World.passed_up(self, assembly: Int) -> Sum {
   sum = @sum(assembly)
@@ -123,6 +144,7 @@ pub fn World.outlasts(self, at: Int, rise: Int) -> Bool {
     if edit place is some(offer) { offer.cost += rise }
   }
 
+  part.withdrawn = part.withdrawn.map(kept => kept.map(cost => cost + rise))
   dearer.qualifies(0)
 }
 
@@ -167,7 +189,11 @@ fn draw_part(edit rng: Rng) -> Bought {
   })
 
   supplier: Int? = if rng.below(8) > 0 { rng.below(supplier_count) } else { none }
-  Bought { estimate: 1 + rng.below(8), supplier, offers }
+  withdrawn: List<Int?> = offers.map(offer => {
+    if offer is none and rng.below(3) > 0 { some(1 + rng.below(8)) } else { none }
+  })
+
+  Bought { estimate: 1 + rng.below(8), supplier, offers, withdrawn }
 }
 
 // An assembly only uses those after it, and always has a part.

@@ -22,7 +22,14 @@ fn list_parts(staff: Staff, edit tx: Tx, paging: Paging) -> db.Page<Listed> {
 
 data PartRow is Row { name: Name, estimated_cost: Cost }
 
-data Source is Row { supplier: SupplierId, is_current: Bool, origin: Country?, cost: Cost? }
+data Source is Row {
+  supplier: SupplierId,
+  is_current: Bool,
+  origin: Country?,
+  cost: Cost?,
+  withdrawn_cost: Cost?,
+}
+
 Source is Json { writes_null = true }
 
 data PartView is Json { name: Name, estimated_cost: Cost, sources: List<Source> }
@@ -44,7 +51,7 @@ data NewPart is Json {
   approved_suppliers: Suppliers,
 }
 
-// A supplier that stays approved keeps its declaration, and one that doesn't loses it.
+// A supplier that stays approved keeps its declaration or withdrawn cost, and any other loses it.
 fn put_part(staff: Staff, edit tx: Tx, code: Code, part: NewPart) {
   approved = part.approved_suppliers
   if part.supplier is some(supplier) and not approved.has(supplier) {

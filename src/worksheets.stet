@@ -105,6 +105,7 @@ data SourceRow is Row {
   is_current: Bool,
   origin: Country?,
   cost: Cost?,
+  withdrawn_cost: Cost?,
 }
 
 fn read_parts(staff: Staff, edit tx: Tx, codes: [Code]) -> List<Part> {
@@ -118,6 +119,7 @@ fn read_parts(staff: Staff, edit tx: Tx, codes: [Code]) -> List<Part> {
         estimated_cost: row.estimated_cost,
         supplier: none,
         declarations: Map(),
+        withdrawn_costs: Map(),
       },
     )
   })
@@ -131,6 +133,8 @@ fn read_parts(staff: Staff, edit tx: Tx, codes: [Code]) -> List<Part> {
     if source.origin is some(origin) and source.cost is some(cost) {
       part.declarations[source.supplier] = Declaration { origin, cost }
     }
+
+    if source.withdrawn_cost is some(cost) { part.withdrawn_costs[source.supplier] = cost }
   }
 
   parts.values()

@@ -14,10 +14,13 @@ pub data Part {
   estimated_cost: Cost,
   supplier: SupplierId?,                       // Who it's bought from today.
   declarations: Map<SupplierId, Declaration>,  // From any of its approved suppliers.
+  withdrawn_costs: Map<SupplierId, Cost>,      // From those who have withdrawn theirs.
 }
 
 // Another supplier's declaration doesn't count.
 pub fn Part.declaration(self) -> Declaration? { @declarations.get(try @supplier) }
+
+pub fn Part.withdrawn_cost(self) -> Cost? { @withdrawn_costs.get(try @supplier) }
 
 // A position in one of the bill's lists.
 pub type Component = part(Size) | subassembly(Size)

@@ -29,7 +29,7 @@ pub spec fn price(part: Part) -> Int {
   if declaration_of(part) is some(declared) {
     declared.cost.units
   } else {
-    part.estimated_cost.units
+    rules.undeclared_worth(part)
   }
 }
 
@@ -162,9 +162,7 @@ pub proof fn undeclared_stays_foreign(
 }
 
 // If every part costs the same as before, and some count as less local or aren't declared, then no
-// stage qualifies that didn't before. This doesn't cover a withdrawn declaration unless its cost
-// was the estimate. Any other changes what the part costs, and that can gain the status (NOTES.md,
-// question 3).
+// stage qualifies that didn't before.
 pub proof fn less_local_at_same_cost_never_helps(
   agreement: Agreement,
   assemblies: [Assembly],

@@ -31,6 +31,8 @@ pub fn part_value(agreement: Agreement, part: Part) -> Value {
 
   if part.declaration() is some(declared) {
     Value.wholly(declared.cost, is_local: agreement.countries.has(declared.origin))
+  } else if part.withdrawn_cost() is some(withdrawn) {
+    Value.wholly_undeclared(max(withdrawn, part.estimated_cost))
   } else {
     Value.wholly_undeclared(part.estimated_cost)
   }

@@ -44,17 +44,32 @@ test "a part is foreign at its estimate until its own supplier declares it" {
   expect split(part_value(agreement, Part { ..part, supplier: none })) == (0, 25)
 }
 
-// This records what happens today, and not what ought to (NOTES.md, question 3).
-test "withdrawing a foreign declaration can gain the status, if the estimate is lower" {
+fn Part.withdraw(edit self) {
+  @withdrawn_costs[1] = @declarations[1].cost
+  @declarations.clear()
+}
+
+test "a withdrawn part is worth the higher of its cost and its estimate, while its supplier is current" {
+  var part = Part { ..declared("JP", 30), estimated_cost: 25 }
+  part.withdraw()
+  agreement = pact(40, rolls_up: true)
+  expect part_value(agreement, part) == Value.wholly_undeclared(30)
+  expect part_value(agreement, Part { ..part, estimated_cost: 30 }) == Value.wholly_undeclared(30)
+  expect part_value(agreement, Part { ..part, estimated_cost: 35 }) == Value.wholly_undeclared(35)
+  expect part_value(agreement, Part { ..part, supplier: 2 }) == Value.wholly_undeclared(25)
+  expect part_value(agreement, Part { ..part, supplier: none }) == Value.wholly_undeclared(25)
+}
+
+test "withdrawing a foreign declaration doesn't gain the status if the estimate is lower" {
   var bill = card(die: 693, controller: 522, shell: 210)
   bill.parts[2].estimated_cost = 45
   agreement = pact(50, rolls_up: false)
   expect split(judge(agreement, bill).product().value) == (693, 732)  // 48.63%
   expect judge(agreement, bill).product().verdict == :below_threshold
 
-  bill.parts[2].declarations.clear()
-  expect split(judge(agreement, bill).product().value) == (693, 567)  // 55%
-  expect judge(agreement, bill).product().verdict == :qualifies
+  bill.parts[2].withdraw()
+  expect split(judge(agreement, bill).product().value) == (693, 732)
+  expect judge(agreement, bill).product().verdict == :below_threshold
 }
 
 test "under roll-up, withdrawing one doesn't gain the status if the estimate is higher" {
@@ -64,7 +79,7 @@ test "under roll-up, withdrawing one doesn't gain the status if the estimate is 
   expect judge(agreement, bill).product().verdict == :below_threshold
 
   // The package still qualifies, but carries the estimate up as foreign.
-  bill.parts[1].declarations.clear()
+  bill.parts[1].withdraw()
   expect judge(agreement, bill).stages[0].verdict == :qualifies
   expect split(judge(agreement, bill).product().value) == (60, 140)
   expect judge(agreement, bill).product().verdict == :below_threshold
@@ -72,8 +87,7 @@ test "under roll-up, withdrawing one doesn't gain the status if the estimate is 
 
 test "an undeclared part stays foreign when one that's made outside is rolled up" {
   var bill = card(die: 10, controller: 20, shell: 30)
-  bill.parts[1].declarations.clear()
-  bill.parts[1].estimated_cost = 20
+  bill.parts[1].withdraw()
   bill.assemblies[0].made_in = "CN"
   bill.assemblies[1].own_value = 40
   expect split(judge(pact(40, rolls_up: true), bill).product().carried) == (80, 20)

@@ -14,7 +14,7 @@ pub spec fn are_valued(agreement: Agreement, parts: [Part], values: [Value]) -> 
 pub spec fn is_valued(agreement: Agreement, part: Part, value: Value) -> Bool {
   // A part that its current supplier hasn't declared is all foreign.
   declared = declaration_of(part)
-    else return value.total == part.estimated_cost
+    else return value.total.units == undeclared_worth(part)
       and value.foreign == value.total
       and value.undeclared == value.total
 
@@ -26,6 +26,14 @@ pub spec fn is_valued(agreement: Agreement, part: Part, value: Value) -> Bool {
 pub spec fn declaration_of(part: Part) -> Declaration? {
   supplier = part.supplier else return none
   part.declarations.get(supplier)
+}
+
+// It's the estimate, or a higher cost that the current supplier has withdrawn.
+pub spec fn undeclared_worth(part: Part) -> Int {
+  estimate = part.estimated_cost.units
+  supplier = part.supplier else return estimate
+  withdrawn = part.withdrawn_costs.get(supplier) else return estimate
+  max(estimate, withdrawn.units)
 }
 
 // ## Assemblies

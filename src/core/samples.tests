@@ -11,7 +11,7 @@ pub fn pact(threshold: Threshold, rolls_up: Bool) -> Agreement {
 // A part that's bought from supplier 1, who has declared it.
 pub fn declared(origin: Country, cost: Cost) -> Part {
   declarations = Map.of_pairs([(1, Declaration { origin, cost })])
-  Part { code: "part", estimated_cost: 1, supplier: 1, declarations }
+  Part { code: "part", estimated_cost: 1, supplier: 1, declarations, withdrawn_costs: Map() }
 }
 
 pub fn made(made_in: Country, own_value: OwnValue, take lines: List<Line>) -> Assembly {
