@@ -1,9 +1,6 @@
 # Notes
 
 ## Open questions
-2. **What does a subassembly that misses its threshold pass up?** Today, its own local and foreign
-   value, unchanged, since the spec only has a qualifying one change the calculation. Some real
-   agreements count all of it as foreign, and under one of those this service would be too generous.
 4. **Is one declaration good for every agreement?** Today a supplier declares one country for a
    part, and each agreement's list of countries says whether that's local.
 5. **What are an agreement's "thresholds"?** Today, one general threshold, and any number for
@@ -34,6 +31,8 @@
   finer one is refused, and not rounded. A part costs more than 0, and at most 100,000,000.
 - A share that's exactly at its threshold qualifies. `local_percent` is rounded down, just to be shown.
 - Tariff thresholds are for 2, 4 or 6 digits, and the longest that matches an assembly's code applies.
+- A stage that's below its threshold carries up its own local and foreign value, unless the
+  agreement rolls down. Then it's all foreign, so a rise in a local part can lose the status too.
 - An assembly's own value is local if it's made in one of the agreement's countries.
 - An assembly that's made outside them never qualifies, and is wholly foreign in the stage above,
   even if it has local parts.

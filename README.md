@@ -49,11 +49,15 @@ the supplier declares again, or is left out of the part's approved ones. **A par
 declared has only its estimate, and one that's too low can make a product qualify.** So has one that
 was withdrawn before this service kept such costs.
 
+If an agreement has `"rolls_down":true`, a stage that's below its threshold carries all of its value
+up as foreign. Its own `value` and `local_percent` are unchanged. The term is false if it's left
+out, and is independent of `rolls_up`.
+
 | Route | Who | What |
 |-|-|-|
 | `GET`, `POST /accounts` | Staff | An account's `role` is `staff` or `supplier` |
 | `POST /accounts/:id/token` | Staff | A new token, which ends the last one. For the admin, change `ADMIN_TOKEN` instead |
-| `GET`, `PUT`, `DELETE /agreements/:code` | Staff | It may also have `"tariff_thresholds":{"8542":50}` |
+| `GET`, `PUT`, `DELETE /agreements/:code` | Staff | It may also have `"tariff_thresholds":{"8542":50}` and `"rolls_down":true` |
 | `GET`, `PUT`, `DELETE /parts/:code` | Staff | `GET` shows each approved supplier's declaration and `withdrawn_cost` |
 | `GET`, `PUT`, `DELETE /assemblies/:code` | Staff | `own_value` is labor, overhead and profit |
 | `GET /agreements`, `/parts`, `/assemblies` | Staff | Their codes and names |

@@ -24,9 +24,17 @@ data Terms is Json {
   threshold: Threshold,
   tariff_thresholds: Map<TariffPrefix, Threshold> = Map(),
   rolls_up: Bool,
+  rolls_down: Bool = false,
 }
 
-data AgreementRow is Row { name: Name, countries: Countries, threshold: Threshold, rolls_up: Bool }
+data AgreementRow is Row {
+  name: Name,
+  countries: Countries,
+  threshold: Threshold,
+  rolls_up: Bool,
+  rolls_down: Bool,
+}
+
 data TariffRow is Row { agreement: Code, prefix: TariffPrefix, threshold: Threshold }
 
 fn list_agreements(staff: Staff, edit tx: Tx, paging: Paging) -> db.Page<Listed> {
@@ -34,7 +42,7 @@ fn list_agreements(staff: Staff, edit tx: Tx, paging: Paging) -> db.Page<Listed>
 }
 
 fn find_terms(staff: Staff, edit tx: Tx, code: Code) -> Terms {
-  AgreementRow { name, countries, threshold, rolls_up } = error.found(
+  AgreementRow { name, countries, threshold, rolls_up, rolls_down } = error.found(
     tx.one<AgreementRow>("select * from {access.agreements(staff)} where code = {code}")
   )
 
@@ -43,21 +51,24 @@ fn find_terms(staff: Staff, edit tx: Tx, code: Code) -> Terms {
     """)
 
   tariff_thresholds = Map.of(tariffs, tariff => (tariff.prefix, tariff.threshold))
-  Terms { name, countries, threshold, tariff_thresholds, rolls_up }
+  Terms { name, countries, threshold, tariff_thresholds, rolls_up, rolls_down }
 }
 
 pub fn find(staff: Staff, edit tx: Tx, code: Code) -> Agreement {
-  Terms { countries, threshold, tariff_thresholds, rolls_up, .. } = find_terms(staff, edit tx, code)
-  Agreement { countries: Set.of(countries), threshold, tariff_thresholds, rolls_up }
+  Terms { countries, threshold, tariff_thresholds, rolls_up, rolls_down, .. } =
+    find_terms(staff, edit tx, code)
+  Agreement { countries: Set.of(countries), threshold, tariff_thresholds, rolls_up, rolls_down }
 }
 
 fn put_agreement(staff: Staff, edit tx: Tx, code: Code, entered: Terms) {
   tx.execute("""
-    insert into {access.agreements(staff)} (code, name, countries, threshold, rolls_up)
-    values ({code}, {entered.name}, {entered.countries}::text[], {entered.threshold}, {entered.rolls_up})
+    insert into {access.agreements(staff)} (code, name, countries, threshold, rolls_up, rolls_down)
+    values (
+      {code}, {entered.name}, {entered.countries}::text[], {entered.threshold},
+      {entered.rolls_up}, {entered.rolls_down})
     on conflict (code) do update set
       name = excluded.name, countries = excluded.countries, threshold = excluded.threshold,
-      rolls_up = excluded.rolls_up
+      rolls_up = excluded.rolls_up, rolls_down = excluded.rolls_down
     """)
 
   tariffs = access.tariff_thresholds(staff)

@@ -119,5 +119,9 @@ pub Migrations is db.Schema {
           add constraint declared_or_withdrawn check (cost is null or withdrawn_cost is null)
         """,
     ),
+    db.step(
+      "add_agreement_rolls_down",
+      "alter table agreement add column rolls_down boolean not null default false",
+    ),
   ]
 }

@@ -161,6 +161,8 @@ test "only staff enter an agreement, and its terms have to make sense" {
       (`"KR"`, `"kr"`),
       (`"JP","KR","CN"`, ""),
       (`,"rolls_up":true`, ""),
+      ("true", `true,"rolls_down":"yes"`),
+      ("true", `true,"rolls_down":null`),
       ("40", `40,"tariff_thresholds":{"852":50}`),
       ("40", `40,"tariff_thresholds":{"8523":0}`),
       ("40", `40,"tariff_thresholds":{"8523":50,"8523":30}`),
@@ -177,7 +179,7 @@ test "an agreement is read back, replaced whole and deleted" {
     expect admin().put("/agreements/other", by_tariff).status() == 204
     expect admin().get("/agreements/rcep").body
       == `{"name":"RCEP","countries":["JP","KR","CN"],"threshold":40.00,`
-        + `"tariff_thresholds":{"85":45.00,"8542":55.50},"rolls_up":true}`
+        + `"tariff_thresholds":{"85":45.00,"8542":55.50},"rolls_up":true,"rolls_down":false}`
 
     expect admin().put("/agreements/rcep", rcep).status() == 204
     expect admin().get("/agreements/rcep").json_at("tariff_thresholds") == `{}`
@@ -728,6 +730,75 @@ test "a withdrawn cost only counts while its supplier is current, and is never o
   })
 }
 
+// ## Roll-down
+
+// Its package is 30% local, and fails a threshold of 40.
+fn enter_card_with_failing_package(own_value: Int) {
+  kofu = add_supplier("kofu")
+  for part in ["die", "controller"] { put_part(part, 1, [kofu.id]) }
+  kofu.declare("die", "JP", "30")
+  kofu.declare("controller", "TW", "70")
+  expect put_assembly("package", 0, `{"die":1,"controller":1}`, `{}`) == 204
+  expect put_assembly("card", own_value, `{}`, `{"package":1}`) == 204
+}
+
+test "a subassembly that fails is wholly foreign only if the agreement rolls down" {
+  with_server(() => {
+    enter_card_with_failing_package(own_value: 50)
+    put_japan("japan", 40)
+    expect admin().get("/agreements/japan").json_at("rolls_down") == "false"
+    expect outcome(worksheet("japan")) == ("qualifies", "53.33")
+
+    for rolls_up in [true, false] {
+      put_japan("strict", 40, "\"rolls_up\":{rolls_up},\"rolls_down\":true")
+      expect admin().get("/agreements/strict").json_at("rolls_down") == "true"
+      sheet = worksheet("strict")
+      expect sheet.json_at("stages.0.value") == split(30, 70)
+      expect sheet.json_at("stages.0.local_percent") == "30.00"
+      expect sheet.json_at("stages.0.carried") == split(0, 100)
+      expect outcome(sheet) == ("below_threshold", "33.33")
+    }
+
+    // A PUT replaces the whole agreement, so leaving the term out ends it.
+    put_japan("strict", 40)
+    expect outcome(worksheet("strict")) == ("qualifies", "53.33")
+  })
+}
+
+test "under roll-down, a dearer local part can lose the status" {
+  with_server(() => {
+    enter_card_with_failing_package(own_value: 70)
+    put_japan("strict", 40, `"rolls_up":true,"rolls_down":true`)
+    expect outcome(worksheet("strict")) == ("qualifies", "41.17")
+    expect worksheet("strict").json_at("price_rises")
+      == `[{"part":"controller","cost":70.0000,"rise":5.0001},`
+        + `{"part":"die","cost":30.0000,"rise":5.0001}]`
+  })
+}
+
+// ## Rows from an earlier release
+
+test "an agreement that was already stored doesn't roll down, and an old withdrawal has no cost" {
+  old_rows: Sql = """
+    insert into account (name, role) values ('kofu', 'supplier'), ('hsinchu', 'supplier');
+    insert into agreement values ('japan', 'Japan', array['JP'], 55, true);
+    insert into part values ('controller', 'Controller', 45);
+    insert into source values ('controller', 2, true, null, null), ('controller', 3, false, 'TW', 210)
+    """
+
+  // These are the steps up to admin_has_no_stored_token. The server runs the rest.
+  test_db.run(main, database.Migrations.steps[..10], inserts: [old_rows], () => {
+    expect admin().get("/agreements/japan").json_at("rolls_down") == "false"
+    for id in [2, 3] {
+      Supplier { id, client: with_new_token("supplier {id}", id) }.withdraw("controller")
+    }
+
+    part = admin().get("/parts/controller")
+    expect part.json_at("sources.0.withdrawn_cost") == "null"
+    expect part.json_at("sources.1.withdrawn_cost") == "210.0000"
+  })
+}
+
 // ## Against the model
 
 fn by_name(quantities: [Int]) -> Map<Text, Int> {
@@ -746,6 +817,7 @@ fn enter_pact(code: Str, pact: Pact) {
     .int("threshold", pact.threshold)
     .object("tariff_thresholds", json.object().int("8542", pact.chip_threshold))
     .put("rolls_up", pact.rolls_up)
+    .put("rolls_down", pact.rolls_down)
   expect admin().put("/agreements/{code}", body.finish()).status() == 204
 }
 

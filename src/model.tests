@@ -17,6 +17,7 @@ pub data Pact {
   threshold: Int,
   chip_threshold: Int,  // For the tariff heading 8542.
   rolls_up: Bool,
+  rolls_down: Bool,
 }
 
 // The first assembly is the product.
@@ -82,7 +83,9 @@ pub fn World.passed_up(self, assembly: Int) -> Sum {
   made_in = @assemblies[assembly].made_in
   total = sum.local + sum.foreign
   if not @is_member(made_in) { return Sum { local: 0, foreign: total } }
-  if not (@pact.rolls_up and @passes(assembly, sum)) { return sum }
+  passes = @passes(assembly, sum)
+  if @pact.rolls_down and not passes { return Sum { local: 0, foreign: total } }
+  if not (@pact.rolls_up and passes) { return sum }
 
   foreign = @undeclared(assembly)
   Sum { local: total - foreign, foreign }
@@ -179,6 +182,7 @@ pub fn draw_pact(edit rng: Rng) -> Pact {
     threshold: 30 + 10 * rng.below(4),
     chip_threshold: 25 * (1 + rng.below(3)),
     rolls_up: rng.below(3) > 0,
+    rolls_down: rng.below(3) == 0,
   }
 }
 

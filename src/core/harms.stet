@@ -161,6 +161,19 @@ pub proof fn undeclared_stays_foreign(
   }
 }
 
+// An agreement that rolls down gives nothing for a stage that fails.
+pub proof fn failed_stage_carries_nothing_local(
+  agreement: Agreement,
+  assemblies: [Assembly],
+  parts: [Value],
+  stages: [Stage],
+) {
+  require agreement.rolls_down, are_judged(agreement, assemblies, parts, stages)
+  claim every stage in stages {
+    stage.verdict is :qualifies or stage.carried.foreign == stage.value.total
+  }
+}
+
 // If every part costs the same as before, and some count as less local or aren't declared, then no
 // stage qualifies that didn't before.
 pub proof fn less_local_at_same_cost_never_helps(

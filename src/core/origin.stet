@@ -102,6 +102,7 @@ pub fn margin(value: Value, threshold: Threshold) -> i128 {
 pub fn carry(agreement: Agreement, verdict: Verdict, value: Value) -> Value {
   match verdict {
     :qualifies if agreement.rolls_up => value.rolled_up()
+    :below_threshold if agreement.rolls_down => value.as_foreign()
     :qualifies | :below_threshold => value
     :made_outside => value.as_foreign()
   }

@@ -25,6 +25,15 @@ test "a subassembly that's short by the least amount passes up its own split" {
   expect split(judgment.product().value) == (40, 160.0001)
 }
 
+test "roll-down takes all from a subassembly that's just short, and nothing from one at its threshold" {
+  agreement = pact(40, rolls_up: false, rolls_down: true)
+  short = judge(agreement, card(die: 40, controller: 60.0001, shell: 100))
+  expect short.stages.map(stage => split(stage.value)) == [(40, 60.0001), (0, 200.0001)]
+
+  enough = judge(agreement, card(die: 40, controller: 60, shell: 100))
+  expect enough.stages.map(stage => split(stage.value)) == [(40, 60), (40, 160)]
+}
+
 test "a subassembly that's made outside is wholly foreign, whatever is in it" {
   var bill = card(die: 99, controller: 1, shell: 1)
   bill.assemblies[0].made_in = "CN"

@@ -27,7 +27,8 @@ spec fn grows(
   total = rules.total_in(assembly.lines, parts, below)
   local = rules.local_in(assembly.lines, parts, below)
   undeclared = rules.undeclared_in(assembly.lines, parts, below)
-  carried = if stage.verdict is :made_outside {
+  carried = if stage.verdict is :made_outside
+      or (stage.verdict is :below_threshold and agreement.rolls_down) {
     0
   } else if stage.verdict is :qualifies and agreement.rolls_up {
     total - undeclared

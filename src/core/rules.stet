@@ -67,7 +67,7 @@ pub spec fn is_judged(
   qualifies = is_inside and local * 100 * 100 >= total * stage.threshold.units
   carried = if qualifies and agreement.rolls_up {
     total - undeclared
-  } else if is_inside {
+  } else if qualifies or (is_inside and not agreement.rolls_down) {
     local
   } else {
     0

@@ -4,8 +4,14 @@ import ./bills { Assembly, Bill, Declaration, Line, Part }
 import ./terms { Agreement }
 
 // Japan and Korea are its members.
-pub fn pact(threshold: Threshold, rolls_up: Bool) -> Agreement {
-  Agreement { countries: Set.of(["JP", "KR"]), threshold, tariff_thresholds: Map(), rolls_up }
+pub fn pact(threshold: Threshold, rolls_up: Bool, rolls_down: Bool = false) -> Agreement {
+  Agreement {
+    countries: Set.of(["JP", "KR"]),
+    threshold,
+    tariff_thresholds: Map(),
+    rolls_up,
+    rolls_down,
+  }
 }
 
 // A part that's bought from supplier 1, who has declared it.

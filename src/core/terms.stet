@@ -5,7 +5,8 @@ pub data Agreement {
   countries: Set<Country>,  // Value from any of these is local.
   threshold: Threshold,
   tariff_thresholds: Map<TariffPrefix, Threshold>,
-  rolls_up: Bool,  // Whether a qualifying subassembly counts as local, but for what's undeclared.
+  rolls_up: Bool,    // Whether a qualifying subassembly counts as local, but for what's undeclared.
+  rolls_down: Bool,  // Whether one that's below its threshold counts as wholly foreign.
 }
 
 // The most specific threshold applies.
@@ -34,6 +35,7 @@ test "the most specific threshold applies" {
     threshold: 40,
     tariff_thresholds: Map.of_pairs([("8523", 50), ("852351", 35), ("85", 45)]),
     rolls_up: true,
+    rolls_down: false,
   }
 
   expect agreement.threshold_for("852351") == 35
