@@ -78,7 +78,8 @@ worksheet that's returned. They don't say that one is returned.
   agreement's countries, and its unrounded local share reaches the most specific threshold.
 - A subassembly's foreign value becomes local only if it qualifies and the agreement rolls up.
   Without roll-up, no stage has more local value than was declared or added in those countries.
-- Counting a part as foreign at the same cost never makes a stage qualify.
+- Withdrawing declarations never makes a stage qualify, given that their costs are kept. That the
+  route keeps them is only tested.
 - Putting the assemblies in order leaves the product last, and changes none of their lines.
 - A worksheet shows each part, stage and line as it was judged, and a stage's lines and own value
   add up to its value. The origin is where the product is made, and is null unless it qualifies.

@@ -1,6 +1,6 @@
 // What must never happen to those who rely on a judgment, said without the rules that reach it.
 import ./amounts { Value }
-import ./bills { Assembly, Bill, Component, Part }
+import ./bills { Assembly, Bill, Component, Line, Part, SupplierId }
 import ./origin { Judgment, Stage }
 import ./rises
 import ./rules { are_judged, are_valued, declaration_of, local_of, total_of }
@@ -174,9 +174,49 @@ pub proof fn failed_stage_carries_nothing_local(
   }
 }
 
-// If every part costs the same as before, and some count as less local or aren't declared, then no
-// stage qualifies that didn't before.
-pub proof fn less_local_at_same_cost_never_helps(
+// A supplier's silence gains nothing. Whichever declarations are withdrawn, no stage qualifies that
+// didn't before.
+pub proof fn withdrawing_never_helps(
+  agreement: Agreement,
+  bill: Bill,
+  before: Judgment,
+  withdrawn: [Part],
+  after: Judgment,
+  at: Size,
+) {
+  require are_valued(agreement, bill.parts, before.parts), at < before.stages.size
+  require are_judged(agreement, bill.assemblies, before.parts, before.stages)
+  require withdrawn.size == bill.parts.size
+  require every k, part in bill.parts { only_has_withdrawals(part, withdrawn[k]) }
+  require are_valued(agreement, withdrawn, after.parts)
+  require are_judged(agreement, bill.assemblies, after.parts, after.stages)
+  claim if after.stages[at].verdict is :qualifies { before.stages[at].verdict is :qualifies }
+
+  prove every k, value in before.parts { is_no_better(after.parts[k], value) }
+
+  worse_parts_never_help(
+    agreement, bill.assemblies, before.parts, before.stages, after.parts, after.stages, at,
+  )
+}
+
+// Each supplier has either done nothing, or withdrawn its declaration, whose cost has been kept.
+pub spec fn only_has_withdrawals(before: Part, after: Part) -> Bool {
+  after.estimated_cost == before.estimated_cost
+    and after.supplier == before.supplier
+    and every supplier: SupplierId {
+      declared = before.declarations.get(supplier)
+      kept = after.withdrawn_costs.get(supplier)
+      if after.declarations.get(supplier) == declared {
+        kept == before.withdrawn_costs.get(supplier)
+      } else {
+        not after.declarations.has(supplier) and kept == declared?.cost
+      }
+    }
+}
+
+// If no part is cheaper than before, or has more local or declared value, then no stage qualifies
+// that didn't before.
+pub proof fn worse_parts_never_help(
   agreement: Agreement,
   assemblies: [Assembly],
   parts: [Value],
@@ -188,28 +228,46 @@ pub proof fn less_local_at_same_cost_never_helps(
   require are_judged(agreement, assemblies, parts, stages), at < stages.size
   require are_judged(agreement, assemblies, new_parts, new_stages)
   require new_parts.size == parts.size
-  require every k, part in parts { is_no_more_local(new_parts[k], part) }
-  claim is_no_more_local(new_stages[at].carried, stages[at].carried)
+  require every k, part in parts { is_no_better(new_parts[k], part) }
+  claim is_no_better(new_stages[at].carried, stages[at].carried)
   claim if new_stages[at].verdict is :qualifies { stages[at].verdict is :qualifies }
   decreases at
 
   lines = assemblies[at].lines
-  prove every k in 0..at { is_no_more_local(new_stages[k].carried, stages[k].carried) } by {
-    less_local_at_same_cost_never_helps(
-      agreement, assemblies, parts, stages, new_parts, new_stages, k,
-    )
+  prove every k in 0..at { is_no_better(new_stages[k].carried, stages[k].carried) } by {
+    worse_parts_never_help(agreement, assemblies, parts, stages, new_parts, new_stages, k)
   }
 
-  prove rules.total_in(lines, new_parts, new_stages[..at])
-    == rules.total_in(lines, parts, stages[..at])
-  prove rules.local_in(lines, new_parts, new_stages[..at])
-    <= rules.local_in(lines, parts, stages[..at])
-  prove rules.undeclared_in(lines, new_parts, new_stages[..at])
-    >= rules.undeclared_in(lines, parts, stages[..at])
+  lines_are_no_better(lines, parts, stages[..at], new_parts, new_stages[..at])
 }
 
-pub spec fn is_no_more_local(a: Value, b: Value) -> Bool {
-  a.total == b.total and a.local <= b.local and a.undeclared >= b.undeclared
+proof fn lines_are_no_better(
+  lines: [Line],
+  parts: [Value],
+  below: [Stage],
+  new_parts: [Value],
+  new_below: [Stage],
+) {
+  require new_parts.size == parts.size, new_below.size == below.size
+  require every k, part in parts { is_no_better(new_parts[k], part) }
+  require every k, stage in below { is_no_better(new_below[k].carried, stage.carried) }
+  claim rules.total_in(lines, new_parts, new_below) >= rules.total_in(lines, parts, below)
+  claim rules.local_in(lines, new_parts, new_below) <= rules.local_in(lines, parts, below)
+  claim rules.total_in(lines, new_parts, new_below)
+      - rules.undeclared_in(lines, new_parts, new_below)
+    <= rules.total_in(lines, parts, below) - rules.undeclared_in(lines, parts, below)
+  decreases lines.size
+
+  if lines.size > 0 {
+    lines_are_no_better(lines[..lines.size - 1], parts, below, new_parts, new_below)
+  }
+}
+
+// Declared value matters even if it's foreign, since roll-up can make it local.
+pub spec fn is_no_better(a: Value, b: Value) -> Bool {
+  a.total >= b.total
+    and a.local <= b.local
+    and a.total.units - a.undeclared.units <= b.total.units - b.undeclared.units
 }
 
 // An auditor who adds up a stage's lines and its own value gets the value that it was judged on.
