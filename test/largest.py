@@ -34,10 +34,11 @@ def wait_until_up():
     raise SystemExit("the server didn't start")
 
 
-def put_agreement(code, threshold):
+def put_agreement(code, threshold, rolls_down=False):
     pairs = ["".join(pair) for pair in itertools.product(string.ascii_uppercase, repeat=2)]
     call("PUT", f"/agreements/{code}", {
         "name": "n" * 200, "countries": pairs[:300], "threshold": threshold, "rolls_up": True,
+        "rolls_down": rolls_down,
         "tariff_thresholds": {f"{n:06}": 50 for n in range(4500)} | {"8542": 50},
     })
 
@@ -89,7 +90,7 @@ def enter_parts():
     return ids
 
 
-def try_largest_bill(local_supplier):
+def try_largest_bill(current_supplier, local_supplier):
     """A rise in any part tips the subassemblies one at a time, so each is judged many times."""
     put_assembly("a0", 0, {f"p{n}": 1 for n in range(PARTS)}, {})
     for n in range(1, ASSEMBLIES - 1):
@@ -106,6 +107,10 @@ def try_largest_bill(local_supplier):
     assert len(easy["stages"]) == ASSEMBLIES and len(easy["price_rises"]) == PARTS
     assert sum(len(stage["lines"]) for stage in easy["stages"]) == LINES
 
+    # The innermost one fails, but has no local value to lose.
+    rolled_down = worksheet("rolled-down", "card")
+    assert rolled_down["stages"] == easy["stages"] and len(rolled_down["price_rises"]) == PARTS
+
     # The subassemblies roll up, so only the parts that the card itself lists are foreign.
     hard = worksheet("hard", "card")
     assert not hard["qualifies"] and hard["supplier_changes"] == []
@@ -113,6 +118,16 @@ def try_largest_bill(local_supplier):
     put_card(1)
     assert worksheet("hard", "card")["supplier_changes"] == [
         {"part": "p0", "supplier": local_supplier, "origin": "JP", "cost": 1}]
+
+    # Once every part is withdrawn, roll-up makes none of them local.
+    token = call("POST", f"/accounts/{current_supplier}/token", status=201)["token"]
+    for n in range(PARTS):
+        call("DELETE", f"/declarations/p{n}", token=token)
+    sources = call("GET", "/parts/p0", status=200)["sources"]
+    assert [source["withdrawn_cost"] for source in sources] == [1] + [None] * (SUPPLIERS - 1)
+    put_card(spare_lines)
+    card = worksheet("rolled-down", "card")["stages"][-1]
+    assert card["undeclared"] == card["value"]["foreign"] == spare_lines + (PARTS + 43) * len(inner)
 
     put_card(spare_lines + 1)
     expect_too_large("card", "lines")
@@ -125,7 +140,8 @@ def try_largest_bill(local_supplier):
 
 def try_largest_amount():
     put_assembly("box", 100_000_000, {"dearest": 999_999}, {})
-    assert worksheet("easy", "box")["stages"][0]["value"]["total"] == 10 ** 14
+    box = worksheet("easy", "box")["stages"][0]
+    assert box["value"]["total"] == 10 ** 14 and box["undeclared"] == 10 ** 14 - 100_000_000
     put_assembly("box", 100_000_000, {"dearest": 1_000_000}, {})
     expect_too_large("box", "pieces")
 
@@ -136,8 +152,10 @@ try:
     wait_until_up()
     put_agreement("easy", 40)
     put_agreement("hard", 100)
+    put_agreement("rolled-down", 40, rolls_down=True)
     assert len(call("GET", "/agreements/easy", status=200)["tariff_thresholds"]) == 4501
-    try_largest_bill(enter_parts()[-1])
+    suppliers = enter_parts()
+    try_largest_bill(suppliers[0], suppliers[-1])
     try_largest_amount()
 finally:
     server.terminate()
