@@ -1,13 +1,7 @@
 # Notes
 
 ## Open questions
-4. **Is one declaration good for every agreement?** Today a supplier declares one country for a
-   part, and each agreement's list of countries says whether that's local.
-5. **What are an agreement's "thresholds"?** Today, one general threshold, and any number for
-   particular tariff codes.
-6. **Which price rises?** Today, the unit cost of one bought part, with all the others unchanged.
-7. **Should a verdict be sent without its price rises, if those take too long?** Today a worksheet
-   is whole or it isn't sent, and gets 504 after 30 seconds. Only contrived bills have come near that.
+None.
 
 ## Rules that must always hold
 1. A part that its current supplier hasn't declared counts as foreign. None of its value is ever
@@ -30,7 +24,10 @@
 - Amounts are in yen, with up to 4 decimal places, and a threshold is a percentage with up to 2. A
   finer one is refused, and not rounded. A part costs more than 0, and at most 100,000,000.
 - A share that's exactly at its threshold qualifies. `local_percent` is rounded down, just to be shown.
-- Tariff thresholds are for 2, 4 or 6 digits, and the longest that matches an assembly's code applies.
+- An agreement has one general threshold, and any number for tariff codes. Those are for 2, 4 or 6
+  digits, and the longest that matches an assembly's code applies.
+- One declaration serves every agreement. It names one country, and each agreement's list says
+  whether that's local.
 - A stage that's below its threshold carries up its own local and foreign value, unless the
   agreement rolls down. Then it's all foreign, so a rise in a local part can lose the status too.
 - An assembly's own value is local if it's made in one of the agreement's countries.
@@ -38,10 +35,13 @@
   even if it has local parts.
 - A product's origin is the country that its last stage is made in. It's null if it doesn't qualify.
 - A subassembly that's used in several places is judged and listed once.
-- Price rises are only shown for a product that qualifies, with the smallest first. A rise applies
-  to every piece of that part, and a part that no rise would lose the status by is left out.
+- A price rise is in the unit cost of one bought part, with all the others unchanged. It starts from
+  what the part is worth today, and applies to every piece. An undeclared part stays undeclared.
+- Price rises are only shown for a product that qualifies, with the smallest first. A part that no
+  rise would lose the status by is left out.
 - Supplier changes are only shown for a product that doesn't qualify, and only to an approved
   supplier that has declared the part. A withdrawn cost is never offered.
+- A worksheet is sent whole or not at all. One that takes over 30 seconds gets 504.
 - A `PUT` replaces the whole thing. A supplier that's left out of a part's approved ones loses its
   declaration or withdrawn cost, and the others keep theirs.
 - A supplier isn't shown a part's estimate, its own withdrawn cost, or whether it's the current supplier.

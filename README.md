@@ -4,7 +4,7 @@ An HTTP service on Postgres that decides a memory card's country of origin, stag
 enter agreements, parts and assemblies, and suppliers declare their parts' origins and costs. A
 worksheet judges the deepest assemblies first, and carries each verdict upward. It ends with the
 price rises that would lose the status, or the single supplier changes that would gain it.
-NOTES.md has the open questions, and the rules that the spec left to us.
+NOTES.md has the rules that must always hold, and those that the spec left to us.
 
 ## Running it
 Build it with `stet build`. Then set `DATABASE_URL` to an empty Postgres database, and `ADMIN_TOKEN`
@@ -46,12 +46,14 @@ at 27.5%.
 An undeclared part is worth its estimate. But a withdrawal keeps the cost that was withdrawn, and
 while that supplier is the current one, the part is worth the higher of the two. That lasts until
 the supplier declares again, or is left out of the part's approved ones. **A part that was never
-declared has only its estimate, and one that's too low can make a product qualify.** So has one that
-was withdrawn before this service kept such costs.
+declared has only its estimate, and one that's too low can make a product qualify.** The same goes for
+one that was withdrawn before this service kept such costs.
 
 If an agreement has `"rolls_down":true`, a stage that's below its threshold carries all of its value
 up as foreign. Its own `value` and `local_percent` are unchanged. The term is false if it's left
 out, and is independent of `rolls_up`.
+
+Country codes are compared as written. So "EU" doesn't cover "DE", and staff must list each member.
 
 | Route | Who | What |
 |-|-|-|
@@ -72,12 +74,15 @@ These hold for every bill and agreement once they've been read from the database
 worksheet that's returned. They don't say that one is returned.
 - A part that its current supplier hasn't declared counts as foreign in every stage above it, under
   any agreement. A stage's `undeclared` is exactly the value of those parts.
+- An undeclared part is worth its estimate, or its current supplier's withdrawn cost if that's higher.
 - Local and foreign value add up exactly to the total, and a stage's total is what it costs,
   whatever the verdicts below it.
 - A stage is judged after all that goes into it. It qualifies exactly when it's made in one of the
   agreement's countries, and its unrounded local share reaches the most specific threshold.
 - A subassembly's foreign value becomes local only if it qualifies and the agreement rolls up.
   Without roll-up, no stage has more local value than was declared or added in those countries.
+- A stage that's below its threshold carries up nothing local if the agreement rolls down, and
+  otherwise just its own local value.
 - Withdrawing declarations never makes a stage qualify, given that their costs are kept. That the
   route keeps them is only tested.
 - Putting the assemblies in order leaves the product last, and changes none of their lines.
@@ -112,12 +117,14 @@ assemblies, who a token belongs to, or the JSON that's sent.
 - Reading the right rows, finding an order for the assemblies, repeating no advice, and writing the
   JSON. Generated bills are sent over HTTP, and every field of their worksheets is compared with a
   plain model, under pairs of agreements with different countries and terms.
+- That a withdrawal keeps its cost, until there's a new declaration or its supplier is dropped.
+  Generated bills have their parts withdrawn over HTTP, and no stage's local share may rise.
+- That agreements and sources which an earlier release stored are still read.
 - That a worksheet which is read while its bill, declarations and agreement are changing is that of
   one moment, and misses no change that had been answered.
 - That a supplier changes only its own declarations, and that no reply to it depends on a rival's
-  declarations or approvals, on an estimate, or on who is the current supplier.
+  declarations, withdrawals or approvals, on an estimate, or on who is the current supplier.
 - That staff who act at the same time can't close a circle between them.
 - That a supplier's requests store no idempotency keys.
 - That the largest amounts fit, and that a bill at every size limit is answered. The one that's
-  tried takes about 4 seconds, but a contrived one could reach a request's limit of 30 (NOTES.md,
-  question 7).
+  tried takes about 4 seconds, but a contrived one could reach a request's limit of 30.
