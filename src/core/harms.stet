@@ -192,6 +192,7 @@ pub proof fn withdrawing_never_helps(
   require are_judged(agreement, bill.assemblies, after.parts, after.stages)
   claim if after.stages[at].verdict is :qualifies { before.stages[at].verdict is :qualifies }
 
+  // The kept cost is what stops a part from getting cheaper.
   prove every k, value in before.parts { is_no_better(after.parts[k], value) }
 
   worse_parts_never_help(
