@@ -34,6 +34,8 @@ None.
 - An assembly that's made outside them never qualifies, and is wholly foreign in the stage above,
   even if it has local parts.
 - A product's origin is the country that its last stage is made in. It's null if it doesn't qualify.
+- An undeclared part is worth its estimate, unless its current supplier withdrew a higher cost. So
+  a withdrawn part is back at its estimate if staff switch to a supplier that never declared it.
 - A subassembly that's used in several places is judged and listed once.
 - A price rise is in the unit cost of one bought part, with all the others unchanged. It starts from
   what the part is worth today, and applies to every piece. An undeclared part stays undeclared.
@@ -44,7 +46,7 @@ None.
 - A worksheet is sent whole or not at all. One that takes over 30 seconds gets 504.
 - A `PUT` replaces the whole thing. A supplier that's left out of a part's approved ones loses its
   declaration or withdrawn cost, and the others keep theirs.
-- A supplier isn't shown a part's estimate, its own withdrawn cost, or whether it's the current supplier.
+- A supplier isn't shown a part's estimate, any withdrawn cost, or whether it's the current supplier.
 - Staff have no route for declaring, but they do hand out suppliers' tokens.
 - Replacing a staff member's token doesn't end the accounts that they added, or the other tokens
   that they were shown.

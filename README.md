@@ -46,8 +46,8 @@ at 27.5%.
 An undeclared part is worth its estimate. But a withdrawal keeps the cost that was withdrawn, and
 while that supplier is the current one, the part is worth the higher of the two. That lasts until
 the supplier declares again, or is left out of the part's approved ones. **A part that was never
-declared has only its estimate, and one that's too low can make a product qualify.** The same goes for
-one that was withdrawn before this service kept such costs.
+declared has only its estimate, and one that's too low can make a product qualify.** The same goes
+for one that was withdrawn before this service kept such costs.
 
 If an agreement has `"rolls_down":true`, a stage that's below its threshold carries all of its value
 up as foreign. Its own `value` and `local_percent` are unchanged. The term is false if it's left
@@ -74,7 +74,7 @@ These hold for every bill and agreement once they've been read from the database
 worksheet that's returned. They don't say that one is returned.
 - A part that its current supplier hasn't declared counts as foreign in every stage above it, under
   any agreement. A stage's `undeclared` is exactly the value of those parts.
-- An undeclared part is worth its estimate, or its current supplier's withdrawn cost if that's higher.
+- An undeclared part is worth its estimate, or its current supplier's withdrawn cost if higher.
 - Local and foreign value add up exactly to the total, and a stage's total is what it costs,
   whatever the verdicts below it.
 - A stage is judged after all that goes into it. It qualifies exactly when it's made in one of the
