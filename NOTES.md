@@ -19,6 +19,12 @@ None.
 10. A token that has been replaced does nothing more, even in a request that it had begun to send.
     Work that the server had already begun may finish, and counts as done before the replacement.
 11. Withdrawing a declaration never makes any stage qualify that didn't before.
+12. A statement is only issued for a product that qualifies on exactly the evidence that it keeps,
+    all of one moment.
+13. An issued statement never changes or disappears, except that it can be revoked once.
+14. A standing is never stale. It agrees with the worksheet of that moment under the statement's own
+    agreement, in a list as in a check.
+15. Statements are numbered 1, 2, 3 with no gaps or repeats.
 
 ## Other rules
 - Amounts are in yen, with up to 4 decimal places, and a threshold is a percentage with up to 2. A
@@ -55,3 +61,11 @@ None.
 - A part or an assembly can't be deleted while it goes into an assembly. Accounts are never deleted.
 - A part has at most 20 approved suppliers. A worksheet covers at most 100 assemblies, 500 parts,
   5,000 lines and 1,000,000 pieces in all, and a larger product gets 422.
+- A statement names its agreement and product by code. So whatever is later entered under that code
+  is what it's checked against, and nothing that it names is kept from being changed or deleted.
+- An importer's name has 1 to 200 characters. Statements may overlap, or be alike but for their numbers.
+- A statement whose period is over is still checked, listed and open to revocation.
+- A tariff threshold that's added, changed or dropped is a change of terms, even if it applies to
+  no stage of the product.
+- A filter of statements that's empty, as in `?standing=`, is malformed.
+- Each page of statements is of one moment, but the next page may be of a later one.
