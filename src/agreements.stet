@@ -1,30 +1,18 @@
 // Staff enter each trade agreement's terms.
 import error
-import json { Json }
 import sql { Row }
 import server/db { Tx }
 import server/http
 import server/verbs { Verbs }
 import ./access { Staff }
-import ./core/terms { Agreement }
-import ./values { Code, Country, Listed, Name, Paging, TariffPrefix, Threshold }
+import ./core/terms { Agreement, Countries, Terms }
+import ./values { Code, Listed, Name, Paging, TariffPrefix, Threshold }
 
 pub fn add_routes(edit router: http.Router<access.Bearer>) {
   router.query("GET /agreements", list_agreements)
-  router.query("GET /agreements/:code", find_terms)
+  router.query("GET /agreements/:code", find)
   router.change("PUT /agreements/:code", put_agreement)
   router.change("DELETE /agreements/:code", delete_agreement)
-}
-
-type Countries = List<Country> where 1 <= it.size <= 300
-
-data Terms is Json {
-  name: Name,
-  countries: Countries,
-  threshold: Threshold,
-  tariff_thresholds: Map<TariffPrefix, Threshold> = Map(),
-  rolls_up: Bool,
-  rolls_down: Bool = false,
 }
 
 data AgreementRow is Row {
@@ -41,7 +29,7 @@ fn list_agreements(staff: Staff, edit tx: Tx, paging: Paging) -> db.Page<Listed>
   tx.page<Listed>(access.agreements(staff), "code", paging.page())
 }
 
-fn find_terms(staff: Staff, edit tx: Tx, code: Code) -> Terms {
+pub fn find(staff: Staff, edit tx: Tx, code: Code) -> Terms {
   AgreementRow { name, countries, threshold, rolls_up, rolls_down } = error.found(
     tx.one<AgreementRow>("select * from {access.agreements(staff)} where code = {code}")
   )
@@ -52,12 +40,6 @@ fn find_terms(staff: Staff, edit tx: Tx, code: Code) -> Terms {
 
   tariff_thresholds = Map.of(tariffs, tariff => (tariff.prefix, tariff.threshold))
   Terms { name, countries, threshold, tariff_thresholds, rolls_up, rolls_down }
-}
-
-pub fn find(staff: Staff, edit tx: Tx, code: Code) -> Agreement {
-  Terms { countries, threshold, tariff_thresholds, rolls_up, rolls_down, .. } =
-    find_terms(staff, edit tx, code)
-  Agreement { countries: Set.of(countries), threshold, tariff_thresholds, rolls_up, rolls_down }
 }
 
 fn put_agreement(staff: Staff, edit tx: Tx, code: Code, entered: Terms) {

@@ -33,7 +33,9 @@ fn show_worksheet(
     any agreements.find(_, _, code) returned terms {
       code == agreement and any read_bill(_, _, top) returned bill {
         top == product and any sheets.fill_in(used_terms, used_bill) returned sheet {
-          identical(used_terms, terms) and identical(used_bill, bill) and result == sheet
+          identical(used_terms, terms.agreement())
+            and identical(used_bill, bill)
+            and result == sheet
         }
       }
     }
@@ -44,7 +46,7 @@ fn show_worksheet(
     (agreements.find(staff, edit tx, agreement), read_bill(staff, edit tx, product))
   })
 
-  request.compute(() => sheets.fill_in(terms, bill))
+  request.compute(() => sheets.fill_in(terms.agreement(), bill))
 }
 
 fn read_bill(staff: Staff, edit tx: Tx, product: Code) -> Bill {

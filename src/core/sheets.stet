@@ -74,9 +74,9 @@ pub fn fill_in(agreement: Agreement, bill: Bill) -> Worksheet uses nothing {
   qualifies = origin.product_qualifies(judgment.stages)
   Worksheet {
     qualifies,
-    origin: if qualifies { bill.assemblies[bill.assemblies.size - 1].made_in } else { none },
-    parts: List.filled_by(bill.parts.size, at => part_entry(bill.parts[at], judgment.parts[at])),
-    stages: List.filled_by(bill.assemblies.size, at => stage_entry(agreement, bill, judgment, at)),
+    origin: product_origin(bill, judgment),
+    parts: part_entries(bill, judgment),
+    stages: stage_entries(agreement, bill, judgment),
     price_rises: if qualifies { price_rises(agreement, bill, judgment.parts) } else { [] },
     supplier_changes: if qualifies {
       []
@@ -84,6 +84,21 @@ pub fn fill_in(agreement: Agreement, bill: Bill) -> Worksheet uses nothing {
       supplier_changes(agreement, bill, judgment.parts)
     },
   }
+}
+
+// These three are the worksheet without its advice, which takes far longer to work out.
+
+pub fn product_origin(bill: Bill, judgment: Judgment) -> Country? {
+  if not origin.product_qualifies(judgment.stages) { return none }
+  bill.assemblies[bill.assemblies.size - 1].made_in
+}
+
+pub fn part_entries(bill: Bill, judgment: Judgment) -> List<PartEntry> {
+  List.filled_by(bill.parts.size, at => part_entry(bill.parts[at], judgment.parts[at]))
+}
+
+pub fn stage_entries(agreement: Agreement, bill: Bill, judgment: Judgment) -> List<StageEntry> {
+  List.filled_by(bill.assemblies.size, at => stage_entry(agreement, bill, judgment, at))
 }
 
 fn part_entry(part: Part, value: Value) -> PartEntry {

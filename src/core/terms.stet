@@ -1,12 +1,33 @@
 // What a trade agreement asks of each stage.
-import /src/values { Country, TariffCode, TariffPrefix, Threshold }
+import json { Json }
+import /src/values { Country, Name, TariffCode, TariffPrefix, Threshold }
 
+pub type Countries = List<Country> where 1 <= it.size <= 300
+
+// An agreement as staff enter it, and read it back.
+pub data Terms {
+  name: Name,
+  countries: Countries,
+  threshold: Threshold,
+  tariff_thresholds: Map<TariffPrefix, Threshold> = Map(),
+  rolls_up: Bool,
+  rolls_down: Bool = false,
+}
+
+pub Terms is Json
+
+// All of the terms that a verdict can depend on.
 pub data Agreement {
   countries: Set<Country>,  // Value from any of these is local.
   threshold: Threshold,
   tariff_thresholds: Map<TariffPrefix, Threshold>,
   rolls_up: Bool,    // Whether a qualifying subassembly counts as local, but for what's undeclared.
   rolls_down: Bool,  // Whether one that's below its threshold counts as wholly foreign.
+}
+
+pub fn Terms.agreement(self) -> Agreement {
+  Terms { countries, threshold, tariff_thresholds, rolls_up, rolls_down, name: _ } = self
+  Agreement { countries: Set.of(countries), threshold, tariff_thresholds, rolls_up, rolls_down }
 }
 
 // The most specific threshold applies.
