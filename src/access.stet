@@ -56,6 +56,8 @@ pub fn sign_in(request: http.SignInRequest, admin_token: keys.Key) -> auth.SignI
 pub check Caller { by: SignedIn<Bearer> }
 pub check Staff { by: http.Staff<Bearer> }
 
+pub fn Staff.account_id(self) -> Int { http.caller_of_staff(@by).id.account }
+
 pub Caller is verbs.Caller<Bearer> {
   checks = ["current token"]
   fn admit(take by: SignedIn<Bearer>, _given: (), edit tx: Tx) -> Caller {
@@ -165,4 +167,11 @@ SubassemblyLines is tables.Unowned { name = "subassembly_line" }
 
 pub fn subassembly_lines(staff: Staff) -> sql.Writable<SubassemblyLines, sql.Everyone> {
   SubassemblyLines.whole().for_staff(staff.by)
+}
+
+pub type Statements {}
+Statements is tables.Unowned { name = "statement" }
+
+pub fn statements(staff: Staff) -> sql.Writable<Statements, sql.Everyone> {
+  Statements.whole().for_staff(staff.by)
 }

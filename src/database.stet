@@ -123,5 +123,28 @@ pub Migrations is db.Schema {
       "add_agreement_rolls_down",
       "alter table agreement add column rolls_down boolean not null default false",
     ),
+    // A statement outlives its agreement and its product, so those aren't foreign keys. Its dates
+    // are text that sorts as they do, since a `date` can't be in the year 0000. Its evidence is
+    // JSON as text, since `jsonb` would respell it.
+    db.step(
+      "create_statement",
+      """
+        create table statement (
+          number bigint primary key check (number > 0),
+          agreement text not null,
+          product text not null,
+          importer text not null,
+          valid_from text collate "C" not null,
+          valid_until text collate "C" not null check (valid_until >= valid_from),
+          issued_at timestamptz not null,
+          issued_by bigint not null references account,
+          terms text not null,
+          origin text not null,
+          parts text not null,
+          stages text not null)
+        """,
+    ),
+    db_rules.on_update("statement_never_changes", "statement", "false"),
+    db_rules.on_delete("statement_is_never_deleted", "statement", "false"),
   ]
 }

@@ -16,10 +16,13 @@ import ./assemblies
 import ./database
 import ./declarations
 import ./parts
+import ./statements
 import ./worksheets
 
-// A bill is always read in the same snapshot as an agreement.
-claim before worksheets.read_bill(_, _, _) inside db.snapshot { agreements.find returned _ }
+// A bill is always read in the same snapshot or transaction as an agreement.
+claim before worksheets.read_bill(_, _, _) inside db.snapshot, db.change {
+  agreements.find returned _
+}
 
 fn add_routes(edit router: http.Router<access.Bearer>) {
   // A supplier can only call the routes for its declarations, and the health check.
@@ -37,6 +40,7 @@ fn add_routes(edit router: http.Router<access.Bearer>) {
   declarations.add_routes(edit router)
   assemblies.add_routes(edit router)
   worksheets.add_routes(edit router)
+  statements.add_routes(edit router)
   router.health("/healthz", () => true)
 }
 

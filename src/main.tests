@@ -776,6 +776,169 @@ test "under roll-down, a dearer local part can lose the status" {
   })
 }
 
+// ## Statements of origin
+
+fn put_named_part(code: Str, name: Str, estimated_cost: Int, suppliers: [Int]) {
+  body = part_json(estimated_cost, suppliers).replace("A part", name)
+  expect admin().put("/parts/{code}", body).status() == 204
+}
+
+const memory_card: Str =
+  `{"name":"Memory card","made_in":"JP","tariff_code":"852351","own_value":5,`
+    + `"parts":{"shell":1},"subassemblies":{"package":1}}`
+
+fn put_card(body: Str) { expect admin().put("/assemblies/card", body).status() == 204 }
+
+fn put_agreement(code: Str, body: Str) {
+  expect admin().put("/agreements/{code}", body).status() == 204
+}
+
+fn put_strict() { put_agreement("strict", rcep.replace("true", "false")) }
+
+// README.md's example, whose card qualifies at 52.5%.
+fn enter_example() -> Supplier {
+  kofu = add_supplier("Kofu Silicon")
+  put_agreement("rcep", rcep)
+  put_named_part("die", "NAND die", 20, [kofu.id])
+  put_named_part("controller", "Controller", 50, [kofu.id])
+  put_named_part("shell", "Shell", 95, [])
+  kofu.declare("die", "JP", "20")
+  kofu.declare("controller", "TW", "50")
+  package = `{"name":"Flash package","made_in":"JP","tariff_code":"854232","own_value":10,`
+    + `"parts":{"die":2,"controller":1}}`
+  expect admin().put("/assemblies/package", package).status() == 204
+  put_card(memory_card)
+  kofu
+}
+
+fn wording(
+  agreement: Str = "rcep",
+  product: Str = "card",
+  from: Str = "2027-04-01",
+  until: Str = "2028-03-31",
+) -> Text {
+  json.object()
+    .text("agreement", agreement)
+    .text("product", product)
+    .text("importer", "Busan Media")
+    .text("from", from)
+    .text("until", until)
+    .finish()
+}
+
+// Returns the statement's number.
+fn issue(body: Str) -> Int {
+  reply = admin().post("/statements", body)
+  expect reply.status() == 201
+  reply.int_at("number")
+}
+
+fn refusal_of(body: Str) -> (Int, Text) {
+  reply = admin().post("/statements", body)
+  (reply.status(), reply.text_at("code"))
+}
+
+fn statement(number: Int) -> scenarios.Reply { admin().get("/statements/{number}") }
+
+test "a statement keeps the terms and the worksheet, with names and without advice" {
+  with_server(() => {
+    kofu = enter_example()
+    rival = add_supplier("Hsinchu Logic")
+    put_named_part("controller", "Controller", 50, [kofu.id, rival.id])
+    rival.declare("controller", "KR", "77")
+    expect admin().post("/statements", wording()).body == `{"number":1}`
+
+    kept = statement(1)
+    expect kept.body.starts_with(`{"number":1,` + wording().trim_chars(ascii_set(`{}`)))
+    expect kept.text_at("issued_at").starts_with("2027-03-01T09:")
+    expect kept.text_at("issued_at").ends_with("Z")
+    expect kept.int_at("issued_by") == 1 and kept.text_at("origin") == "JP"
+    expect kept.json_at("terms") == admin().get("/agreements/rcep").body
+    expect kept.json_at("stages.1.local_percent") == "52.50"
+
+    sheet = worksheet("rcep")
+    expect kept.int_at("parts.size") == 3 and kept.int_at("stages.size") == 2
+    for (path, names) in [
+      ("parts.0", `,"name":"Controller","supplier_name":"Kofu Silicon"}`),
+      ("parts.1", `,"name":"NAND die","supplier_name":"Kofu Silicon"}`),
+      ("parts.2", `,"name":"Shell","supplier_name":null}`),
+      ("stages.0", `,"name":"Flash package"}`),
+      ("stages.1", `,"name":"Memory card"}`),
+    ] {
+      expect kept.json_at(path) == sheet.json_at(path).trim_suffix("}") + names
+    }
+
+    for absent in ["price_rises", "supplier_changes", "Hsinchu", "77.0000"] {
+      expect not kept.body.contains(absent)
+    }
+
+    id = add_account("aiko", "staff")
+    expect with_new_token("aiko", id).post("/statements", wording()).int_at("number") == 2
+    expect statement(2).int_at("issued_by") == id
+    for number in ["0", "-1", "3", "one", "99999999999999999999"] {
+      expect admin().get("/statements/{number}").status() == 404
+    }
+  })
+}
+
+test "a statement is refused for the first reason that applies, and takes no number" {
+  with_server(() => {
+    _ = enter_example()
+    put_strict()
+    expect put_assembly("crate", 0, `{}`, `{"package":250000}`) == 204
+
+    // Each of these also has the faults that come after its own.
+    hopeless = wording("none", "die", until: "2028-04-01")
+    for (good, bad) in [
+      ("2028-04-01", "2027-02-30"),
+      ("2027-04-01", "2027-4-1"),
+      ("2027-04-01", "2027-04-01T00:00:00Z"),
+      (`"2027-04-01"`, "20270401"),
+      ("Busan Media", ""),
+      ("Busan Media", "é".repeat(201)),
+      ("Busan Media", `Busan\u0000`),
+      (`"importer":"Busan Media",`, ""),
+      ("none", "no such"),
+    ] {
+      expect admin().post("/statements", hopeless.replace(good, bad)).status() == 400
+    }
+
+    expect refusal_of(hopeless) == (422, "bad_period")
+    expect refusal_of(wording(until: "2027-03-31")) == (422, "bad_period")
+    expect refusal_of(wording("none", "die")) == (422, "unknown_agreement")
+    expect refusal_of(wording("none", "crate")) == (422, "unknown_agreement")
+    expect refusal_of(wording("strict", "die")) == (422, "unknown_product")
+    expect refusal_of(wording("strict", "crate")) == (422, "bill_too_large")
+    expect refusal_of(wording("strict")) == (409, "not_qualifying")
+
+    retrying = admin().with_header("idempotency-key", "key")
+    leap = wording("strict", "package", "2028-02-29", "2029-02-28")
+    for _ in 0..2 {
+      expect retrying.post("/statements", leap).int_at("number") == 1
+    }
+
+    for day in ["0000-01-01", "9999-12-31"] {
+      expect statement(issue(wording(from: day, until: day))).text_at("until") == day
+    }
+
+    expect statement(3).status() == 200 and statement(4).status() == 404
+  })
+}
+
+test "the database itself refuses to change or delete a statement" {
+  with_server(() => {
+    _ = enter_example()
+    before = statement(issue(wording())).body
+    expect not is_saved("update statement set importer = 'Another'")
+    expect not is_saved("delete from statement")
+    for method in ["PUT", "PATCH", "DELETE"] {
+      expect admin().call(method, "/statements/1", wording()).status() == 405
+    }
+
+    expect statement(1).body == before
+  })
+}
+
 // ## Rows from an earlier release
 
 test "an agreement that was already stored doesn't roll down, and an old withdrawal has no cost" {
@@ -1025,11 +1188,12 @@ fn set_up_supplier(name: Str) -> Customer {
   by_tariff = rcep.replace("40", `40,"tariff_thresholds":{"85":45,"8542":50}`)
   expect admin().put("/agreements/rcep", by_tariff).status() == 204
   expect admin().get("/agreements/rcep/worksheets/{name}-card").status() == 200
+  expect statement(issue(wording(product: "{name}-card"))).status() == 200
 
   Customer {
     people: [supplier.client],
     staff: [admin()],
-    staff_only: ["/accounts/*", "/agreements/*", "/assemblies/*", "/parts/*"],
+    staff_only: ["/accounts/*", "/agreements/*", "/assemblies/*", "/parts/*", "/statements/*"],
     never_changes: [
       ([supplier.client], "select * from source where supplier <> {supplier.id}"),
       ([supplier.client], "select part, supplier, is_current from source"),
@@ -1044,6 +1208,7 @@ fn set_up_supplier(name: Str) -> Customer {
 const staff_writes: List<(Str, Str, Str)> = [
   ("POST", "/accounts", `{"name":"mole","role":"staff"}`),
   ("POST", "/accounts/2/token", `{}`),
+  ("POST", "/statements", wording("lenient")),
   ("PUT", "/agreements/traced", rcep),
   ("DELETE", "/agreements/traced", `{}`),
   ("PUT", "/parts/die", `{"name":"A part","estimated_cost":1,"approved_suppliers":[]}`),
@@ -1061,6 +1226,7 @@ test "no route serves a request whose token ended while it was being sent" {
   with_server(() => {
     (kofu, _) = enter_card()
     put_part("spare", 1, [])
+    put_japan("lenient", 5)  // The card meets this even once its die is withdrawn.
     for (id, requests) in [
       (kofu.id, supplier_writes + [("GET", "/declarations", `{}`)]),
       (
@@ -1116,6 +1282,7 @@ test "no reply to a supplier depends on a rival, an estimate or who is current" 
 
     for client in [kofu.client, anonymous()] {
       _ = client.put("/assemblies/card", assembly_json(5, `{"die":1,"shell":1}`, `{}`))
+      _ = client.post("/statements", wording())
     }
 
     worlds.also_get(["/declarations?limit=1"])

@@ -49,7 +49,8 @@ fn show_worksheet(
   request.compute(() => sheets.fill_in(terms.agreement(), bill))
 }
 
-fn read_bill(staff: Staff, edit tx: Tx, product: Code) -> Bill {
+// It fails with 404 if there's no such product, and with 422 if the bill is too large.
+pub fn read_bill(staff: Staff, edit tx: Tx, product: Code) -> Bill {
   drafts = read_drafts(staff, edit tx, product)
   codes = Set.of(drafts.values().flat_map(draft => draft.parts.map(((code, _)) => code))).keys()
   check_size(codes.size, max_parts, "parts")

@@ -1,0 +1,120 @@
+// Staff issue statements of origin to importers. Each keeps its evidence, and is never changed.
+import error
+import format { Flat }
+import json { AsText, Json, RawJson }
+import sql { Row }
+import time { Date }
+import server/db { Tx }
+import server/http { Created }
+import server/row
+import server/verbs { Verbs }
+import ./access { Staff }
+import ./agreements
+import ./core/bills { Bill, SupplierId }
+import ./core/evidence { Evidence, Names }
+import ./core/periods
+import ./values { Code, Country, Listed, Name }
+import ./worksheets
+
+pub fn add_routes(edit router: http.Router<access.Bearer>) {
+  router.change("POST /statements", issue)
+  router.query("GET /statements/:number", show_statement)
+}
+
+// The database would refuse a NUL too, but malformed input has to be the first refusal.
+type Phrase = Name where not it.bytes.has(0), "can't have a NUL"
+
+// ## Issuing
+
+data Wording { agreement: Code, product: Code, importer: Phrase, from: Date, until: Date }
+Wording is Json
+
+Wording is Row {
+  from as "valid_from"
+  until as "valid_until"
+}
+
+data Issued is Json, Row { number: Int }
+
+fn issue(staff: Staff, edit tx: Tx, wording: Wording) -> Created<Issued> {
+  if not periods.is_allowed(wording.from, wording.until) {
+    fail error.new(422, "A period has to last from one day to one year.", code: "bad_period")
+  }
+
+  terms = agreements.find(staff, edit tx, wording.agreement) catch error.Error { status: 404, .. } {
+    fail error.new(422, "No agreement has that code.", code: "unknown_agreement")
+  }
+
+  bill = worksheets.read_bill(
+    staff,
+    edit tx,
+    wording.product,
+  ) catch error.Error { status: 404, .. } {
+    fail error.new(422, "No assembly has that code.", code: "unknown_product")
+  }
+
+  kept = evidence.gather(terms, bill, read_names(staff, edit tx, bill))
+    else fail error.conflict("The product doesn't qualify.", code: "not_qualifying")
+  Created(save(staff, edit tx, wording, kept))
+}
+
+data SupplierRow is Row { id: SupplierId, name: Name }
+
+fn read_names(staff: Staff, edit tx: Tx, bill: Bill) -> Names {
+  parts = tx.all<Listed>("""
+    select * from {access.parts(staff)} where code = any({bill.parts.map(part => part.code)})
+    """)
+  assemblies = tx.all<Listed>("""
+    select * from {access.assemblies(staff)}
+    where code = any({bill.assemblies.map(assembly => assembly.code)})
+    """)
+  suppliers = tx.all<SupplierRow>("""
+    select id, name from {access.accounts(staff)}
+    where id = any({bill.parts.filter_map(part => part.supplier)})
+    """)
+
+  Names {
+    parts: Map.of(parts, part => (part.code, part.name)),
+    assemblies: Map.of(assemblies, assembly => (assembly.code, assembly.name)),
+    suppliers: Map.of(suppliers, supplier => (supplier.id, supplier.name)),
+  }
+}
+
+// A sequence would leave a gap at each rollback. The transaction is serializable, so if two take
+// the same number, one of them runs again.
+fn save(staff: Staff, edit tx: Tx, wording: Wording, kept: Evidence) -> Issued {
+  statements = access.statements(staff)
+  row.required(tx.execute_one<Issued>("""
+    insert into {statements} (
+      number, agreement, product, importer, valid_from, valid_until, issued_at, issued_by,
+      terms, origin, parts, stages)
+    values (
+      (select coalesce(max(number), 0) + 1 from {statements}),
+      {wording.agreement}, {wording.product}, {wording.importer}, {wording.from}, {wording.until},
+      now(), {staff.account_id()},
+      {json.encode(kept.terms)}, {kept.origin}, {json.encode(kept.parts)},
+      {json.encode(kept.stages)})
+    returning number
+    """))
+}
+
+// ## Reading
+
+// The evidence is sent just as it was stored, so that no later release can reword it.
+data Statement {
+  number: Int,
+  wording: Flat<Wording>,
+  issued_at: Moment,
+  issued_by: Int,
+  terms: AsText<RawJson>,
+  origin: Country,
+  parts: AsText<RawJson>,
+  stages: AsText<RawJson>,
+}
+
+Statement is Json
+Statement is Row
+
+fn show_statement(staff: Staff, edit tx: Tx, number: Int) -> Statement {
+  error.found(tx.one<Statement>("select * from {access.statements(staff)} where number = {number}"))
+}
