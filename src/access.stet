@@ -175,3 +175,10 @@ Statements is tables.Unowned { name = "statement" }
 pub fn statements(staff: Staff) -> sql.Writable<Statements, sql.Everyone> {
   Statements.whole().for_staff(staff.by)
 }
+
+pub type Revocations {}
+Revocations is tables.Unowned { name = "revocation" }
+
+pub fn revocations(staff: Staff) -> sql.Writable<Revocations, sql.Everyone> {
+  Revocations.whole().for_staff(staff.by)
+}

@@ -146,5 +146,17 @@ pub Migrations is db.Schema {
     ),
     db_rules.on_update("statement_never_changes", "statement", "false"),
     db_rules.on_delete("statement_is_never_deleted", "statement", "false"),
+    db.step(
+      "create_revocation",
+      """
+        create table revocation (
+          statement bigint primary key references statement,
+          revoked_at timestamptz not null,
+          revoked_by bigint not null references account,
+          reason text not null)
+        """,
+    ),
+    db_rules.on_update("revocation_never_changes", "revocation", "false"),
+    db_rules.on_delete("revocation_is_never_deleted", "revocation", "false"),
   ]
 }

@@ -925,12 +925,61 @@ test "a statement is refused for the first reason that applies, and takes no num
   })
 }
 
-test "the database itself refuses to change or delete a statement" {
+fn revoke(number: Int, reason: Str) -> scenarios.Reply {
+  admin().post("/statements/{number}/revocation", json.object().text("reason", reason).finish())
+}
+
+test "a statement is revoked once, and nothing else of it changes" {
   with_server(() => {
     _ = enter_example()
-    before = statement(issue(wording())).body
+    before = statement(issue(wording()))
+    expect before.json_at("revoked") == "null"
+    for reason in ["", "é".repeat(201)] { expect revoke(1, reason).status() == 400 }
+    expect revoke(99, "Wrong importer").status() == 404
+
+    wait(1h)
+    expect revoke(1, "Wrong importer").status() == 204
+    again = revoke(1, "Another reason")
+    expect again.status() == 409 and again.text_at("code") == "already_revoked"
+
+    after = statement(1)
+    expect after.body.replace(after.json_at("revoked"), "null") == before.body
+    expect after.text_at("revoked.at").starts_with("2027-03-01T10:")
+    expect after.int_at("revoked.by") == 1 and after.text_at("revoked.reason") == "Wrong importer"
+    expect statement(issue(wording())).json_at("revoked") == "null"
+    expect revoke(2, "é".repeat(200)).status() == 204
+  })
+}
+
+test "of staff who revoke a statement at the same time, just one does" {
+  with_server(() => {
+    _ = enter_example()
+    _ = issue(wording())
+    ids = List.filled_by(3, at => add_account("staff {at}", "staff"))
+    clients = ids.map(id => with_new_token("staff {id}", id))
+    statuses = simulate(only: [], () => tasks.map_index(3, at => {
+      clients[at].post("/statements/1/revocation", "\{\"reason\":\"{at}\"}").status()
+    }))
+
+    expect statuses.sorted() == [204, 409, 409]
+    winner = statement(1).text_at("revoked.reason").to_int() else panic("it's a position")
+    expect statuses[winner] == 204 and statement(1).int_at("revoked.by") == ids[winner]
+  })
+}
+
+test "the database itself refuses to change or delete a statement, or its revocation" {
+  with_server(() => {
+    _ = enter_example()
+    _ = issue(wording())
     expect not is_saved("update statement set importer = 'Another'")
     expect not is_saved("delete from statement")
+
+    expect revoke(1, "Wrong importer").status() == 204
+    before = statement(1).body
+    expect before.contains("Busan Media")
+    expect not is_saved("insert into revocation values (1, now(), 1, 'Again')")
+    expect not is_saved("update revocation set reason = 'Another'")
+    expect not is_saved("delete from revocation")
     for method in ["PUT", "PATCH", "DELETE"] {
       expect admin().call(method, "/statements/1", wording()).status() == 405
     }
@@ -1171,6 +1220,8 @@ fn set_up_supplier(name: Str) -> Customer {
   supplier = add_supplier(name)
   for part in ["{name}-die", "{name}-shell"] {
     put_part(part, 300, [supplier.id])
+    supplier.declare(part, "JP", "305")
+    supplier.withdraw(part)
     supplier.declare(part, "JP", "310")
   }
 
@@ -1209,6 +1260,7 @@ const staff_writes: List<(Str, Str, Str)> = [
   ("POST", "/accounts", `{"name":"mole","role":"staff"}`),
   ("POST", "/accounts/2/token", `{}`),
   ("POST", "/statements", wording("lenient")),
+  ("POST", "/statements/1/revocation", `{"reason":"Wrong importer"}`),
   ("PUT", "/agreements/traced", rcep),
   ("DELETE", "/agreements/traced", `{}`),
   ("PUT", "/parts/die", `{"name":"A part","estimated_cost":1,"approved_suppliers":[]}`),

@@ -18,7 +18,8 @@ import ./worksheets
 
 pub fn add_routes(edit router: http.Router<access.Bearer>) {
   router.change("POST /statements", issue)
-  router.query("GET /statements/:number", show_statement)
+  router.query("GET /statements/:number", find)
+  router.change("POST /statements/:number/revocation", revoke)
 }
 
 // The database would refuse a NUL too, but malformed input has to be the first refusal.
@@ -106,15 +107,44 @@ data Statement {
   wording: Flat<Wording>,
   issued_at: Moment,
   issued_by: Int,
+  revoked: Revocation? = none,
   terms: AsText<RawJson>,
   origin: Country,
   parts: AsText<RawJson>,
   stages: AsText<RawJson>,
 }
 
-Statement is Json
-Statement is Row
+Statement is Json { writes_null = true }
+Statement is Row { skip revoked }
 
-fn show_statement(staff: Staff, edit tx: Tx, number: Int) -> Statement {
-  error.found(tx.one<Statement>("select * from {access.statements(staff)} where number = {number}"))
+data Revocation is Json { at: Moment, by: Int, reason: Phrase }
+
+Revocation is Row {
+  at as "revoked_at"
+  by as "revoked_by"
+}
+
+fn find(staff: Staff, edit tx: Tx, number: Int) -> Statement {
+  statement = error.found(
+    tx.one<Statement>("select * from {access.statements(staff)} where number = {number}")
+  )
+
+  revoked =
+    tx.one<Revocation>("select * from {access.revocations(staff)} where statement = {number}")
+  Statement { ..statement, revoked }
+}
+
+// ## Revoking
+
+data NewRevocation is Json { reason: Phrase }
+
+fn revoke(staff: Staff, edit tx: Tx, number: Int, new: NewRevocation) {
+  if find(staff, edit tx, number).revoked is not none {
+    fail error.conflict("It has been revoked already.", code: "already_revoked")
+  }
+
+  tx.execute("""
+    insert into {access.revocations(staff)} (statement, revoked_at, revoked_by, reason)
+    values ({number}, now(), {staff.account_id()}, {new.reason})
+    """)
 }
