@@ -13,6 +13,7 @@ import ./access { Role }
 import ./accounts
 import ./agreements
 import ./assemblies
+import ./checks
 import ./database
 import ./declarations
 import ./parts
@@ -41,6 +42,7 @@ fn add_routes(edit router: http.Router<access.Bearer>) {
   assemblies.add_routes(edit router)
   worksheets.add_routes(edit router)
   statements.add_routes(edit router)
+  checks.add_routes(edit router)
   router.health("/healthz", () => true)
 }
 

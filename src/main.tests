@@ -8,7 +8,7 @@ import tasks
 import server/access_test { Customer }
 import server/db { Schema }
 import server/request_search
-import server/scenarios { TestClient, anonymous, as_user, wait }
+import server/scenarios { TestClient, anonymous, as_user, kill, start, wait }
 import server/test_db
 import server/two_worlds
 import ./model { Bought, Made, Offer, Pact, World }
@@ -985,6 +985,201 @@ test "the database itself refuses to change or delete a statement, or its revoca
     }
 
     expect statement(1).body == before
+  })
+}
+
+// ## Checking a statement
+
+fn check_of(number: Int) -> Text { admin().get("/statements/{number}/check").body }
+
+fn checked(
+  standing: Str,
+  terms: Bool = false,
+  parts: [Text] = [],
+  assemblies: [Text] = [],
+) -> Text {
+  changes =
+    json.object().put("terms", terms).put("parts", copy parts).put("assemblies", copy assemblies)
+  json.object().text("standing", standing).object("changes", changes).finish()
+}
+
+const unknown: Str = `{"standing":"unknown","changes":null}`
+const revoked: Str = `{"standing":"revoked","changes":null}`
+
+// Number 1 is for the card under rcep, and number 2 for the package under strict.
+fn issue_two() -> Supplier {
+  kofu = enter_example()
+  put_strict()
+  expect issue(wording()) == 1
+  expect issue(wording("strict", "package", "2028-02-29", "2029-02-28")) == 2
+  kofu
+}
+
+test "a declaration can lose statements their standing, and undoing it leaves no change" {
+  with_server(() => {
+    kofu = issue_two()
+    before = statement(1).body
+    expect check_of(1)
+      == `{"standing":"holds","changes":{"terms":false,"parts":[],"assemblies":[]}}`
+
+    for (cost, expected) in [
+      ("75", checked("holds", parts: ["controller"])),
+      ("75.0001", checked("lost", parts: ["controller"])),
+      ("50", checked("holds")),
+    ] {
+      kofu.declare("controller", "TW", cost)
+      expect check_of(1) == expected and check_of(2) == expected
+      expect statement(1).body == before
+    }
+
+    expect admin().get("/statements/3/check").status() == 404
+  })
+}
+
+test "names are no change, but another origin or a higher threshold loses a statement" {
+  with_server(() => {
+    kofu = issue_two()
+    put_named_part("die", "Renamed die", 21, [kofu.id])
+    put_agreement(
+      "rcep",
+      rcep.replace(`"JP","KR","CN"`, `"CN","JP","KR","JP"`).replace("RCEP", "R"),
+    )
+    put_card(memory_card.replace("Memory card", "Renamed card"))
+    expect check_of(1) == checked("holds") and check_of(2) == checked("holds")
+
+    put_card(memory_card.replace("JP", "KR"))
+    expect worksheet("rcep").text_at("origin") == "KR"
+    expect check_of(1) == checked("lost", assemblies: ["card"]) and check_of(2) == checked("holds")
+
+    put_card(memory_card)
+    put_agreement("rcep", rcep.replace("40", "55"))
+    expect check_of(1) == checked("lost", terms: true) and check_of(2) == checked("holds")
+    put_agreement("rcep", rcep)
+    expect check_of(1) == checked("holds")
+  })
+}
+
+test "each term is a change by itself, and none is a change in a part or an assembly" {
+  with_server(() => {
+    _ = issue_two()
+    for (was, now, standing) in [
+      (`"CN"`, `"CN","TW"`, "holds"),
+      (`"JP",`, "", "lost"),
+      ("40", "40.01", "holds"),
+      ("40", `40,"tariff_thresholds":{"39":40}`, "holds"),
+      ("true", "false", "lost"),
+      ("true", `true,"rolls_down":true`, "holds"),
+    ] {
+      put_agreement("rcep", rcep.replace(was, now))
+      expect check_of(1) == checked(standing, terms: true)
+    }
+  })
+}
+
+test "each fact of a part or an assembly is a change by itself" {
+  with_server(() => {
+    kofu = issue_two()
+    for (was, now) in [("852351", "852352"), (":5,", ":5.0001,"), (`"package":1`, `"package":2`)] {
+      put_card(memory_card.replace(was, now))
+      expect check_of(1) == checked("holds", assemblies: ["card"])
+    }
+
+    put_card(memory_card)
+    kofu.declare("controller", "US", "50")
+    put_part("shell", 95, [kofu.id])
+    expect check_of(1) == checked("holds", parts: ["controller", "shell"])
+    put_part("shell", 94, [])
+    kofu.withdraw("controller")
+    expect check_of(1) == checked("lost", parts: ["controller", "shell"])
+  })
+}
+
+test "a part isn't taken for a subassembly that has its code" {
+  with_server(() => {
+    _ = enter_example()
+    expect put_assembly("die", 0, `{"die":1}`, `{}`) == 204
+    expect put_assembly("stack", 0, `{}`, `{"die":1}`) == 204
+    expect put_assembly("card", 0, `{"die":1}`, `{"stack":1}`) == 204
+    number = issue(wording())
+    expect put_assembly("card", 0, `{}`, `{"die":1,"stack":1}`) == 204
+    expect check_of(number) == checked("holds", assemblies: ["card"])
+  })
+}
+
+fn replace_shell_with_cover() {
+  put_named_part("cover", "Cover", 90, [])
+  put_card(memory_card.replace("shell", "cover"))
+  expect admin().delete("/parts/shell").status() == 204
+}
+
+test "a statement outlives what it names, and a restart" {
+  with_server(() => {
+    _ = issue_two()
+    before = [statement(1).body, statement(2).body]
+    replace_shell_with_cover()
+    expect outcome(worksheet("rcep")) == ("qualifies", "53.84")
+    expect check_of(1) == checked("holds", parts: ["cover", "shell"], assemblies: ["card"])
+    expect statement(1).text_at("parts.2.name") == "Shell"
+    expect statement(1).json_at("parts.2.value") == split(0, 95)
+
+    expect admin().delete("/agreements/strict").status() == 204
+    expect check_of(2) == unknown
+    kill()
+    start([])
+    expect check_of(2) == unknown and [statement(1).body, statement(2).body] == before
+    put_strict()
+    expect check_of(2) == checked("holds")
+  })
+}
+
+test "a statement is unknown if its product is too large or gone, unless it's revoked" {
+  with_server(() => {
+    _ = issue_two()
+    put_card(memory_card.replace(`"package":1`, `"package":250000`))
+    expect check_of(1) == unknown and check_of(2) == checked("holds")
+    expect admin().delete("/assemblies/card").status() == 204
+    expect check_of(1) == unknown
+
+    expect revoke(1, "Wrong importer").status() == 204
+    expect check_of(1) == revoked and check_of(2) == checked("holds")
+    put_card(memory_card)
+    expect check_of(1) == revoked
+  })
+}
+
+// Customs can ask years later. If a change to the worksheet's types breaks this, don't edit the
+// row.
+test "a statement as it was first stored is still shown and checked" {
+  terms = `{"name":"Japan","countries":["JP"],"threshold":40.00,"tariff_thresholds":{"85":45.00},`
+    + `"rolls_up":true,"rolls_down":false}`
+  parts = `[{"part":"shell","supplier":null,"declared_origin":null,"value":`
+    + split(0, 5)
+    + `,"name":"Shell","supplier_name":null}]`
+  stages = `[{"assembly":"card","made_in":"JP","tariff_code":"852351",`
+    + `"lines":[{"kind":"part","code":"shell","quantity":1,"value":`
+    + split(0, 5)
+    + "}],"
+    + "\"own_value\":{split(5, 0)},\"value\":{split(5, 5)},\"undeclared\":5.0000,"
+    + `"local_percent":50.00,"threshold":45.00,"verdict":"qualifies","carried":`
+    + split(5, 5)
+    + `,"name":"Card"}]`
+
+  with_server(() => {
+    expect is_saved("""
+      insert into statement values (
+        1, 'japan', 'card', 'Busan Media', '2027-04-01', '2028-03-31', '2027-01-09 05:00Z', 1,
+        {terms}, 'JP', {parts}, {stages})
+      """)
+    expect statement(1).body
+      == `{"number":1,"agreement":"japan","product":"card","importer":"Busan Media",`
+        + `"from":"2027-04-01","until":"2028-03-31","issued_at":"2027-01-09T05:00:00.000Z",`
+        + `"issued_by":1,"revoked":null,`
+        + "\"terms\":{terms},\"origin\":\"JP\",\"parts\":{parts},\"stages\":{stages}}"
+
+    put_agreement("japan", terms)
+    put_part("shell", 5, [])
+    expect put_assembly("card", 5, `{"shell":1}`, `{}`) == 204
+    expect check_of(1) == checked("holds")
   })
 }
 

@@ -23,11 +23,11 @@ pub fn add_routes(edit router: http.Router<access.Bearer>) {
 }
 
 // The database would refuse a NUL too, but malformed input has to be the first refusal.
-type Phrase = Name where not it.bytes.has(0), "can't have a NUL"
+pub type Phrase = Name where not it.bytes.has(0), "can't have a NUL"
 
 // ## Issuing
 
-data Wording { agreement: Code, product: Code, importer: Phrase, from: Date, until: Date }
+pub data Wording { agreement: Code, product: Code, importer: Phrase, from: Date, until: Date }
 Wording is Json
 
 Wording is Row {
@@ -102,7 +102,7 @@ fn save(staff: Staff, edit tx: Tx, wording: Wording, kept: Evidence) -> Issued {
 // ## Reading
 
 // The evidence is sent just as it was stored, so that no later release can reword it.
-data Statement {
+pub data Statement {
   number: Int,
   wording: Flat<Wording>,
   issued_at: Moment,
@@ -117,14 +117,14 @@ data Statement {
 Statement is Json { writes_null = true }
 Statement is Row { skip revoked }
 
-data Revocation is Json { at: Moment, by: Int, reason: Phrase }
+pub data Revocation is Json { at: Moment, by: Int, reason: Phrase }
 
 Revocation is Row {
   at as "revoked_at"
   by as "revoked_by"
 }
 
-fn find(staff: Staff, edit tx: Tx, number: Int) -> Statement {
+pub fn find(staff: Staff, edit tx: Tx, number: Int) -> Statement {
   statement = error.found(
     tx.one<Statement>("select * from {access.statements(staff)} where number = {number}")
   )

@@ -38,6 +38,8 @@ pub data StageEntry {
   carried: Value,
 }
 
+pub StageEntry is Json
+
 pub type Kind = part | subassembly
 
 // The value is that of the whole quantity.
