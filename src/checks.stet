@@ -1,7 +1,10 @@
 // Staff see which statements still hold. No standing is stored or kept between requests, so none
 // can be stale.
 import error
+import format { Flat }
 import json { Json }
+import sql { Row }
+import time { Date }
 import server/db { Tx }
 import server/http
 import server/verbs { Verbs }
@@ -12,12 +15,13 @@ import ./core/changes { Basis, Changes }
 import ./core/sheets { PartEntry, StageEntry }
 import ./core/standing { Standing }
 import ./core/terms { Agreement, Terms }
-import ./statements { Statement }
-import ./values { Code }
+import ./statements { Statement, Wording }
+import ./values { Code, Country, Paging }
 import ./worksheets
 
 pub fn add_routes(edit router: http.Router<access.Bearer>) {
   router.query("GET /statements/:number/check", check_statement)
+  router.query("GET /statements", list_statements)
 }
 
 // These two are none where a worksheet would be refused.
@@ -65,4 +69,90 @@ fn kept_basis(statement: Statement) -> Basis {
   }) catch _ {
     panic("the evidence that was stored can always be read")
   }
+}
+
+// ## The list
+
+data Filter { agreement: Code?, product: Code?, standing: Standing?, on: Date? }
+Filter is http.Query { null_is_none = false }
+
+data Entry is Row { number: Int, wording: Wording, origin: Country, is_revoked: Bool }
+data Item is Json { number: Int, wording: Flat<Wording>, origin: Country, standing: Standing }
+
+// What a statement asserts. All that assert the same, and aren't revoked, have the same standing.
+data Assertion is Row { agreement: Code, product: Code, origin: Country }
+
+fn Entry.assertion(self) -> Assertion {
+  Assertion { agreement: @wording.agreement, product: @wording.product, origin: @origin }
+}
+
+fn list_statements(staff: Staff, edit tx: Tx, filter: Filter, paging: Paging) -> db.Page<Item> {
+  var rows: sql.Rows<Entry> = """
+    select number, agreement, product, importer, valid_from, valid_until, origin,
+      revocation.statement is not null as is_revoked
+    from {access.statements(staff)}
+      left join {access.revocations(staff)} on revocation.statement = number
+    """
+  if filter.agreement is some(code) { rows = rows.where("agreement = {code}") }
+  if filter.product is some(code) { rows = rows.where("product = {code}") }
+  if filter.on is some(day) {
+    rows = rows.where("{day} between valid_from and valid_until")
+  }
+
+  // This comes before the paging, so that only the last page is short.
+  if filter.standing is some(wanted) { rows = with_standing(staff, edit tx, rows, wanted) }
+
+  page = tx.page<Entry>(rows, "number", paging.page())
+  standings = judge_all(
+    staff,
+    edit tx,
+    page.items.filter(entry => not entry.is_revoked).map(entry => entry.assertion()),
+  )
+  items = page.items.map(entry => Item {
+    number: entry.number,
+    wording: Flat(entry.wording),
+    origin: entry.origin,
+    standing: if entry.is_revoked { :revoked } else { standings[entry.assertion()] },
+  })
+
+  db.Page { items, next: page.next }
+}
+
+fn with_standing(
+  staff: Staff,
+  edit tx: Tx,
+  rows: sql.Rows<Entry>,
+  wanted: Standing,
+) -> sql.Rows<Entry> {
+  if wanted is :revoked { return rows.where("is_revoked") }
+
+  live = rows.where("not is_revoked")
+  asserted = tx.all<Assertion>("select distinct agreement, product, origin from {live} live")
+  standings = judge_all(staff, edit tx, asserted)
+  matching = asserted.filter(assertion => standings[assertion] == wanted)
+  live.where("""
+    (agreement, product, origin) in (select * from unnest(
+      {matching.map(assertion => assertion.agreement)}::text[],
+      {matching.map(assertion => assertion.product)}::text[],
+      {matching.map(assertion => assertion.origin)}::text[]))
+    """)
+}
+
+// Each agreement and each bill is read once, and only one bill is held at a time.
+fn judge_all(staff: Staff, edit tx: Tx, asserted: [Assertion]) -> Map<Assertion, Standing> {
+  var known = Map<Code, Agreement>()
+  for code in Set.of(asserted.map(assertion => assertion.agreement)) {
+    known[code] = agreement_today(staff, edit tx, code) else continue
+  }
+
+  var standings = Map.of(asserted, assertion => (assertion, Standing.unknown))
+  judgeable = standings.keys().filter(assertion => known.has(assertion.agreement))
+  for product, group in judgeable.group_by(assertion => assertion.product) {
+    bill = bill_today(staff, edit tx, product) else continue
+    for assertion in group {
+      standings[assertion] = standing.judge(assertion.origin, known[assertion.agreement], bill)
+    }
+  }
+
+  standings
 }

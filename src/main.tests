@@ -1183,6 +1183,110 @@ test "a statement as it was first stored is still shown and checked" {
   })
 }
 
+// ## Listing statements
+
+// The numbers on each page of the list.
+fn pages(query: Str) -> List<List<Int>> {
+  var found = List<List<Int>>(), after = ""
+  loop {
+    page = admin().get("/statements?{query}&after={after}")
+    found.push(List.filled_by(page.int_at("items.size"), at => page.int_at("items.{at}.number")))
+    if not page.body.contains(`"next":"`) { return found }
+    after = page.text_at("next")
+  }
+}
+
+test "the list shows each statement's standing as it is now" {
+  with_server(() => {
+    kofu = issue_two()
+    expect admin().get("/statements?limit=1").json_at("items")
+      == `[{"number":1,`
+        + wording().trim_chars(ascii_set(`{}`))
+        + `,"origin":"JP","standing":"holds"}]`
+
+    kofu.declare("controller", "TW", "75.0001")
+    expect pages("standing=lost") == [[1, 2]] and pages("standing=holds") == [[]]
+    kofu.declare("controller", "TW", "50")
+    expect pages("standing=lost") == [[]] and pages("standing=holds") == [[1, 2]]
+
+    // These are for the same agreement and product as number 1, and the first has another origin.
+    put_card(memory_card.replace("JP", "KR"))
+    expect issue(wording()) == 3
+    put_card(memory_card)
+    expect issue(wording()) == 4
+    expect revoke(4, "Sent twice").status() == 204
+    expect admin().delete("/agreements/strict").status() == 204
+    for at, standing in ["holds", "unknown", "lost", "revoked"] {
+      expect admin().get("/statements").text_at("items.{at}.standing") == standing
+      expect pages("standing={standing}") == [[at + 1]]
+    }
+
+    put_card(memory_card.replace(`"package":1`, `"package":250000`))
+    expect pages("standing=unknown") == [[1, 2, 3]]
+    expect admin().delete("/assemblies/card").status() == 204
+    expect pages("standing=unknown") == [[1, 2, 3]]
+  })
+}
+
+test "the list's filters can be combined, and have to be well formed" {
+  with_server(() => {
+    _ = issue_two()
+    replace_shell_with_cover()
+    expect issue(wording(from: "2027-01-01", until: "2027-04-01")) == 3
+    expect pages("on=2027-04-01") == [[1, 3]] and pages("on=2027-04-02") == [[1]]
+    expect pages("on=2028-03-01") == [[1, 2]] and pages("on=2028-03-01&product=package") == [[2]]
+    expect pages("agreement=rcep&limit=1") == [[1], [3]]
+    expect pages("agreement=none") == [[]] and pages("on=0000-01-01") == [[]]
+
+    expect revoke(1, "Wrong importer").status() == 204
+    expect pages("standing=holds") == [[2, 3]]
+    expect pages("standing=holds&agreement=rcep&product=card&on=2027-04-01") == [[3]]
+
+    for query in [
+      "standing=gone",
+      "standing=",
+      "standing=lost&standing=holds",
+      "on=2027-02-30",
+      "agreement=no%20such",
+      "product=%00",
+      "limit=0",
+      "limit=101",
+      "after=1",
+    ] {
+      expect admin().get("/statements?{query}").status() == 400
+    }
+  })
+}
+
+test "only the last page is short, however far apart the statements that match are" {
+  with_server(() => {
+    _ = enter_example()
+    for number in 1..=12 {
+      expect issue(wording(product: if number % 3 == 0 { "card" } else { "package" })) == number
+    }
+
+    put_agreement("rcep", rcep.replace("true", "false"))
+    expect pages("standing=lost&limit=3") == [[3, 6, 9], [12]]
+    expect pages("standing=holds&limit=4") == [[1, 2, 4, 5], [7, 8, 10, 11]]
+  })
+}
+
+test "a supplier is refused by every route for statements" {
+  with_server(() => {
+    kofu = issue_two()
+    for (method, path, body) in [
+      ("POST", "/statements", wording()),
+      ("GET", "/statements", ""),
+      ("GET", "/statements/1", ""),
+      ("GET", "/statements/1/check", ""),
+      ("POST", "/statements/1/revocation", `{"reason":"Wrong importer"}`),
+    ] {
+      expect kofu.client.call(method, path, body).status() == 403
+      expect anonymous().call(method, path, body).status() == 401
+    }
+  })
+}
+
 // ## Rows from an earlier release
 
 test "an agreement that was already stored doesn't roll down, and an old withdrawal has no cost" {
