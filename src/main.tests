@@ -13,6 +13,7 @@ import server/test_db
 import server/two_worlds
 import ./model { Bought, Made, Offer, Pact, World }
 import ./model_sheets { Tiny }
+import ./model_statements
 
 with scenarios
 
@@ -1494,6 +1495,161 @@ test "a worksheet that's read during changes is that of one moment" (seed: u64) 
     })
 
     expect unexplained is none
+  })
+}
+
+// ## Statements against the model
+
+// Returns the statement as it's then shown, or none if the product doesn't qualify.
+fn try_to_issue(agreement: Str) -> Text? {
+  reply = admin().post("/statements", wording(agreement))
+  if reply.status() == 409 and reply.text_at("code") == "not_qualifying" { return none }
+  statement(reply.int_at("number")).body
+}
+
+fn draw_qualifying(edit rng: Rng) -> World {
+  loop {
+    world = model.draw(edit rng)
+    if world.qualifies(0) { return world }
+  }
+}
+
+data Kept { agreement: Text, then: World, body: Text }
+
+test "statements agree with the model as the world changes, each under its own agreement" (
+  seed: u64,
+) {
+  set_time_limit(120s)
+  with_server(() => {
+    suppliers = List.filled_by(model.supplier_count, at => add_supplier("supplier {at}"))
+    ids = suppliers.map(supplier => supplier.id)
+    var rng = random.new(seed)
+    var world = draw_qualifying(edit rng), issued = List<Kept>()
+    other = model.draw_pact(edit rng)
+    enter_world(world, suppliers)
+    enter_pact("other", other)
+
+    for step in draw_changes(edit rng) {
+      for (agreement, pact) in [("drawn", world.pact), ("other", other)] {
+        then = World { ..world, pact }
+        if try_to_issue(agreement) is some(body) {
+          expect model_statements.is_issued_in(then, ids, body)
+          issued.push(Kept { agreement, then, body })
+        } else {
+          expect not then.qualifies(0)
+        }
+      }
+
+      _ = take_step(step, suppliers)
+      apply_step(edit world, step)
+
+      listed = admin().get("/statements")
+      var lost = List<Int>()
+      for at, kept in issued {
+        now = World { ..world, pact: if kept.agreement == "other" { other } else { world.pact } }
+        standing = model_statements.standing(kept.then, now)
+        expect check_of(at + 1) == model_statements.checked(kept.then, now)
+        expect listed.text_at("items.{at}.standing") == standing
+        if standing == "lost" { lost.push(at + 1) }
+
+        // Nothing is lost without a change that says where to look.
+        expect model_statements.checked(kept.then, now) != checked("lost")
+      }
+
+      expect pages("standing=lost") == [lost]
+    }
+
+    for at, kept in issued { expect statement(at + 1).body == kept.body }
+  })
+}
+
+// The last three ask about statement 1.
+type Errand = change(Step) | issue | check | list | list_lost
+
+fn run_errand(errand: Errand, suppliers: [Supplier]) -> Text {
+  match errand {
+    :change(step) => take_step(step, suppliers)
+    :issue => try_to_issue("drawn") else ""
+    :check => check_of(1)
+    :list => admin().get("/statements").text_at("items.0.standing")
+    :list_lost => {
+      page = admin().get("/statements?standing=lost&limit=1")
+      is_listed = page.int_at("items.size") > 0 and page.int_at("items.0.number") == 1
+      if is_listed { page.text_at("items.0.standing") } else { "left out" }
+    }
+  }
+}
+
+test "a statement that's issued, checked or listed during changes is that of one moment" (
+  seed: u64,
+) {
+  set_time_limit(120s)
+  with_server(() => {
+    suppliers = List.filled_by(model.supplier_count, at => add_supplier("supplier {at}"))
+    ids = suppliers.map(supplier => supplier.id)
+    var rng = random.new(seed)
+    first = draw_qualifying(edit rng)
+    enter_world(first, suppliers)
+    expect issue(wording("drawn")) == 1
+
+    callers: List<List<Errand>> = [
+      draw_changes(edit rng).map(step => Errand.change(step)),
+      List.filled(2, Errand.issue),
+      List.filled(4, Errand.check),
+      [:list, :list_lost, :list, :list_lost],
+    ]
+
+    calls = concurrency_check.merge(simulate(only: [], () => tasks.map(callers, errands => {
+      errands.map(
+        errand => concurrency_check.call(errand, Timing {}, it => run_errand(it, suppliers))
+      )
+    })))
+
+    // Some order of the calls explains every reply, and none misses a change that was answered.
+    expect calls.all(call => call.result is not none)
+    unexplained = concurrency_check.find_violation(first, calls, (edit world, call) => {
+      reply = call.result else ""
+      standing = model_statements.standing(first, world)
+      match call.request {
+        :change(step) => {
+          apply_step(edit world, step)
+          true
+        }
+        :issue if reply.is_empty() => not world.qualifies(0)
+        :issue => model_statements.is_issued_in(world, ids, reply)
+        :check => reply == model_statements.checked(first, world)
+        :list => reply == standing
+        :list_lost => reply == if standing == "lost" { "lost" } else { "left out" }
+      }
+    })
+
+    expect unexplained is none
+  })
+}
+
+test "statements that are issued at once leave no gap, and keep only what qualified" {
+  set_time_limit(120s)
+  with_server(() => {
+    kofu = issue_two()
+    replace_shell_with_cover()
+    expect issue(wording()) == 3
+    kofu.declare("controller", "TW", "80")
+    expect outcome(worksheet("rcep")) == ("below_threshold", "24.44")
+    kofu.declare("controller", "TW", "50")
+
+    (replies, _) = tasks.all(
+      () => tasks.map_index(20, _ => admin().post("/statements", wording())),
+      () => for turn in 0..20 { kofu.declare("controller", "TW", ["80", "50"][turn % 2]) },
+    )
+
+    expect replies.all(reply => reply.status() == 201 or reply.text_at("code") == "not_qualifying")
+    numbers = replies.filter(reply => reply.status() == 201).map(reply => reply.int_at("number"))
+    expect numbers.size > 0 and numbers.sorted() == List.filled_by(numbers.size, at => 4 + at)
+    expect statement(4 + numbers.size).status() == 404
+    for number in numbers {
+      expect statement(number).json_at("parts.0.value") == split(0, 50)
+      expect outcome(statement(number)) == ("qualifies", "53.84")
+    }
   })
 }
 

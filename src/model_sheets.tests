@@ -48,9 +48,11 @@ pub fn expect_sheet(world: World, ids: [Int], body: Str) {
     == changes(world, ids)
 }
 
-// Whether the worksheet has this world's parts and stages, from which the rest follows.
+data Findings is Json { parts: List<Part>, stages: List<Stage> }
+
+// Whether the worksheet or the statement has this world's parts and stages.
 pub fn is_sheet_of(world: World, ids: [Int], body: Str) -> Bool {
-  seen = json.decode<Sheet>(body)
+  seen = json.decode<Findings>(body)
   seen_stages = seen.stages.map(entry => Stage { ..entry, lines: in_order(entry.lines) })
   stages = used_assemblies(world).map(at => stage(world, at))
   seen.parts.sorted_by(entry => entry.part) == parts(world, ids)
