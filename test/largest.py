@@ -1,37 +1,13 @@
 #!/usr/bin/env python3
 """Sends the built program the largest things that it allows, and then one more than that."""
-import http.client
 import itertools
-import json
-import os
 import string
-import subprocess
 import time
 from concurrent.futures import ThreadPoolExecutor
-from decimal import Decimal
 
-ADMIN = "the admin's token for scripts"
+from client import call, put_assembly, put_part, running_server, wording
+
 PARTS, ASSEMBLIES, LINES, SUPPLIERS = 500, 100, 5000, 20
-
-
-def call(method, path, body=None, status=204, token=ADMIN):
-    connection = http.client.HTTPConnection("127.0.0.1", int(os.environ["PORT"]), timeout=60)
-    headers = {"authorization": f"Bearer {token}", "content-type": "application/json"}
-    connection.request(method, path, None if body is None else json.dumps(body), headers)
-    reply = connection.getresponse()
-    text = reply.read()
-    connection.close()
-    assert reply.status == status, (method, path, reply.status, text[:300])
-    return json.loads(text, parse_float=Decimal) if text.startswith(b"{") else None
-
-
-def wait_until_up():
-    for _ in range(300):
-        try:
-            return call("GET", "/healthz", status=200)
-        except ConnectionError:
-            time.sleep(0.1)
-    raise SystemExit("the server didn't start")
 
 
 def put_agreement(code, threshold, rolls_down=False):
@@ -40,20 +16,6 @@ def put_agreement(code, threshold, rolls_down=False):
         "name": "n" * 200, "countries": pairs[:300], "threshold": threshold, "rolls_up": True,
         "rolls_down": rolls_down,
         "tariff_thresholds": {f"{n:06}": 50 for n in range(4500)} | {"8542": 50},
-    })
-
-
-def put_part(code, cost, suppliers):
-    call("PUT", f"/parts/{code}", {
-        "name": code, "estimated_cost": cost, "supplier": suppliers[0] if suppliers else None,
-        "approved_suppliers": suppliers,
-    })
-
-
-def put_assembly(code, own_value, parts, subassemblies, tariff_code="854232"):
-    call("PUT", f"/assemblies/{code}", {
-        "name": code, "made_in": "JP", "tariff_code": tariff_code, "own_value": own_value,
-        "parts": parts, "subassemblies": subassemblies,
     })
 
 
@@ -69,6 +31,21 @@ def worksheet(agreement, product, status=200):
 def expect_too_large(product, things):
     refusal = worksheet("easy", product, status=422)
     assert refusal["code"] == "bill_too_large" and things in refusal["error"], refusal
+    assert call("POST", "/statements", wording("easy", product), 422) == refusal
+
+
+def try_largest_statement(sheet):
+    began = time.monotonic()
+    assert call("POST", "/statements", wording("easy", "card", "n" * 200), 201) == {"number": 1}
+    kept = call("GET", "/statements/1", status=200)
+    assert kept["terms"] == call("GET", "/agreements/easy", status=200)
+    assert kept["stages"] == [stage | {"name": stage["assembly"]} for stage in sheet["stages"]]
+    assert kept["parts"] == [part | {"name": part["part"], "supplier_name": "supplier 0"}
+                             for part in sheet["parts"]]
+    assert call("GET", "/statements/1/check", status=200) == {
+        "standing": "holds", "changes": {"terms": False, "parts": [], "assemblies": []}}
+    assert len(call("GET", "/statements?standing=holds", status=200)["items"]) == 1
+    print(f"its statement issued, read, checked and listed: {time.monotonic() - began:.2f} s")
 
 
 def enter_parts():
@@ -106,6 +83,7 @@ def try_largest_bill(current_supplier, local_supplier):
     easy = worksheet("easy", "card")
     assert len(easy["stages"]) == ASSEMBLIES and len(easy["price_rises"]) == PARTS
     assert sum(len(stage["lines"]) for stage in easy["stages"]) == LINES
+    try_largest_statement(easy)
 
     # The innermost one fails, but has no local value to lose.
     rolled_down = worksheet("rolled-down", "card")
@@ -128,9 +106,13 @@ def try_largest_bill(current_supplier, local_supplier):
     put_card(spare_lines)
     card = worksheet("rolled-down", "card")["stages"][-1]
     assert card["undeclared"] == card["value"]["foreign"] == spare_lines + (PARTS + 43) * len(inner)
+    changes = call("GET", "/statements/1/check", status=200)["changes"]
+    assert changes["parts"] == sorted(f"p{n}" for n in range(PARTS))
 
     put_card(spare_lines + 1)
     expect_too_large("card", "lines")
+    assert call("GET", "/statements/1/check", status=200)["standing"] == "unknown"
+    call("POST", "/statements/1/revocation", {"reason": "r" * 200})
     put_assembly("box", 0, {}, {"card": 1})
     expect_too_large("box", "assemblies")
     put_part("dearest", 100_000_000, [])
@@ -146,10 +128,7 @@ def try_largest_amount():
     expect_too_large("box", "pieces")
 
 
-server = subprocess.Popen([os.environ["PROGRAM"]], env=os.environ | {"ADMIN_TOKEN": ADMIN},
-                          stderr=open("server.log", "w"))
-try:
-    wait_until_up()
+with running_server():
     put_agreement("easy", 40)
     put_agreement("hard", 100)
     put_agreement("rolled-down", 40, rolls_down=True)
@@ -157,6 +136,3 @@ try:
     suppliers = enter_parts()
     try_largest_bill(suppliers[0], suppliers[-1])
     try_largest_amount()
-finally:
-    server.terminate()
-    server.wait()

@@ -1,0 +1,66 @@
+"""What the scripts share: starting the built program, and calling it."""
+import contextlib
+import http.client
+import json
+import os
+import subprocess
+import time
+from decimal import Decimal
+
+ADMIN = "the admin's token for scripts"
+
+
+def send(method, path, body=None, token=ADMIN):
+    connection = http.client.HTTPConnection("127.0.0.1", int(os.environ["PORT"]), timeout=60)
+    headers = {"authorization": f"Bearer {token}", "content-type": "application/json"}
+    connection.request(method, path, None if body is None else json.dumps(body), headers)
+    reply = connection.getresponse()
+    text = reply.read()
+    connection.close()
+    return reply.status, json.loads(text, parse_float=Decimal) if text.startswith(b"{") else None
+
+
+def call(method, path, body=None, status=204, token=ADMIN):
+    got, reply = send(method, path, body, token)
+    assert got == status, (method, path, got, str(reply)[:300])
+    return reply
+
+
+def wait_until_up():
+    for _ in range(300):
+        try:
+            return call("GET", "/healthz", status=200)
+        except ConnectionError:
+            time.sleep(0.1)
+    raise SystemExit("the server didn't start")
+
+
+@contextlib.contextmanager
+def running_server():
+    server = subprocess.Popen([os.environ["PROGRAM"]], env=os.environ | {"ADMIN_TOKEN": ADMIN},
+                              stderr=open("server.log", "w"))
+    try:
+        wait_until_up()
+        yield
+    finally:
+        server.terminate()
+        server.wait()
+
+
+def put_part(code, cost, suppliers):
+    call("PUT", f"/parts/{code}", {
+        "name": code, "estimated_cost": cost, "supplier": suppliers[0] if suppliers else None,
+        "approved_suppliers": suppliers,
+    })
+
+
+def put_assembly(code, own_value, parts, subassemblies, tariff_code="854232"):
+    call("PUT", f"/assemblies/{code}", {
+        "name": code, "made_in": "JP", "tariff_code": tariff_code, "own_value": own_value,
+        "parts": parts, "subassemblies": subassemblies,
+    })
+
+
+def wording(agreement, product, importer="Busan Media"):
+    return {"agreement": agreement, "product": product, "importer": importer,
+            "from": "2027-04-01", "until": "2028-03-31"}
