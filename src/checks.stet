@@ -21,7 +21,12 @@ import ./worksheets
 
 pub fn add_routes(edit router: http.Router<access.Bearer>) {
   router.query("GET /statements/:number/check", check_statement)
-  router.query("GET /statements", list_statements)
+
+  // A page may judge every product. That's the usual time limit, but without stating it, only a few
+  // such requests could go past 250 ms of CPU time at once, and the rest would get 500.
+  router.with(http.Options { time_limit: 30s }, group => {
+    group.query("GET /statements", list_statements)
+  })
 }
 
 // These two are none where a worksheet would be refused.
