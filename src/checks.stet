@@ -52,6 +52,24 @@ data Check { standing: Standing, changes: Changes? = none }
 Check is Json { writes_null = true }
 
 fn check_statement(staff: Staff, edit tx: Tx, number: Int) -> Check {
+  // Its standing is worked out afresh, from the statement's own agreement and product.
+  claim if succeeds {
+    any statements.find(_, _, asked) returned found {
+      asked == number
+        and (result.standing is :revoked) == (found.revoked is not none)
+        and (result.changes is none) == (result.standing is :revoked | :unknown)
+        and if result.standing is :lost | :holds {
+          any agreements.find(_, _, code) returned terms {
+            code == found.wording.value.agreement
+              and any worksheets.read_bill(_, _, top) returned bill {
+                top == found.wording.value.product
+                  and result.standing == standing.judge(found.origin, terms.agreement(), bill)
+              }
+          }
+        }
+    }
+  }
+
   statement = statements.find(staff, edit tx, number)
   if statement.revoked is not none { return Check { standing: :revoked } }
 
@@ -145,8 +163,27 @@ fn with_standing(
 
 // Each agreement and each bill is read once, and only one bill is held at a time.
 fn judge_all(staff: Staff, edit tx: Tx, asserted: [Assertion]) -> Map<Assertion, Standing> {
+  // A statement is only lost, or only holds, by its own agreement and product as they were just
+  // read.
+  claim if succeeds {
+    every assertion, found in result {
+      found is :unknown or any agreements.find(_, _, code) returned terms {
+        code == assertion.agreement and any worksheets.read_bill(_, _, top) returned bill {
+          top == assertion.product
+            and found == standing.judge(assertion.origin, terms.agreement(), bill)
+        }
+      }
+    }
+  }
+
   var known = Map<Code, Agreement>()
   for code in Set.of(asserted.map(assertion => assertion.agreement)) {
+    invariant every key, agreement in known {
+      any agreements.find(_, _, asked) returned terms {
+        asked == key and identical(agreement, terms.agreement())
+      }
+    }
+
     known[code] = agreement_today(staff, edit tx, code) else continue
   }
 

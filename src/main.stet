@@ -14,6 +14,8 @@ import ./accounts
 import ./agreements
 import ./assemblies
 import ./checks
+import ./core/evidence
+import ./core/periods
 import ./database
 import ./declarations
 import ./parts
@@ -23,6 +25,21 @@ import ./worksheets
 // A bill is always read in the same snapshot or transaction as an agreement.
 claim before worksheets.read_bill(_, _, _) inside db.snapshot, db.change {
   agreements.find returned _
+}
+
+// A statement is only saved for an allowed period, and with the evidence of its own agreement and
+// product, as they were read in the transaction that saves it.
+claim before statements.save(_, _, wording, kept) inside db.change {
+  periods.is_allowed(wording.from, wording.until)
+    and any agreements.find(_, _, code) returned terms {
+      code == wording.agreement and any worksheets.read_bill(_, _, top) returned bill {
+        top == wording.product and any evidence.gather(used_terms, used_bill, _) returned gathered {
+          identical(used_terms, terms)
+            and identical(used_bill, bill)
+            and identical(gathered, some(kept))
+        }
+      }
+    }
 }
 
 fn add_routes(edit router: http.Router<access.Bearer>) {

@@ -57,6 +57,9 @@ fn recipes(stages: [StageEntry]) -> Map<Code, Recipe> {
 
 // The sorted codes of those that left, joined or changed.
 fn differing<T: Equal>(before: Map<Code, T>, after: Map<Code, T>) -> List<Code> {
+  claim every code: Code { result.has(code) == (before.get(code) != after.get(code)) }
+  claim result.is_sorted()
+
   left_or_changed = before.keys().filter(code => before.get(code) != after.get(code))
   joined = after.keys().filter(code => not before.has(code))
   (left_or_changed + joined).sorted()

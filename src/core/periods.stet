@@ -4,7 +4,17 @@ import time { Date }
 // Both dates are included, and the last has to be before the first's anniversary. That's compared
 // as a tuple, since it needn't be a Date: nothing comes between a missing 29 February and 1 March.
 pub fn is_allowed(from: Date, until: Date) -> Bool {
+  claim result == (from <= until and is_before_anniversary(until, from))
+
+  // No statement covers more than a leap year's 366 days.
+  claim if result { 0 <= until.day_number() - from.day_number() < 366 }
+
   from <= until and (until.year, until.month, until.day) < (from.year + 1, from.month, from.day)
+}
+
+spec fn is_before_anniversary(date: Date, from: Date) -> Bool {
+  month_and_day = if from.month == 2 and from.day == 29 { 301 } else { from.month * 100 + from.day }
+  date.year * 10_000 + date.month * 100 + date.day < (from.year + 1) * 10_000 + month_and_day
 }
 
 fn allows(from: Str, until: Str) -> Bool {

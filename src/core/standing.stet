@@ -3,6 +3,7 @@ import json { Json }
 import /src/values { Country }
 import ./bills { Bill }
 import ./origin
+import ./rules
 import ./sheets
 import ./terms { Agreement }
 
@@ -12,6 +13,20 @@ pub Standing is Json
 
 // For a statement that isn't revoked, and whose agreement and bill could be read.
 pub fn judge(stated: Country, agreement: Agreement, bill: Bill) -> Standing uses nothing {
-  today = sheets.product_origin(bill, origin.judge(agreement, bill))
-  if today == stated { :holds } else { :lost }
+  // It agrees with the worksheet.
+  claim if sheets.fill_in(agreement, bill) returns sheet {
+    result == if sheet.qualifies and sheet.origin == some(stated) { :holds } else { :lost }
+  }
+
+  // Nobody is told that a statement holds when the rules, or the place of making, say otherwise.
+  claim if result is :holds {
+    rules.would_qualify(agreement, bill.parts, bill.assemblies)
+      and bill.assemblies.last()?.made_in == stated
+  }
+
+  judgment = origin.judge(agreement, bill)
+  proof rules.judgment_settles(
+    agreement, bill.parts, bill.assemblies, judgment.parts, judgment.stages,
+  )
+  if sheets.product_origin(bill, judgment) == stated { :holds } else { :lost }
 }
