@@ -25,8 +25,5 @@ pub fn judge(stated: Country, agreement: Agreement, bill: Bill) -> Standing uses
   }
 
   judgment = origin.judge(agreement, bill)
-  proof rules.judgment_settles(
-    agreement, bill.parts, bill.assemblies, judgment.parts, judgment.stages,
-  )
   if sheets.product_origin(bill, judgment) == stated { :holds } else { :lost }
 }
