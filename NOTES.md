@@ -63,7 +63,7 @@ None.
   5,000 lines and 1,000,000 pieces in all, and a larger product gets 422.
 - A statement names its agreement and product by code. So whatever is later entered under that code
   is what it's checked against, and nothing that it names is kept from being changed or deleted.
-- An importer's name has 1 to 200 characters. Statements may overlap, or be alike but for their numbers.
+- An importer's name has 1 to 200 characters. Two statements may be alike but for their numbers.
 - A statement whose period is over is still checked, listed and open to revocation.
 - A tariff threshold that's added, changed or dropped is a change of terms, even if it applies to
   no stage of the product.

@@ -4,6 +4,7 @@ An HTTP service on Postgres that decides a memory card's country of origin, stag
 enter agreements, parts and assemblies, and suppliers declare their parts' origins and costs. A
 worksheet judges the deepest assemblies first, and carries each verdict upward. It ends with the
 price rises that would lose the status, or the single supplier changes that would gain it.
+Staff issue statements of origin, which keep their evidence, and see which of them no longer hold.
 NOTES.md has the rules that must always hold, and those that the spec left to us.
 
 ## Running it
@@ -66,8 +67,48 @@ Country codes are compared as written. So "EU" doesn't cover "DE", and staff mus
 | `GET /agreements/:code/worksheets/:assembly` | Staff | `qualifies`, `origin`, `parts`, `stages`, `price_rises` and `supplier_changes` |
 | `GET /declarations` | A supplier | The parts that it's approved for |
 | `PUT`, `DELETE /declarations/:part` | A supplier | Declares a part, or withdraws that |
+| `POST /statements` | Staff | Issues a statement of origin, and replies with its `number` |
+| `GET /statements/:number` | Staff | The statement, and its evidence as it was at issue |
+| `POST /statements/:number/revocation` | Staff | Revokes it, once, with a `reason` of 1 to 200 characters |
+| `GET /statements/:number/check` | Staff | Its `standing` today, and the `changes` since its issue |
+| `GET /statements` | Staff | Filtered by any of `agreement`, `product`, `standing` and `on`, a date in the period |
 
 A list has up to 100 `items`. Pass its `next` as `?after=` for the rest.
+
+## Statements of origin
+```sh
+call "$ADMIN_TOKEN" POST /statements '{"agreement":"rcep","product":"card",
+  "importer":"Busan Media","from":"2027-04-01","until":"2028-03-31"}'  # {"number":1}
+call "$kofu" PUT /declarations/controller '{"origin":"TW","cost":80}'
+call "$ADMIN_TOKEN" GET /statements/1/check
+# {"standing":"lost","changes":{"terms":false,"parts":["controller"],"assemblies":[]}}
+call "$ADMIN_TOKEN" GET '/statements?standing=lost'
+```
+The period includes both dates, and may be past or future. `until` is no earlier than `from`, and is
+before its anniversary, which for 29 February is 1 March. The first of these that applies refuses a
+statement: malformed input (400), `bad_period`, `unknown_agreement`, `unknown_product`,
+`bill_too_large` (all 422) and `not_qualifying` (409).
+
+A statement shows the five fields that were sent, `number`, `issued_at`, `issued_by` and `revoked`.
+Its evidence is the agreement's `terms`, and the worksheet's `origin`, `parts` and `stages`, with
+each `name` and `supplier_name`. Nothing edits or deletes a statement.
+
+Its `standing` is judged afresh for each check or page, whatever the period. It's the first of:
+- `revoked`.
+- `unknown`: the agreement or the product is gone, or the bill is now too large.
+- `lost`: the product doesn't qualify, or has another origin.
+- `holds`.
+
+`changes` is null for the first two. Otherwise it says what differs from the evidence, names aside:
+- `terms`: whether the set of countries, any threshold, roll-up or roll-down does.
+- `parts`: those that joined or left, or have another supplier, declared origin or total value.
+- `assemblies`: those that joined or left, or have another country, tariff code, own value,
+  component or quantity.
+
+Only the last page of the list is short, so an empty `?standing=lost` means that none is. For that,
+each page that's filtered by standing judges every product that the other filters leave. That takes
+under a second for 2,000 statements over 200 products of 40 parts, and grows with the products. A
+page that would take over 30 seconds fails, and is never cut short.
 
 ## What's proved
 These hold for every bill and agreement once they've been read from the database, and for every
@@ -94,15 +135,26 @@ worksheet that's returned. They don't say that one is returned.
 - A product that doesn't qualify is shown exactly the changes, among the declarations, after which
   it would. Each has its supplier's declared origin and cost.
 
+These are about statements of origin, again once the rows have been read.
+- A product has evidence exactly when it qualifies. The evidence has the terms that it was judged
+  under, and the worksheet's origin, parts and stages. By itself, it shows that the product was made
+  in the stated country, that the terms list that, and that its exact share reaches their threshold.
+- A statement is only saved for an allowed period, which is never over 366 days, and with the
+  evidence of its own agreement and product as they were read in the transaction that saves it.
+- A check says `revoked` exactly when it read a revocation. If it says `holds` or `lost`, that's the
+  worksheet's answer, from what that request read for the statement's own agreement and product. The
+  list's standings are judged in the same way, but matching them to its rows is only tested. So is
+  when a standing is `unknown`.
+
 These are about the server.
 - Each worksheet is worked out afresh, from what that request read for the agreement and the product
-  in its path. A bill is only read in a snapshot that has read an agreement.
+  in its path. A bill is only read in a snapshot or a transaction that has read an agreement.
 - Every route is for staff, but for the three under `/declarations` and `/healthz`.
-- A supplier's sources are asked for in its own name. The compiler checks that statements take their
+- A supplier's sources are asked for in its own name. The compiler checks that all SQL takes its
   tables from src/access.stet, where only those and the parts' names can be had without being staff.
 
-No proof covers which rows a statement reads or writes, how they're gathered into parts and
-assemblies, who a token belongs to, or the JSON that's sent.
+No proof covers which rows SQL reads or writes, how they're gathered into agreements,
+parts and assemblies, who a token belongs to, or the JSON that's sent or stored.
 
 ## What's checked at run time
 - That no assembly goes into itself. The route refuses a circle, and so does the database, at the
@@ -111,6 +163,8 @@ assemblies, who a token belongs to, or the JSON that's sent.
   so a wrong order would fail the request and give no verdict.
 - That a stored token hasn't been replaced while its request was arriving. It's looked up again in
   each write's own transaction, and the compiler checks that no route skips that.
+- That no statement of origin or revocation is updated or deleted, and that no statement has two
+  revocations or shares its number. The database refuses those.
 - That no amount overflows. One that did would fail the request too.
 
 ## What's only tested
@@ -122,6 +176,14 @@ assemblies, who a token belongs to, or the JSON that's sent.
 - That agreements and sources which an earlier release stored are still read.
 - That a worksheet which is read while its bill, declarations and agreement are changing is that of
   one moment, and misses no change that had been answered.
+- Storing a statement's evidence, finding its `changes`, and filtering and paging the list. Statements
+  for generated bills are compared with a plain model after each change, under two agreements.
+- That a statement which is issued, checked or listed during changes is that of one moment, and
+  misses no change that had been answered.
+- That numbers have no gaps, when requests are refused or twenty arrive together.
+- That a statement reads the same after what it names is changed or deleted, and after a restart.
+- That a page takes under 5 seconds with 2,000 statements over 200 products of 40 parts.
+  slow/deep_lists.py, which is run by hand, tries the densest such products, and 24 lists at once.
 - That a supplier changes only its own declarations, and that no reply to it depends on a rival's
   declarations, withdrawals or approvals, on an estimate, or on who is the current supplier.
 - That staff who act at the same time can't close a circle between them.

@@ -2,7 +2,8 @@
 """Many staff list 2,000 statements at once, over the densest products of 40 parts, and each under
 an agreement of its own. Entering them takes a minute, so the gate doesn't run this. Build, and then:
 
-    PROGRAM=tmp/main PORT=8080 PYTHONPATH=test DATA=$(mktemp -d) kit/bin/with-database slow/deep_lists.py
+    export PROGRAM=tmp/main PORT=8080 PYTHONPATH=test DATA=$(mktemp -d)
+    kit/bin/with-database slow/deep_lists.py
 """
 import time
 from concurrent.futures import ThreadPoolExecutor
