@@ -1,11 +1,15 @@
 # Notes
 
 ## Open questions
-None.
+- Should a part in `indirect_parts` count as local even while it's undeclared? The ticket says that
+  a listed part is local whichever country it comes from, but SPEC.md says that an undeclared part
+  always counts as foreign. We keep that rule, so a listed part is only local once its current
+  supplier has declared it. Otherwise its estimate would count as local, and a supplier could gain
+  a product its status by withdrawing (rule 11).
 
 ## Rules that must always hold
 1. A part that its current supplier hasn't declared counts as foreign. None of its value is ever
-   local, at any stage, under any agreement.
+   local, at any stage, under any agreement, even one that lists it in `indirect_parts`.
 2. Local and foreign value add up exactly to the total, at every stage.
 3. A stage qualifies only if its exact local share reaches the threshold. Nothing is rounded first.
 4. A verdict under one agreement is never reused under another.
@@ -25,6 +29,9 @@ None.
 14. A standing is never stale. It agrees with the worksheet of that moment under the statement's own
     agreement, in a list as in a check.
 15. Statements are numbered 1, 2, 3 with no gaps or repeats.
+16. An agreement whose `indirect_parts` is empty gives the worksheets that it would without that
+    term: a declared part is local exactly when its origin is one of the agreement's countries.
+17. One agreement's `indirect_parts` never affects a verdict under another.
 
 ## Other rules
 - Amounts are in yen, with up to 4 decimal places, and a threshold is a percentage with up to 2. A
@@ -32,8 +39,10 @@ None.
 - A share that's exactly at its threshold qualifies. `local_percent` is rounded down, just to be shown.
 - An agreement has one general threshold, and any number for tariff codes. Those are for 2, 4 or 6
   digits, and the longest that matches an assembly's code applies.
-- One declaration serves every agreement. It names one country, and each agreement's list says
-  whether that's local.
+- One declaration serves every agreement. It names one country, and the part is local under an
+  agreement that has that country in its `countries`, or the part's code in its `indirect_parts`.
+- A code in `indirect_parts` is compared as written, so `Tape` isn't `tape`. Repeats count toward the
+  limit of 200, and a null in place of the list is malformed.
 - A stage that's below its threshold carries up its own local and foreign value, unless the
   agreement rolls down. Then it's all foreign, so a rise in a local part can lose the status too.
 - An assembly's own value is local if it's made in one of the agreement's countries.
