@@ -30,7 +30,8 @@ pub fn part_value(agreement: Agreement, part: Part) -> Value {
   claim rules.is_valued(agreement, part, result)
 
   if part.declaration() is some(declared) {
-    Value.wholly(declared.cost, is_local: agreement.countries.has(declared.origin))
+    is_local = agreement.countries.has(declared.origin) or agreement.indirect_parts.has(part.code)
+    Value.wholly(declared.cost, is_local)
   } else if part.withdrawn_cost() is some(withdrawn) {
     Value.wholly_undeclared(max(withdrawn, part.estimated_cost))
   } else {

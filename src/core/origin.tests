@@ -102,6 +102,38 @@ test "an undeclared part stays foreign when one that's made outside is rolled up
   expect split(judge(pact(40, rolls_up: true), bill).product().carried) == (80, 20)
 }
 
+test "an indirect part is local from any country, but only while its own supplier declares it" {
+  agreement = Agreement { ..pact(40, rolls_up: true), indirect_parts: Set.of(["tape"]) }
+  var tape = Part { ..declared(each("TW", "JP"), 30), code: "tape", estimated_cost: 25 }
+  expect split(part_value(agreement, tape)) == (30, 0)
+  expect part_value(agreement, Part { ..tape, supplier: 2 }) == Value.wholly_undeclared(25)
+  expect part_value(agreement, Part { ..tape, supplier: none }) == Value.wholly_undeclared(25)
+
+  tape.withdraw()
+  expect part_value(agreement, tape) == Value.wholly_undeclared(30)
+}
+
+test "a listed code only stands for the part that's spelled that way, and never for an assembly" {
+  var bill = card(die: 30, controller: 70, shell: 100)
+  bill.assemblies[0].made_in = each("JP", "CN")
+  plain = pact(40, rolls_up: true)
+  listing = Agreement { ..plain, indirect_parts: Set.of(["assembly", "Part", "par", "parts"]) }
+  expect judge(listing, bill) == judge(plain, bill)
+}
+
+test "an indirect part is lost with a subassembly that's rolled down or made outside" {
+  var bill = card(die: 10, controller: 20, shell: 30)
+  bill.parts[1].code = "tape"
+  bill.assemblies[0].lines.push(one_part(2))
+  traced = Agreement { ..pact(60, rolls_up: false), indirect_parts: Set.of(["tape"]) }
+  expect split(judge(traced, bill).stages[0].carried) == (30, 30)
+  expect split(judge(Agreement { ..traced, rolls_down: true }, bill).stages[0].carried) == (0, 60)
+
+  bill.assemblies[0].made_in = "CN"
+  expect split(judge(traced, bill).stages[0].value) == (30, 30)
+  expect split(judge(traced, bill).stages[0].carried) == (0, 60)
+}
+
 test "the largest amounts are still tested exactly" {
   bill = Bill {
     parts: [declared("JP", 100_000_000), declared("CN", 0.0001)],

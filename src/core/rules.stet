@@ -12,7 +12,7 @@ pub spec fn are_valued(agreement: Agreement, parts: [Part], values: [Value]) -> 
 }
 
 pub spec fn is_valued(agreement: Agreement, part: Part, value: Value) -> Bool {
-  // A part that its current supplier hasn't declared is all foreign.
+  // A part that its current supplier hasn't declared is all foreign, even if it's indirect.
   declared = declaration_of(part)
     else return value.total.units == undeclared_worth(part)
       and value.foreign == value.total
@@ -20,7 +20,11 @@ pub spec fn is_valued(agreement: Agreement, part: Part, value: Value) -> Bool {
 
   value.total == declared.cost
     and value.undeclared == 0
-    and if agreement.countries.has(declared.origin) { value.foreign == 0 } else { value.local == 0 }
+    and if agreement.indirect_parts.has(part.code) or agreement.countries.has(declared.origin) {
+      value.foreign == 0
+    } else {
+      value.local == 0
+    }
 }
 
 pub spec fn declaration_of(part: Part) -> Declaration? {

@@ -11,6 +11,7 @@ pub fn pact(threshold: Threshold, rolls_up: Bool, rolls_down: Bool = false) -> A
     tariff_thresholds: Map(),
     rolls_up,
     rolls_down,
+    indirect_parts: Set(),
   }
 }
 

@@ -1,6 +1,6 @@
 // What a trade agreement asks of each stage.
 import json { Json }
-import /src/values { Country, Name, TariffCode, TariffPrefix, Threshold }
+import /src/values { Code, Country, Name, TariffCode, TariffPrefix, Threshold }
 
 pub type Countries = List<Country> where 1 <= it.size <= 300
 
@@ -21,13 +21,21 @@ pub data Agreement {
   countries: Set<Country>,  // Value from any of these is local.
   threshold: Threshold,
   tariff_thresholds: Map<TariffPrefix, Threshold>,
-  rolls_up: Bool,    // Whether a qualifying subassembly counts as local, but for what's undeclared.
+  rolls_up: Bool,  // Whether a qualifying subassembly counts as local, but for what's undeclared.
   rolls_down: Bool,  // Whether one that's below its threshold counts as wholly foreign.
+  indirect_parts: Set<Code>,  // Once they're declared, these are local from any country.
 }
 
 pub fn Terms.agreement(self) -> Agreement {
   Terms { countries, threshold, tariff_thresholds, rolls_up, rolls_down, name: _ } = self
-  Agreement { countries: Set.of(countries), threshold, tariff_thresholds, rolls_up, rolls_down }
+  Agreement {
+    countries: Set.of(countries),
+    threshold,
+    tariff_thresholds,
+    rolls_up,
+    rolls_down,
+    indirect_parts: Set(),
+  }
 }
 
 // The most specific threshold applies.
@@ -57,6 +65,7 @@ test "the most specific threshold applies" {
     tariff_thresholds: Map.of_pairs([("8523", 50), ("852351", 35), ("85", 45)]),
     rolls_up: true,
     rolls_down: false,
+    indirect_parts: Set(),
   }
 
   expect agreement.threshold_for("852351") == 35
