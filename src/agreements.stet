@@ -5,7 +5,7 @@ import server/db { Tx }
 import server/http
 import server/verbs { Verbs }
 import ./access { Staff }
-import ./core/terms { Agreement, Countries, Terms }
+import ./core/terms { Agreement, Countries, IndirectParts, Terms }
 import ./values { Code, Listed, Name, Paging, TariffPrefix, Threshold }
 
 pub fn add_routes(edit router: http.Router<access.Bearer>) {
@@ -21,6 +21,7 @@ data AgreementRow is Row {
   threshold: Threshold,
   rolls_up: Bool,
   rolls_down: Bool,
+  indirect_parts: IndirectParts,
 }
 
 data TariffRow is Row { agreement: Code, prefix: TariffPrefix, threshold: Threshold }
@@ -30,7 +31,7 @@ fn list_agreements(staff: Staff, edit tx: Tx, paging: Paging) -> db.Page<Listed>
 }
 
 pub fn find(staff: Staff, edit tx: Tx, code: Code) -> Terms {
-  AgreementRow { name, countries, threshold, rolls_up, rolls_down } = error.found(
+  AgreementRow { name, countries, threshold, rolls_up, rolls_down, indirect_parts } = error.found(
     tx.one<AgreementRow>("select * from {access.agreements(staff)} where code = {code}")
   )
 
@@ -39,18 +40,20 @@ pub fn find(staff: Staff, edit tx: Tx, code: Code) -> Terms {
     """)
 
   tariff_thresholds = Map.of(tariffs, tariff => (tariff.prefix, tariff.threshold))
-  Terms { name, countries, threshold, tariff_thresholds, rolls_up, rolls_down }
+  Terms { name, countries, threshold, tariff_thresholds, rolls_up, rolls_down, indirect_parts }
 }
 
 fn put_agreement(staff: Staff, edit tx: Tx, code: Code, entered: Terms) {
   tx.execute("""
-    insert into {access.agreements(staff)} (code, name, countries, threshold, rolls_up, rolls_down)
+    insert into {access.agreements(staff)} (
+      code, name, countries, threshold, rolls_up, rolls_down, indirect_parts)
     values (
       {code}, {entered.name}, {entered.countries}::text[], {entered.threshold},
-      {entered.rolls_up}, {entered.rolls_down})
+      {entered.rolls_up}, {entered.rolls_down}, {entered.indirect_parts}::text[])
     on conflict (code) do update set
       name = excluded.name, countries = excluded.countries, threshold = excluded.threshold,
-      rolls_up = excluded.rolls_up, rolls_down = excluded.rolls_down
+      rolls_up = excluded.rolls_up, rolls_down = excluded.rolls_down,
+      indirect_parts = excluded.indirect_parts
     """)
 
   tariffs = access.tariff_thresholds(staff)

@@ -158,5 +158,10 @@ pub Migrations is db.Schema {
     ),
     db_rules.on_update("revocation_never_changes", "revocation", "false"),
     db_rules.on_delete("revocation_is_never_deleted", "revocation", "false"),
+    // A listed code needn't name a part, so these aren't foreign keys.
+    db.step(
+      "add_agreement_indirect_parts",
+      "alter table agreement add column indirect_parts text[] not null default array[]::text[]",
+    ),
   ]
 }

@@ -4,6 +4,9 @@ import /src/values { Code, Country, Name, TariffCode, TariffPrefix, Threshold }
 
 pub type Countries = List<Country> where 1 <= it.size <= 300
 
+// The codes of parts that are used up in making something. One needn't name a part yet.
+pub type IndirectParts = List<Code> where it.size <= 200
+
 // An agreement as staff enter it, and read it back.
 pub data Terms {
   name: Name,
@@ -12,6 +15,7 @@ pub data Terms {
   tariff_thresholds: Map<TariffPrefix, Threshold> = Map(),
   rolls_up: Bool,
   rolls_down: Bool = false,
+  indirect_parts: IndirectParts = [],
 }
 
 pub Terms is Json
@@ -27,14 +31,15 @@ pub data Agreement {
 }
 
 pub fn Terms.agreement(self) -> Agreement {
-  Terms { countries, threshold, tariff_thresholds, rolls_up, rolls_down, name: _ } = self
+  Terms { countries, threshold, tariff_thresholds, rolls_up, rolls_down, indirect_parts, name: _ } =
+    self
   Agreement {
     countries: Set.of(countries),
     threshold,
     tariff_thresholds,
     rolls_up,
     rolls_down,
-    indirect_parts: Set(),
+    indirect_parts: Set.of(indirect_parts),
   }
 }
 
