@@ -1439,6 +1439,34 @@ test "a list has up to 200 codes, and is shown as it was sent" {
   })
 }
 
+test "a statement keeps the list, and another set of codes is a change of terms" {
+  with_server(() => {
+    _ = enter_taped_example()
+    put_agreement("rcep", listing(`["tape"]`))
+    kept = statement(issue(wording()))
+    expect kept.json_at("terms.indirect_parts") == `["tape"]`
+
+    for (terms, expected) in [
+      (listing(`["tape","tape"]`), checked("holds")),
+      (listing(`["tape","flux"]`), checked("holds", terms: true)),
+      (rcep, `{"standing":"lost","changes":{"terms":true,"parts":[],"assemblies":[]}}`),
+    ] {
+      put_agreement("rcep", terms)
+      expect check_of(1) == expected and statement(1).body == kept.body
+    }
+
+    expect pages("standing=lost") == [[1]]
+
+    // Number 2 is for the same product, under an agreement that still lists the tape.
+    put_agreement("other", listing(`["tape","flux","tape"]`))
+    expect statement(issue(wording("other"))).json_at("terms.indirect_parts")
+      == `["tape","flux","tape"]`
+    put_agreement("other", listing(`["flux","tape"]`))
+    expect check_of(2) == checked("holds")
+    expect pages("standing=lost") == [[1]] and pages("standing=holds") == [[2]]
+  })
+}
+
 // ## Rows from an earlier release
 
 test "an agreement that was already stored doesn't roll down, and an old withdrawal has no cost" {
@@ -1459,6 +1487,73 @@ test "an agreement that was already stored doesn't roll down, and an old withdra
     part = admin().get("/parts/controller")
     expect part.json_at("sources.0.withdrawn_cost") == "null"
     expect part.json_at("sources.1.withdrawn_cost") == "210.0000"
+  })
+}
+
+// README.md's example and its card's evidence, as the release before `indirect_parts` stored them.
+const old_terms: Str = `{"name":"RCEP","countries":["JP","KR","CN"],"threshold":40.00,`
+  + `"tariff_thresholds":{},"rolls_up":true,"rolls_down":false}`
+
+const old_parts: Str = `[{"part":"controller","supplier":2,"declared_origin":"TW",`
+  + `"value":{"total":50.0000,"local":0.0000,"foreign":50.0000},`
+  + `"name":"Controller","supplier_name":"Kofu Silicon"},`
+  + `{"part":"die","supplier":2,"declared_origin":"JP",`
+  + `"value":{"total":20.0000,"local":20.0000,"foreign":0.0000},`
+  + `"name":"NAND die","supplier_name":"Kofu Silicon"},`
+  + `{"part":"shell","supplier":null,"declared_origin":null,`
+  + `"value":{"total":95.0000,"local":0.0000,"foreign":95.0000},`
+  + `"name":"Shell","supplier_name":null}]`
+
+const old_stages: Str = `[{"assembly":"package","made_in":"JP","tariff_code":"854232",`
+  + `"lines":[{"kind":"part","code":"controller","quantity":1,`
+  + `"value":{"total":50.0000,"local":0.0000,"foreign":50.0000}},`
+  + `{"kind":"part","code":"die","quantity":2,`
+  + `"value":{"total":40.0000,"local":40.0000,"foreign":0.0000}}],`
+  + `"own_value":{"total":10.0000,"local":10.0000,"foreign":0.0000},`
+  + `"value":{"total":100.0000,"local":50.0000,"foreign":50.0000},`
+  + `"undeclared":0.0000,"local_percent":50.00,"threshold":40.00,"verdict":"qualifies",`
+  + `"carried":{"total":100.0000,"local":100.0000,"foreign":0.0000},"name":"Flash package"},`
+  + `{"assembly":"card","made_in":"JP","tariff_code":"852351",`
+  + `"lines":[{"kind":"subassembly","code":"package","quantity":1,`
+  + `"value":{"total":100.0000,"local":100.0000,"foreign":0.0000}},`
+  + `{"kind":"part","code":"shell","quantity":1,`
+  + `"value":{"total":95.0000,"local":0.0000,"foreign":95.0000}}],`
+  + `"own_value":{"total":5.0000,"local":5.0000,"foreign":0.0000},`
+  + `"value":{"total":200.0000,"local":105.0000,"foreign":95.0000},`
+  + `"undeclared":95.0000,"local_percent":52.50,"threshold":40.00,"verdict":"qualifies",`
+  + `"carried":{"total":200.0000,"local":105.0000,"foreign":95.0000},"name":"Memory card"}]`
+
+const old_example: Sql = """
+  insert into account (name, role) values ('Kofu Silicon', 'supplier');
+  insert into agreement values ('rcep', 'RCEP', array['JP', 'KR', 'CN'], 40, true, false);
+  insert into part values
+    ('die', 'NAND die', 20), ('controller', 'Controller', 50), ('shell', 'Shell', 95);
+  insert into source values ('die', 2, true, 'JP', 20), ('controller', 2, true, 'TW', 50);
+  insert into assembly values
+    ('package', 'Flash package', 'JP', '854232', 10), ('card', 'Memory card', 'JP', '852351', 5);
+  insert into part_line values
+    ('package', 'die', 2), ('package', 'controller', 1), ('card', 'shell', 1);
+  insert into subassembly_line values ('card', 'package', 1)
+  """
+
+test "a statement from before indirect parts reads as it did, and is checked as if it listed none" {
+  shown = `{"number":1,"agreement":"rcep","product":"card","importer":"Busan Media",`
+    + `"from":"2027-04-01","until":"2028-03-31","issued_at":"2027-01-09T06:14:22.906029Z",`
+    + `"issued_by":1,"revoked":null,`
+    + "\"terms\":{old_terms},\"origin\":\"JP\",\"parts\":{old_parts},\"stages\":{old_stages}}"
+
+  // These are the steps up to revocation_is_never_deleted.
+  test_db.run(main, database.Migrations.steps[..18], inserts: [old_example], () => {
+    expect is_saved("""
+      insert into statement values (
+        1, 'rcep', 'card', 'Busan Media', '2027-04-01', '2028-03-31', '2027-01-09 06:14:22.906029Z',
+        1, {old_terms}, 'JP', {old_parts}, {old_stages})
+      """)
+    expect indirect_parts("rcep") == "[]"
+    expect statement(1).body == shown and check_of(1) == checked("holds")
+
+    put_agreement("rcep", listing(`["controller"]`))
+    expect statement(1).body == shown and check_of(1) == checked("holds", terms: true)
   })
 }
 
