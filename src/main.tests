@@ -1576,6 +1576,7 @@ fn enter_pact(code: Str, pact: Pact) {
     .object("tariff_thresholds", json.object().int("8542", pact.chip_threshold))
     .put("rolls_up", pact.rolls_up)
     .put("rolls_down", pact.rolls_down)
+    .put("indirect_parts", pact.indirect)
   expect admin().put("/agreements/{code}", body.finish()).status() == 204
 }
 
@@ -2004,11 +2005,12 @@ type Secret =
   | rival_declaration
   | rival_withdrawal
   | estimate
+  | indirect_part
   | current_supplier
   | rival_approved
   | rival_part
 
-test "no reply to a supplier depends on a rival, an estimate or who is current" {
+test "no reply to a supplier depends on a rival, an estimate, an agreement or who is current" {
   set_time_limit(5m)
   secret = each(Secret.all)
   two_worlds.run(with_server, worlds => {
@@ -2021,6 +2023,7 @@ test "no reply to a supplier depends on a rival, an estimate or who is current" 
       :rival_declaration => rival.client.put("/declarations/die", `{"origin":"TW","cost":280}`)
       :rival_withdrawal => rival.client.delete("/declarations/die")
       :estimate => admin().put("/parts/die", part_json(200, [kofu.id, rival.id]))
+      :indirect_part => admin().put("/agreements/rcep", listing(`["die"]`))
       :current_supplier => admin().put("/parts/die", part_json(300, [rival.id, kofu.id]))
       :rival_approved => admin().put("/parts/die", part_json(300, [kofu.id]))
       :rival_part => admin().put("/parts/shell", part_json(5, [rival.id]))

@@ -18,6 +18,7 @@ pub data Pact {
   chip_threshold: Int,  // For the tariff heading 8542.
   rolls_up: Bool,
   rolls_down: Bool,
+  indirect: List<Text>,  // The codes of the parts that are local from anywhere.
 }
 
 // The first assembly is the product.
@@ -53,6 +54,7 @@ pub fn World.from(self, country: Str, amount: Int) -> Sum {
 
 pub fn World.bought(self, at: Int) -> Sum {
   offer = @parts[at].declared() else return Sum { local: 0, foreign: @parts[at].guess() }
+  if @pact.indirect.has(names[at]) { return Sum { local: offer.cost, foreign: 0 } }
   @from(offer.origin, offer.cost)
 }
 
@@ -174,7 +176,8 @@ pub fn draw(edit rng: Rng) -> World {
   }
 }
 
-// Most things are made in Japan, so it's usually a member.
+// Most things are made in Japan, so it's usually a member. Each indirect part's code is also an
+// assembly's, but for the flux, which names nothing.
 pub fn draw_pact(edit rng: Rng) -> Pact {
   choices: List<List<Text>> = [["JP", "KR"], ["JP", "CN"], ["TW", "JP"], ["JP"], ["KR", "CN", "TW"]]
   Pact {
@@ -183,6 +186,11 @@ pub fn draw_pact(edit rng: Rng) -> Pact {
     chip_threshold: 25 * (1 + rng.below(3)),
     rolls_up: rng.below(3) > 0,
     rolls_down: rng.below(3) == 0,
+    indirect: if rng.below(2) == 0 {
+      []
+    } else {
+      (names + ["flux"]).filter(_ => rng.below(3) == 0)
+    },
   }
 }
 

@@ -16,7 +16,7 @@ pub fn checked(then: World, now: World) -> Text {
     if recipe(then, at) != recipe(now, at) { assemblies.push(name) }
   }
 
-  // No two of the model's lists of members are the same but for their order.
+  // No two of the model's lists of members, or of codes, are the same but for order or repeats.
   changes = json.object()
     .put("terms", then.pact != now.pact)
     .put("parts", parts.sorted())
@@ -49,6 +49,7 @@ data Terms is Json {
   tariff_thresholds: Map<Text, Percent>,
   rolls_up: Bool,
   rolls_down: Bool,
+  indirect_parts: List<Text>,
 }
 
 data Statement is Json { terms: Terms, origin: Text }
@@ -63,6 +64,7 @@ pub fn is_issued_in(world: World, ids: [Int], body: Str) -> Bool {
     tariff_thresholds: Map.of_pairs([("8542", Percent.units(pact.chip_threshold * 100))]),
     rolls_up: pact.rolls_up,
     rolls_down: pact.rolls_down,
+    indirect_parts: pact.indirect,
   }
 
   world.qualifies(0)
