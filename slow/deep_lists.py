@@ -1,6 +1,7 @@
 #!/usr/bin/env python3
 """Many staff list 2,000 statements at once, over the densest products of 40 parts, and each under
-an agreement of its own. Entering them takes a minute, so the gate doesn't run this. Build, and then:
+an agreement of its own with the longest list of indirect parts. Entering them takes a minute, so the
+gate doesn't run this. Build, and then:
 
     export PROGRAM=tmp/main PORT=8080 PYTHONPATH=test DATA=$(mktemp -d)
     kit/bin/with-database slow/deep_lists.py
@@ -29,8 +30,10 @@ with running_server():
         put_assembly(f"card{n}", 0, parts, {f"m{n}-{m}": 1 for m in range(STAGES - 1)})
 
     for n in range(STATEMENTS):
-        call("PUT", f"/agreements/a{n}",
-             {"name": "A pact", "countries": ["JP"], "threshold": 40, "rolls_up": True})
+        call("PUT", f"/agreements/a{n}", {
+            "name": "A pact", "countries": ["JP"], "threshold": 40, "rolls_up": True,
+            "indirect_parts": [f"{n}-{k}".zfill(64) for k in range(200)],
+        })
         call("POST", "/statements", wording(f"a{n}", f"card{n % PRODUCTS}"), 201)
 
     began = time.monotonic()

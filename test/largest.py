@@ -7,7 +7,7 @@ from concurrent.futures import ThreadPoolExecutor
 
 from client import call, put_assembly, put_part, running_server, wording
 
-PARTS, ASSEMBLIES, LINES, SUPPLIERS = 500, 100, 5000, 20
+PARTS, ASSEMBLIES, LINES, SUPPLIERS, INDIRECT = 500, 100, 5000, 20, 200
 
 
 def put_agreement(code, threshold, rolls_down=False):
@@ -17,6 +17,15 @@ def put_agreement(code, threshold, rolls_down=False):
         "rolls_down": rolls_down,
         "tariff_thresholds": {f"{n:06}": 50 for n in range(4500)} | {"8542": 50},
     })
+
+
+def put_listing(codes):
+    """The longest list doesn't fit in one body with all of those tariff thresholds."""
+    call("PUT", "/agreements/listing", {
+        "name": "n" * 200, "countries": ["JP"], "threshold": 100, "rolls_up": True,
+        "tariff_thresholds": {"8542": 50}, "indirect_parts": codes,
+    })
+    assert call("GET", "/agreements/listing", status=200)["indirect_parts"] == codes
 
 
 def worksheet(agreement, product, status=200):
@@ -46,6 +55,24 @@ def try_largest_statement(sheet):
         "standing": "holds", "changes": {"terms": False, "parts": [], "assemblies": []}}
     assert len(call("GET", "/statements?standing=holds", status=200)["items"]) == 1
     print(f"its statement issued, read, checked and listed: {time.monotonic() - began:.2f} s")
+
+
+def try_longest_list(hard):
+    put_listing([f"{n:064}" for n in range(INDIRECT)])
+    assert worksheet("listing", "card") == hard
+
+    # These include every part that the card itself lists, so it's wholly local.
+    codes = [f"p{n}" for n in range(INDIRECT)]
+    put_listing(codes)
+    sheet = worksheet("listing", "card")
+    assert {part["part"] for part in sheet["parts"] if part["value"]["local"]} == set(codes)
+    assert sheet["qualifies"] and sheet["stages"][-1]["local_percent"] == 100
+
+    number = call("POST", "/statements", wording("listing", "card"), 201)["number"]
+    assert call("GET", f"/statements/{number}", status=200)["terms"]["indirect_parts"] == codes
+    put_listing(codes[::-1])
+    assert call("GET", f"/statements/{number}/check", status=200) == {
+        "standing": "holds", "changes": {"terms": False, "parts": [], "assemblies": []}}
 
 
 def enter_parts():
@@ -92,6 +119,7 @@ def try_largest_bill(current_supplier, local_supplier):
     # The subassemblies roll up, so only the parts that the card itself lists are foreign.
     hard = worksheet("hard", "card")
     assert not hard["qualifies"] and hard["supplier_changes"] == []
+    try_longest_list(hard)
 
     put_card(1)
     assert worksheet("hard", "card")["supplier_changes"] == [

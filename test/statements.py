@@ -96,6 +96,7 @@ with running_server():
         call("PUT", f"/agreements/a{a}", {
             "name": "A pact", "countries": ["JP"], "threshold": 40 + a, "rolls_up": True,
             "tariff_thresholds": {f"{n:06}": 50 for n in range(1000)},
+            "indirect_parts": [f"{n:064}" for n in range(200)],
         })
     at_once(2, enter_product, range(PRODUCTS))
     try_long_list()
