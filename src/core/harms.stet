@@ -1,4 +1,5 @@
 // What must never happen to those who rely on a judgment, said without the rules that reach it.
+import /src/values { Code }
 import ./amounts { Value }
 import ./bills { Assembly, Bill, Component, Line, Part, SupplierId }
 import ./origin { Judgment, Stage }
@@ -33,7 +34,8 @@ pub spec fn price(part: Part) -> Int {
   }
 }
 
-// How much of one piece's cost was declared to come from the agreement's countries, or added there.
+// How much of one piece's cost was added in the agreement's countries, or was declared for a part
+// that comes from them or that it lists as indirect.
 pub spec fn really_local(agreement: Agreement, bill: Bill, component: Component, made: Int) -> Int {
   decreases max(made, 0)
 
@@ -56,7 +58,8 @@ pub spec fn really_local(agreement: Agreement, bill: Bill, component: Component,
 }
 
 pub spec fn is_declared_local(agreement: Agreement, part: Part) -> Bool {
-  declaration_of(part) is some(declared) and agreement.countries.has(declared.origin)
+  declaration_of(part) is some(declared)
+    and (agreement.countries.has(declared.origin) or agreement.indirect_parts.has(part.code))
 }
 
 // How much of one piece's cost is that of parts which aren't declared, however deep they are.
@@ -202,7 +205,8 @@ pub proof fn withdrawing_never_helps(
 
 // Each supplier has either done nothing, or withdrawn its declaration, whose cost has been kept.
 pub spec fn only_has_withdrawals(before: Part, after: Part) -> Bool {
-  after.estimated_cost == before.estimated_cost
+  after.code == before.code
+    and after.estimated_cost == before.estimated_cost
     and after.supplier == before.supplier
     and every supplier: SupplierId {
       declared = before.declarations.get(supplier)
@@ -269,6 +273,71 @@ pub spec fn is_no_better(a: Value, b: Value) -> Bool {
   a.total >= b.total
     and a.local <= b.local
     and a.total.units - a.undeclared.units <= b.total.units - b.undeclared.units
+}
+
+// With no indirect parts, nothing but its declared origin can make a part local.
+pub proof fn empty_list_goes_by_origin(agreement: Agreement, part: Part, value: Value) {
+  require agreement.indirect_parts.is_empty(), rules.is_valued(agreement, part, value)
+
+  spec is_member =
+    declaration_of(part) is some(declared) and agreement.countries.has(declared.origin)
+  claim value.total.units == price(part)
+  claim value.local.units == if is_member { price(part) } else { 0 }
+}
+
+// A code that's no declared part of the bill changes nothing, even if it's an assembly's. So
+// `codes` can be any other list that has the same of those parts.
+pub proof fn other_codes_change_nothing(
+  agreement: Agreement,
+  bill: Bill,
+  before: Judgment,
+  codes: Set<Code>,
+  after: Judgment,
+) {
+  spec other = Agreement { ..agreement, indirect_parts: codes }
+
+  require are_valued(agreement, bill.parts, before.parts)
+  require are_judged(agreement, bill.assemblies, before.parts, before.stages)
+  require every part in bill.parts {
+    declaration_of(part) is none or codes.has(part.code) == agreement.indirect_parts.has(part.code)
+  }
+
+  require are_valued(other, bill.parts, after.parts)
+  require are_judged(other, bill.assemblies, after.parts, after.stages)
+
+  claim after == before
+
+  prove after.parts == before.parts
+  prove are_judged(agreement, bill.assemblies, before.parts, after.stages)
+  rules.stages_agree(
+    agreement, bill.assemblies, before.parts, before.stages, after.stages, before.stages.size,
+  )
+}
+
+// Listing more parts as indirect never costs a stage its status.
+pub proof fn listing_never_hurts(
+  agreement: Agreement,
+  bill: Bill,
+  before: Judgment,
+  codes: Set<Code>,
+  after: Judgment,
+  at: Size,
+) {
+  spec longer = Agreement { ..agreement, indirect_parts: codes }
+
+  require are_valued(agreement, bill.parts, before.parts), at < before.stages.size
+  require are_judged(agreement, bill.assemblies, before.parts, before.stages)
+  require every code in agreement.indirect_parts { codes.has(code) }
+  require are_valued(longer, bill.parts, after.parts)
+  require are_judged(longer, bill.assemblies, after.parts, after.stages)
+
+  claim if before.stages[at].verdict is :qualifies { after.stages[at].verdict is :qualifies }
+
+  prove every k, value in after.parts { is_no_better(before.parts[k], value) }
+  prove are_judged(agreement, bill.assemblies, after.parts, after.stages)
+  worse_parts_never_help(
+    agreement, bill.assemblies, after.parts, after.stages, before.parts, before.stages, at,
+  )
 }
 
 // An auditor who adds up a stage's lines and its own value gets the value that it was judged on.

@@ -31,6 +31,8 @@ pub data Agreement {
 }
 
 pub fn Terms.agreement(self) -> Agreement {
+  claim every code: Code { result.indirect_parts.has(code) == @indirect_parts.has(code) }
+
   Terms { countries, threshold, tariff_thresholds, rolls_up, rolls_down, indirect_parts, name: _ } =
     self
   Agreement {
