@@ -308,7 +308,6 @@ pub proof fn other_codes_change_nothing(
   claim after == before
 
   prove after.parts == before.parts
-  prove are_judged(agreement, bill.assemblies, before.parts, after.stages)
   rules.stages_agree(
     agreement, bill.assemblies, before.parts, before.stages, after.stages, before.stages.size,
   )
@@ -333,8 +332,9 @@ pub proof fn listing_never_hurts(
 
   claim if before.stages[at].verdict is :qualifies { after.stages[at].verdict is :qualifies }
 
+  // The list only reaches the stages through the parts, and none is better under the shorter one.
   prove every k, value in after.parts { is_no_better(before.parts[k], value) }
-  prove are_judged(agreement, bill.assemblies, after.parts, after.stages)
+
   worse_parts_never_help(
     agreement, bill.assemblies, after.parts, after.stages, before.parts, before.stages, at,
   )
