@@ -54,13 +54,21 @@ If an agreement has `"rolls_down":true`, a stage that's below its threshold carr
 up as foreign. Its own `value` and `local_percent` are unchanged. The term is false if it's left
 out, and is independent of `rolls_up`.
 
+Indirect materials, such as dicing tape, are used up in making a product. An agreement can list up
+to 200 of their part codes, as in `"indirect_parts":["tape"]`. Under that agreement a listed part is
+local whichever country it's declared from, and is then like any other local part. Its cost and its
+`declared_origin` are shown as usual. **A listed part that's undeclared still counts as foreign,** so
+its current supplier has to declare it. The list is empty if it's left out, and is shown as it was
+sent. A code needn't name a part yet, doesn't keep one from being deleted, and never stands for an
+assembly.
+
 Country codes are compared as written. So "EU" doesn't cover "DE", and staff must list each member.
 
 | Route | Who | What |
 |-|-|-|
 | `GET`, `POST /accounts` | Staff | An account's `role` is `staff` or `supplier` |
 | `POST /accounts/:id/token` | Staff | A new token, which ends the last one. For the admin, change `ADMIN_TOKEN` instead |
-| `GET`, `PUT`, `DELETE /agreements/:code` | Staff | It may also have `"tariff_thresholds":{"8542":50}` and `"rolls_down":true` |
+| `GET`, `PUT`, `DELETE /agreements/:code` | Staff | It may also have `"tariff_thresholds":{"8542":50}`, `"rolls_down":true` and `"indirect_parts":["tape"]` |
 | `GET`, `PUT`, `DELETE /parts/:code` | Staff | `GET` shows each approved supplier's declaration and `withdrawn_cost` |
 | `GET`, `PUT`, `DELETE /assemblies/:code` | Staff | `own_value` is labor, overhead and profit |
 | `GET /agreements`, `/parts`, `/assemblies` | Staff | Their codes and names |
@@ -73,7 +81,8 @@ Country codes are compared as written. So "EU" doesn't cover "DE", and staff mus
 | `GET /statements/:number/check` | Staff | Its `standing` today, and the `changes` since its issue |
 | `GET /statements` | Staff | Filtered by any of `agreement`, `product`, `standing` and `on`, a date in the period |
 
-A list has up to 100 `items`. Pass its `next` as `?after=` for the rest.
+A list has up to 100 `items`. Pass its `next` as `?after=` for the rest. A request's body has up to
+65,536 bytes.
 
 ## Statements of origin
 ```sh
@@ -100,7 +109,9 @@ Its `standing` is judged afresh for each check or page, whatever the period. It'
 - `holds`.
 
 `changes` is null for the first two. Otherwise it says what differs from the evidence, names aside:
-- `terms`: whether the set of countries, any threshold, roll-up or roll-down does.
+- `terms`: whether the set of countries, any threshold, roll-up, roll-down or the set of indirect
+  parts does, even if the product uses none of those. A statement from before there were indirect
+  parts has no such list in its `terms`, and is checked as if it had an empty one.
 - `parts`: those that joined or left, or have another supplier, declared origin or total value.
 - `assemblies`: those that joined or left, or have another country, tariff code, own value,
   component or quantity.
@@ -116,12 +127,18 @@ worksheet that's returned. They don't say that one is returned.
 - A part that its current supplier hasn't declared counts as foreign in every stage above it, under
   any agreement. A stage's `undeclared` is exactly the value of those parts.
 - An undeclared part is worth its estimate, or its current supplier's withdrawn cost if higher.
+- A declared part is worth its declared cost. It's local exactly when the agreement lists its origin
+  among the countries, or its code among the indirect parts. So with an empty list, only its origin
+  counts.
+- A listed code that isn't a declared part of the bill changes no value or verdict, even if it's an
+  assembly's. Listing more parts never costs a stage its status.
 - Local and foreign value add up exactly to the total, and a stage's total is what it costs,
   whatever the verdicts below it.
 - A stage is judged after all that goes into it. It qualifies exactly when it's made in one of the
   agreement's countries, and its unrounded local share reaches the most specific threshold.
 - A subassembly's foreign value becomes local only if it qualifies and the agreement rolls up.
-  Without roll-up, no stage has more local value than was declared or added in those countries.
+  Without roll-up, no stage has more local value than was declared or added in those countries, or
+  declared for the agreement's indirect parts.
 - A stage that's below its threshold carries up nothing local if the agreement rolls down, and
   otherwise just its own local value.
 - Withdrawing declarations never makes a stage qualify, given that their costs are kept. That the
@@ -170,10 +187,12 @@ parts and assemblies, who a token belongs to, or the JSON that's sent or stored.
 ## What's only tested
 - Reading the right rows, finding an order for the assemblies, repeating no advice, and writing the
   JSON. Generated bills are sent over HTTP, and every field of their worksheets is compared with a
-  plain model, under pairs of agreements with different countries and terms.
+  plain model, under pairs of agreements with different countries, indirect parts and other terms.
 - That a withdrawal keeps its cost, until there's a new declaration or its supplier is dropped.
   Generated bills have their parts withdrawn over HTTP, and no stage's local share may rise.
-- That agreements and sources which an earlier release stored are still read.
+- That agreements, sources and statements which an earlier release stored are still read.
+- That an agreement's indirect parts are stored and shown as they were sent, and that a list of over
+  200 is refused.
 - That a worksheet which is read while its bill, declarations and agreement are changing is that of
   one moment, and misses no change that had been answered.
 - Storing a statement's evidence, finding its `changes`, and filtering and paging the list. Statements
@@ -185,7 +204,8 @@ parts and assemblies, who a token belongs to, or the JSON that's sent or stored.
 - That a page takes under 5 seconds with 2,000 statements over 200 products of 40 parts.
   slow/deep_lists.py, which is run by hand, tries the densest such products, and 24 lists at once.
 - That a supplier changes only its own declarations, and that no reply to it depends on a rival's
-  declarations, withdrawals or approvals, on an estimate, or on who is the current supplier.
+  declarations, withdrawals or approvals, on an estimate, on an agreement's indirect parts, or on
+  who is the current supplier.
 - That staff who act at the same time can't close a circle between them.
 - That a supplier's requests store no idempotency keys.
 - That the largest amounts fit, and that a bill at every size limit is answered. The one that's
