@@ -122,56 +122,68 @@ under a second for 2,000 statements over 200 products of 40 parts, and grows wit
 page that would take over 30 seconds fails, and is never cut short.
 
 ## What's proved
-These hold for every bill and agreement once they've been read from the database, and for every
-worksheet that's returned. They don't say that one is returned.
+The proofs start once an agreement and a product's bill (all of its parts and assemblies) have been
+loaded, and they end before the answer is sent or stored. So these are only tested:
+- Which rows are read and written, and the JSON.
+- That the parts, assemblies and terms that are judged are the ones that were entered. That includes
+  an agreement's countries, thresholds, roll-up and roll-down.
+- Who a token belongs to, and whether that's staff.
+
+The proofs say that an answer is right, and not that every request gets one.
+
+### Parts
 - A part that its current supplier hasn't declared counts as foreign in every stage above it, under
   any agreement. A stage's `undeclared` is exactly the value of those parts.
 - An undeclared part is worth its estimate, or its current supplier's withdrawn cost if higher.
 - A declared part is worth its declared cost. It's local exactly when the agreement lists its origin
   among the countries, or its code among the indirect parts. So with an empty list, only its origin
   counts.
-- A listed code that isn't a declared part of the bill changes no value or verdict, even if it's an
-  assembly's. Listing more parts never costs a stage its status.
+- A code in `indirect_parts` changes no value or verdict unless it names a declared part of the
+  bill. Listing more parts never costs a stage its status.
+- Withdrawing a declaration never makes a stage qualify, as long as its cost is kept. Keeping it is
+  only tested.
+
+### Stages
+- A stage is judged after all that goes into it, and the product is judged last. Putting the
+  assemblies in that order changes none of their components or quantities.
 - Local and foreign value add up exactly to the total, and a stage's total is what it costs,
   whatever the verdicts below it.
-- A stage is judged after all that goes into it. It qualifies exactly when it's made in one of the
-  agreement's countries, and its unrounded local share reaches the most specific threshold.
+- A stage qualifies exactly when it's made in one of the agreement's countries, and its unrounded
+  local share reaches the most specific threshold.
 - A subassembly's foreign value becomes local only if it qualifies and the agreement rolls up.
-  Without roll-up, no stage has more local value than was declared or added in those countries, or
-  declared for the agreement's indirect parts.
-- A stage that's below its threshold carries up nothing local if the agreement rolls down, and
-  otherwise just its own local value.
-- Withdrawing declarations never makes a stage qualify, given that their costs are kept. That the
-  route keeps them is only tested.
-- Putting the assemblies in order leaves the product last, and changes none of their lines.
-- A worksheet shows each part, stage and line as it was judged, and a stage's lines and own value
-  add up to its value. The origin is where the product is made, and is null unless it qualifies.
+  Without roll-up, a stage's local value is at most that of its local parts, plus the own value
+  that's added in the agreement's countries.
+- A stage that's made outside those countries carries up nothing local. One that's made inside them
+  but misses its threshold carries up just its local value, or none if the agreement rolls down.
+
+### Worksheets
+- Each worksheet is worked out afresh, for the agreement and the product in its path.
+- It shows each part, stage and line as it was judged, and a stage's lines and own value add up to
+  its value. The origin is where the product is made, and is null unless it qualifies.
 - A product that qualifies is shown its price rises, with the smallest first. Each would lose the
-  status, and no smaller rise in that part would. A part is only left out if no higher cost that
-  can be declared would lose it.
-- A product that doesn't qualify is shown exactly the changes, among the declarations, after which
-  it would. Each has its supplier's declared origin and cost.
+  status, and no smaller rise in that part would. A part is only left out if no cost up to the limit
+  of 100,000,000 yen would lose it.
+- A product that doesn't qualify is shown every single change of supplier after which it would, and
+  no other. Only suppliers that have declared the part count, each at its declared origin and cost.
 
-These are about statements of origin, again once the rows have been read.
-- A product has evidence exactly when it qualifies. The evidence has the terms that it was judged
-  under, and the worksheet's origin, parts and stages. By itself, it shows that the product was made
-  in the stated country, that the terms list that, and that its exact share reaches their threshold.
-- A statement is only saved for an allowed period, which is never over 366 days, and with the
-  evidence of its own agreement and product as they were read in the transaction that saves it.
-- A check says `revoked` exactly when it read a revocation. If it says `holds` or `lost`, that's the
-  worksheet's answer, from what that request read for the statement's own agreement and product. The
-  list's standings are judged in the same way, but matching them to its rows is only tested. So is
-  when a standing is `unknown`.
+### Statements
+- A statement is only issued for an allowed period, which is never over 366 days.
+- It's only issued if its own product qualifies under its own agreement, as they were read in the
+  transaction that saves it.
+- Its evidence is that agreement's terms, and the worksheet's origin, parts and stages. Those show
+  that the product was made in the stated country, which is one of the agreement's, and that its
+  exact share reaches the threshold.
+- A check says `revoked` exactly when it finds a revocation. When it says `holds` or `lost`, it
+  agrees with a fresh worksheet for the statement's own agreement and product. The `unknown`
+  standing and the `changes` are only tested.
+- The list works out `holds` and `lost` in the same way. Showing each beside the right statement is
+  only tested.
 
-These are about the server.
-- Each worksheet is worked out afresh, from what that request read for the agreement and the product
-  in its path. A bill is only read in a snapshot or a transaction that has read an agreement.
-- Every route is for staff, but for the three under `/declarations` and `/healthz`.
-- A supplier's sources are asked for in its own name. The compiler checks that all SQL takes its
-  tables from src/access.stet, where only those and the parts' names can be had without being staff.
-
-No proof covers which rows SQL reads or writes, how they're gathered into agreements,
-parts and assemblies, who a token belongs to, or the JSON that's sent or stored.
+### Access
+- Only staff can call a route, other than `/healthz` and the three under `/declarations`.
+- A supplier's declarations are looked up and changed under its own account, and the compiler checks
+  that all SQL gets its tables from src/access.stet. That a supplier sees nothing else, such as an
+  estimate or the name of a part that it isn't approved for, is only tested.
 
 ## What's checked at run time
 - That no assembly goes into itself. The route refuses a circle, and so does the database, at the
