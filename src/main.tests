@@ -1955,6 +1955,32 @@ fn set_up_supplier(name: Str) -> Customer {
   }
 }
 
+// ## Who adds accounts, and hands out their tokens
+
+test "staff can't get each other's tokens or add staff, and still look after suppliers" {
+  with_server(() => {
+    kofu = enter_example()
+    expect add_account("Desk A", "staff") == 3 and add_account("Desk B", "staff") == 4
+    (desk_a, desk_b) = (with_new_token("Desk A", 3), with_new_token("Desk B", 4))
+    expect desk_a.post("/accounts/4/token", "").status() == 403
+    expect desk_a.post("/accounts", `{"name":"Desk C","role":"staff"}`).status() == 403
+    expect desk_b.get("/accounts").int_at("items.size") == 4
+    expect desk_a.post("/accounts/1/token", "").status() == 409
+    expect desk_a.post("/accounts/99/token", "").status() == 404
+
+    added = desk_a.post("/accounts", `{"name":"Hsinchu Logic","role":"supplier"}`)
+    expect added.status() == 201 and added.int_at("id") == 5
+    expect desk_a.post("/accounts/{kofu.id}/token", "").status() == 201
+
+    renewed = with_token("renewed", desk_a.post("/accounts/3/token", "").text_at("token"))
+    expect desk_a.get("/accounts").status() == 401
+    expect renewed.post("/statements", wording()).int_at("number") == 1
+    expect statement(1).int_at("issued_by") == 3
+    expect admin().post("/accounts/3/token", "").status() == 201
+    expect renewed.get("/accounts").status() == 401
+  })
+}
+
 // ## Tokens that end
 
 // One request that works for each route that writes, once there's a card and a spare part.
