@@ -1943,13 +1943,16 @@ fn set_up_supplier(name: Str) -> Customer {
   expect admin().get("/agreements/rcep/worksheets/{name}-card").status() == 200
   expect statement(issue(wording(product: "{name}-card"))).status() == 200
 
+  desk_id = add_account("desk", "staff")
+  desk = with_new_token("desk {desk_id}", desk_id)
   Customer {
     people: [supplier.client],
-    staff: [admin()],
+    staff: [admin(), desk],
     staff_only: ["/accounts/*", "/agreements/*", "/assemblies/*", "/parts/*", "/statements/*"],
     never_changes: [
       ([supplier.client], "select * from source where supplier <> {supplier.id}"),
       ([supplier.client], "select part, supplier, is_current from source"),
+      ([desk], "select * from account where role = 'staff' and id <> {desk_id}"),
     ],
     never_sees: [([supplier.client], "select estimated_cost::text from part")],
   }
@@ -1978,6 +1981,47 @@ test "staff can't get each other's tokens or add staff, and still look after sup
     expect statement(1).int_at("issued_by") == 3
     expect admin().post("/accounts/3/token", "").status() == 201
     expect renewed.get("/accounts").status() == 401
+  })
+}
+
+// Whoever holds an account's latest token.
+data Holder { role: Text, client: TestClient }
+
+test "whatever staff ask for, they only come by suppliers' tokens and their own" (seed: u64) {
+  set_time_limit(120s)
+  with_server(() => {
+    var holders = Map.of_pairs([(1, Holder { role: "staff", client: admin() })])
+    for role in ["staff", "staff", "supplier"] {
+      id = add_account(role, role)
+      holders[id] = Holder { role, client: with_new_token("holder {id}", id) }
+    }
+
+    var rng = random.new(seed)
+    for _ in 0..12 {
+      staff = holders.keys().filter(id => holders[id].role == "staff")
+      caller = staff[rng.below(staff.size)]
+      client = copy holders[caller].client
+
+      // The id after the last is that of an account which the caller first tries to add.
+      id = 2 + rng.below(holders.size)
+      role = copy holders.get(id)?.role else ["staff", "supplier"][rng.below(2)]
+      is_allowed = caller == 1 or caller == id or role == "supplier"
+      if not holders.has(id) {
+        added = client.post("/accounts", "\{\"name\":\"New\",\"role\":\"{role}\"}")
+        expect if is_allowed { added.int_at("id") == id } else { added.status() == 403 }
+      }
+
+      reply = client.post("/accounts/{id}/token", "")
+      if is_allowed {
+        holders[id] = Holder { role, client: with_token("holder {id}", reply.text_at("token")) }
+      } else {
+        expect reply.status() == if holders.has(id) { 403 } else { 404 }
+      }
+    }
+
+    // No refusal ended a token, or added an account.
+    for _, holder in holders { expect holder.client.get("/declarations").status() == 200 }
+    expect admin().get("/accounts").int_at("items.size") == holders.size
   })
 }
 
