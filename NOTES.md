@@ -32,6 +32,7 @@
 16. An agreement whose `indirect_parts` is empty gives the worksheets that it would without that
     term: a declared part is local exactly when its origin is one of the agreement's countries.
 17. One agreement's `indirect_parts` never affects a verdict under another.
+18. Nobody but the admin can come by a token for a staff account other than their own.
 
 ## Other rules
 - Amounts are in yen, with up to 4 decimal places, and a threshold is a percentage with up to 2. A
@@ -63,7 +64,7 @@
   declaration or withdrawn cost, and the others keep theirs.
 - A supplier isn't shown a part's estimate, any withdrawn cost, or whether it's the current supplier.
 - Staff have no route for declaring, but they do hand out suppliers' tokens.
-- Replacing a staff member's token doesn't end the accounts that they added, or the other tokens
+- Replacing a staff member's token doesn't end the accounts that they added, or the suppliers' tokens
   that they were shown.
 - A write that repeats an `idempotency-key` within a day gets the first reply, and isn't done again.
   Declaring, withdrawing and asking for a token ignore that header, and are done every time.

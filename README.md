@@ -66,8 +66,8 @@ Country codes are compared as written. So "EU" doesn't cover "DE", and staff mus
 
 | Route | Who | What |
 |-|-|-|
-| `GET`, `POST /accounts` | Staff | An account's `role` is `staff` or `supplier` |
-| `POST /accounts/:id/token` | Staff | A new token, which ends the last one. For the admin, change `ADMIN_TOKEN` instead |
+| `GET`, `POST /accounts` | Staff | An account's `role` is `staff` or `supplier`. Only the admin adds `staff`, and others get 403 |
+| `POST /accounts/:id/token` | Staff | A new token, which ends the last one. Only the admin gets one for another staff account, and others get 403. For the admin's own, change `ADMIN_TOKEN` instead |
 | `GET`, `PUT`, `DELETE /agreements/:code` | Staff | It may also have `"tariff_thresholds":{"8542":50}`, `"rolls_down":true` and `"indirect_parts":["tape"]` |
 | `GET`, `PUT`, `DELETE /parts/:code` | Staff | `GET` shows each approved supplier's declaration and `withdrawn_cost` |
 | `GET`, `PUT`, `DELETE /assemblies/:code` | Staff | `own_value` is labor, overhead and profit |
@@ -80,6 +80,9 @@ Country codes are compared as written. So "EU" doesn't cover "DE", and staff mus
 | `POST /statements/:number/revocation` | Staff | Revokes it, once, with a `reason` of 1 to 200 characters |
 | `GET /statements/:number/check` | Staff | Its `standing` today, and the `changes` since its issue |
 | `GET /statements` | Staff | Filtered by any of `agreement`, `product`, `standing` and `on`, a date in the period |
+
+Earlier releases let any staff add a staff account or get its token, and an upgrade ends no token.
+So after upgrading from one, the admin should look through the staff accounts and replace their tokens.
 
 A list has up to 100 `items`. Pass its `next` as `?after=` for the rest. A request's body has up to
 65,536 bytes.
@@ -192,6 +195,8 @@ The proofs say that an answer is right, and not that every request gets one.
   so a wrong order would fail the request and give no verdict.
 - That a stored token hasn't been replaced while its request was arriving. It's looked up again in
   each write's own transaction, and the compiler checks that no route skips that.
+- That only the admin adds a staff account, or changes one that isn't the caller's own. Every write
+  to the accounts carries that condition, from src/access.stet.
 - That no statement of origin or revocation is updated or deleted, and that no statement has two
   revocations or shares its number. The database refuses those.
 - That no amount overflows. One that did would fail the request too.

@@ -57,6 +57,7 @@ pub check Caller { by: SignedIn<Bearer> }
 pub check Staff { by: http.Staff<Bearer> }
 
 pub fn Staff.account_id(self) -> Int { http.caller_of_staff(@by).id.account }
+pub fn Staff.is_admin(self) -> Bool { @account_id() == admin_id }
 
 pub Caller is verbs.Caller<Bearer> {
   checks = ["current token"]
@@ -92,8 +93,15 @@ Accounts is tables.OfMember {
   member_column = "id"
 }
 
-pub fn accounts(staff: Staff) -> sql.Writable<Accounts, sql.Everyone> {
-  Accounts.whole().for_staff(staff.by)
+pub fn accounts(staff: Staff) -> sql.Rows<Accounts> {
+  Accounts.whole().for_staff(staff.by).read_only()
+}
+
+// Only the admin can add or change another staff account, so nobody else can act in its name.
+pub fn managed_accounts(staff: Staff) -> sql.Writable<Accounts, sql.Everyone> {
+  Accounts.whole()
+    .for_staff(staff.by)
+    .restrict_to("{staff.is_admin()} or id = {staff.account_id()} or role = 'supplier'")
 }
 
 pub type Agreements {}

@@ -139,7 +139,7 @@ test "the admin isn't given a second token, which wouldn't end the first" {
   })
 }
 
-test "staff can add other staff, and a supplier can't" {
+test "the admin can add staff, and a supplier can't" {
   with_server(() => {
     body = `{"name":"aiko","role":"staff"}`
     expect add_supplier("kofu").client.post("/accounts", body).status() == 403
@@ -2029,7 +2029,7 @@ test "whatever staff ask for, they only come by suppliers' tokens and their own"
 
 // One request that works for each route that writes, once there's a card and a spare part.
 const staff_writes: List<(Str, Str, Str)> = [
-  ("POST", "/accounts", `{"name":"mole","role":"staff"}`),
+  ("POST", "/accounts", `{"name":"mole","role":"supplier"}`),
   ("POST", "/accounts/2/token", `{}`),
   ("POST", "/statements", wording("lenient")),
   ("POST", "/statements/1/revocation", `{"reason":"Wrong importer"}`),
