@@ -1238,7 +1238,7 @@ test "the list's filters can be combined, and have to be well formed" {
     expect pages("on=2027-04-01") == [[1, 3]] and pages("on=2027-04-02") == [[1]]
     expect pages("on=2028-03-01") == [[1, 2]] and pages("on=2028-03-01&product=package") == [[2]]
     expect pages("agreement=rcep&limit=1") == [[1], [3]]
-    expect pages("agreement=none") == [[]] and pages("on=0000-01-01") == [[]]
+    expect pages("on=0000-01-01") == [[]]
 
     expect revoke(1, "Wrong importer").status() == 204
     expect pages("standing=holds") == [[2, 3]]
@@ -1257,6 +1257,63 @@ test "the list's filters can be combined, and have to be well formed" {
     ] {
       expect admin().get("/statements?{query}").status() == 400
     }
+  })
+}
+
+fn list_refusal(query: Str) -> (Int, Text) {
+  reply = admin().get("/statements?{query}")
+  (reply.status(), if reply.status() == 422 { reply.text_at("code") } else { "" })
+}
+
+test "a slip in a filter is refused, and doesn't look like an answer" {
+  with_server(() => {
+    kofu = enter_example()
+    _ = issue(wording())
+    kofu.declare("controller", "TW", "80")
+    expect pages("standing=lost&agreement=rcep&limit=1") == [[1]]
+    expect pages("standing=lost&product=package") == [[]]
+
+    for query in ["standing=lost&agreement=RCEP", "agreement=RCEP&product=Card", "agreement=none"] {
+      expect list_refusal(query) == (422, "unknown_agreement")
+    }
+
+    for query in ["product=Card", "product=die"] {
+      expect list_refusal(query) == (422, "unknown_product")
+    }
+
+    for query in ["importer=x", "importer=", "Standing=lost", "agreement=RCEP&importer=x"] {
+      expect list_refusal(query) == (400, "")
+    }
+
+    expect admin().get("/parts?name=x").int_at("items.size") == 3
+  })
+}
+
+test "a filter can name what has no statements yet, or only has statements" {
+  with_server(() => {
+    _ = enter_example()
+    _ = issue(wording())
+    put_strict()
+    expect pages("agreement=strict") == [[]]
+
+    expect admin().put("/assemblies/tray", admin().get("/assemblies/package").body).status() == 204
+    expect issue(wording("strict", "tray")) == 2
+    for path in ["/agreements/strict", "/assemblies/tray"] {
+      expect admin().delete(path).status() == 204
+    }
+
+    for query in ["agreement=strict", "product=tray"] {
+      expect pages(query) == [[2]]
+      expect admin().get("/statements?{query}").text_at("items.0.standing") == "unknown"
+    }
+
+    expect pages("agreement=strict&standing=lost") == [[]]
+    expect pages("agreement=rcep&product=tray") == [[]]
+
+    expect revoke(2, "No longer made").status() == 204
+    expect pages("agreement=strict&product=tray") == [[2]]
+    expect admin().get("/statements?agreement=strict&product=tray").text_at("items.0.standing")
+      == "revoked"
   })
 }
 
