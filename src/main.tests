@@ -2009,7 +2009,7 @@ fn set_up_supplier(name: Str) -> Customer {
     never_changes: [
       ([supplier.client], "select * from source where supplier <> {supplier.id}"),
       ([supplier.client], "select part, supplier, is_current from source"),
-      ([desk], "select * from account where role = 'staff' and id <> {desk_id}"),
+      ([desk], "select account::text from account where role = 'staff' and id <> {desk_id}"),
     ],
     never_sees: [([supplier.client], "select estimated_cost::text from part")],
   }
