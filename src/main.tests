@@ -1187,12 +1187,16 @@ test "a statement as it was first stored is still shown and checked" {
 
 // ## Listing statements
 
+fn numbers_on(page: scenarios.Reply) -> List<Int> {
+  List.filled_by(page.int_at("items.size"), at => page.int_at("items.{at}.number"))
+}
+
 // The numbers on each page of the list.
 fn pages(query: Str) -> List<List<Int>> {
   var found = List<List<Int>>(), after = ""
   loop {
     page = admin().get("/statements?{query}&after={after}")
-    found.push(List.filled_by(page.int_at("items.size"), at => page.int_at("items.{at}.number")))
+    found.push(numbers_on(page))
     if not page.body.contains(`"next":"`) { return found }
     after = page.text_at("next")
   }
@@ -1314,6 +1318,87 @@ test "a filter can name what has no statements yet, or only has statements" {
     expect pages("agreement=strict&product=tray") == [[2]]
     expect admin().get("/statements?agreement=strict&product=tray").text_at("items.0.standing")
       == "revoked"
+  })
+}
+
+// One part of a query, and the statements that it leaves, or else why it's refused.
+type Effect = leaves(List<Int>) | malformed | unknown_agreement | unknown_product
+
+// Each query has at most one from each group. They're for the statements of the test below.
+const query_parts: List<List<(Str, Effect)>> = [
+  [
+    ("agreement=rcep", :leaves([1, 3])),
+    ("%61greement=strict", :leaves([2])),
+    ("agreement=unused", :leaves([])),
+    ("agreement=RCEP", :unknown_agreement),
+    ("agreement=card", :unknown_agreement),
+    ("agreement", :malformed),
+  ],
+  [
+    ("product=card", :leaves([1])),
+    ("product=package", :leaves([2, 3])),
+    ("product=crate", :leaves([])),
+    ("product=die", :unknown_product),
+    ("product=rcep", :unknown_product),
+    ("product=a+b", :malformed),
+  ],
+  [
+    ("standing=unknown", :leaves([1, 2])),
+    ("standing=holds", :leaves([3])),
+    ("standing=", :malformed),
+  ],
+  [("on=2027-04-01", :leaves([1, 3])), ("on=2029-01-01", :leaves([2])), ("on=2029", :malformed)],
+  [("limit=3", :leaves([1, 2, 3])), ("limit=0", :malformed)],
+  [("after=", :leaves([1, 2, 3])), ("after=1", :malformed)],
+  [
+    ("", :leaves([1, 2, 3])),
+    ("importer=x", :malformed),
+    ("Product=card", :malformed),
+    ("product[]=card", :malformed),
+    ("?product=card", :malformed),
+    ("on+=2029-01-01", :malformed),
+    ("lost", :malformed),
+    ("=lost", :malformed),
+    ("%zz%ff=1", :malformed),
+  ],
+]
+
+test "a list obeys every part of its query, or is refused for the first reason that applies" (
+  seed: u64,
+) {
+  set_time_limit(120s)
+  with_server(() => {
+    // Only statements name the card and strict. None names the crate, which is too large to judge.
+    _ = issue_two()
+    expect issue(wording(product: "package")) == 3
+    put_agreement("unused", rcep)
+    expect put_assembly("crate", 0, `{}`, `{"package":250000}`) == 204
+    for path in ["/agreements/strict", "/assemblies/card"] {
+      expect admin().delete(path).status() == 204
+    }
+
+    var rng = random.new(seed)
+    for _ in 0..30 {
+      var parts = List<(Str, Effect)>()
+      for group in query_parts {
+        if rng.below(3) == 0 { parts.push(group[rng.below(group.size)]) }
+      }
+
+      rng.shuffle(edit parts)
+      query = parts.map(part => part.0).join("&")
+      effects = parts.map(part => part.1)
+      if effects.has(:malformed) {
+        expect list_refusal(query) == (400, "")
+      } else if effects.has(:unknown_agreement) {
+        expect list_refusal(query) == (422, "unknown_agreement")
+      } else if effects.has(:unknown_product) {
+        expect list_refusal(query) == (422, "unknown_product")
+      } else {
+        expect numbers_on(admin().get("/statements?{query}")) == [1, 2, 3].filter(number => {
+          effects.all(effect => effect is :leaves(left) and left.has(number))
+        })
+      }
+    }
   })
 }
 
