@@ -33,6 +33,7 @@
     term: a declared part is local exactly when its origin is one of the agreement's countries.
 17. One agreement's `indirect_parts` never affects a verdict under another.
 18. Nobody but the admin can come by a token for a staff account other than their own.
+19. A list of statements never ignores a filter, and is never empty just because a code names nothing.
 
 ## Other rules
 - Amounts are in yen, with up to 4 decimal places, and a threshold is a percentage with up to 2. A
@@ -77,5 +78,6 @@
 - A statement whose period is over is still checked, listed and open to revocation.
 - A tariff threshold that's added, changed or dropped is a change of terms, even if it applies to
   no stage of the product.
-- A filter of statements that's empty, as in `?standing=`, is malformed.
+- A filter of statements that's empty, as in `?standing=`, is malformed. A malformed `after` or
+  `limit` also gets its 400 before an unknown code gets 422.
 - Each page of statements is of one moment, but the next page may be of a later one.

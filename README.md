@@ -119,6 +119,13 @@ Its `standing` is judged afresh for each check or page, whatever the period. It'
 - `assemblies`: those that joined or left, or have another country, tariff code, own value,
   component or quantity.
 
+The list's `product` matches a statement's own product, and not what goes into it. So the card's
+statements aren't under `?product=package`. The first of these that applies refuses a list:
+- 400: a malformed filter, or any name but `agreement`, `product`, `standing`, `on`, `after` and
+  `limit`. Other routes ignore names that they don't know.
+- 422 `unknown_agreement`: no agreement has that code today, and no statement was issued under it.
+- 422 `unknown_product`: no assembly has that code today, and no statement was issued for it.
+
 Only the last page of the list is short, so an empty `?standing=lost` means that none is. For that,
 each page that's filtered by standing judges every product that the other filters leave. That takes
 under a second for 2,000 statements over 200 products of 40 parts, and grows with the products. A
@@ -214,6 +221,7 @@ The proofs say that an answer is right, and not that every request gets one.
   one moment, and misses no change that had been answered.
 - Storing a statement's evidence, finding its `changes`, and filtering and paging the list. Statements
   for generated bills are compared with a plain model after each change, under two agreements.
+- That a list obeys every filter or is refused, and is never empty just because a code names nothing.
 - That a statement which is issued, checked or listed during changes is that of one moment, and
   misses no change that had been answered.
 - That numbers have no gaps, when requests are refused or twenty arrive together.
@@ -223,6 +231,7 @@ The proofs say that an answer is right, and not that every request gets one.
 - That a supplier changes only its own declarations, and that no reply to it depends on a rival's
   declarations, withdrawals or approvals, on an estimate, on an agreement's indirect parts, or on
   who is the current supplier.
+- That staff can get suppliers' tokens and their own, and are refused any other.
 - That staff who act at the same time can't close a circle between them.
 - That a supplier's requests store no idempotency keys.
 - That the largest amounts fit, and that a bill at every size limit is answered. The one that's

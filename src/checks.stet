@@ -5,6 +5,7 @@ import format { Flat }
 import json { Json }
 import sql { Row }
 import time { Date }
+import url
 import server/db { Tx }
 import server/http
 import server/verbs { Verbs }
@@ -99,6 +100,39 @@ fn kept_basis(statement: Statement) -> Basis {
 data Filter { agreement: Code?, product: Code?, standing: Standing?, on: Date? }
 Filter is http.Query { null_is_none = false }
 
+// Filter's names and Paging's.
+const query_names: List<Text> = ["agreement", "product", "standing", "on", "after", "limit"]
+
+// The library skips any other name, so a misspelled filter would leave everything in.
+fn check_names(request: http.Request) {
+  (_, query) = request.target().cut('?')
+  if url.parse_query(query else "").any(param => not query_names.has(param.name)) {
+    fail error.bad_request(
+      "A query can only have agreement, product, standing, on, after and limit."
+    )
+  }
+}
+
+// A statement outlives its agreement and its product, so it's enough that one names the code.
+fn check_codes(staff: Staff, edit tx: Tx, filter: Filter) {
+  issued = access.statements(staff)
+  if filter.agreement is some(code) {
+    _ = tx.one<Code>("""
+      select code from {access.agreements(staff)} where code = {code}
+      union all select agreement from {issued} where agreement = {code} limit 1
+      """)
+      else fail error.new(422, "No agreement has that code.", code: "unknown_agreement")
+  }
+
+  if filter.product is some(code) {
+    _ = tx.one<Code>("""
+      select code from {access.assemblies(staff)} where code = {code}
+      union all select product from {issued} where product = {code} limit 1
+      """)
+      else fail error.new(422, "No assembly has that code.", code: "unknown_product")
+  }
+}
+
 data Entry is Row { number: Int, wording: Wording, origin: Country, is_revoked: Bool }
 data Item is Json { number: Int, wording: Flat<Wording>, origin: Country, standing: Standing }
 
@@ -109,7 +143,15 @@ fn Entry.assertion(self) -> Assertion {
   Assertion { agreement: @wording.agreement, product: @wording.product, origin: @origin }
 }
 
-fn list_statements(staff: Staff, edit tx: Tx, filter: Filter, paging: Paging) -> db.Page<Item> {
+fn list_statements(
+  staff: Staff,
+  edit tx: Tx,
+  request: http.Request,
+  filter: Filter,
+  paging: Paging,
+) -> db.Page<Item> {
+  check_names(request)
+
   var rows: sql.Rows<Entry> = """
     select number, agreement, product, importer, valid_from, valid_until, origin,
       revocation.statement is not null as is_revoked
@@ -125,7 +167,10 @@ fn list_statements(staff: Staff, edit tx: Tx, filter: Filter, paging: Paging) ->
   // This comes before the paging, so that only the last page is short.
   if filter.standing is some(wanted) { rows = with_standing(staff, edit tx, rows, wanted) }
 
+  // Reading the page refuses a malformed `after`, which comes before an unknown code.
   page = tx.page<Entry>(rows, "number", paging.page())
+  if page.items.is_empty() { check_codes(staff, edit tx, filter) }
+
   standings = judge_all(
     staff,
     edit tx,
