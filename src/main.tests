@@ -1699,6 +1699,36 @@ test "a statement from before indirect parts reads as it did, and is checked as 
   })
 }
 
+// ## Going back to an earlier release
+
+// This release's steps end with revocation_is_never_deleted.
+type BeforeIndirectParts {}
+BeforeIndirectParts is Schema { steps = copy database.Migrations.steps[..18] }
+
+// A release migrates the database before it serves.
+fn can_start<Release: Schema>() -> Bool {
+  with db.Pool = db.new_pool() {
+    var opened = test_db.of_scene()
+    opened.migrate<Release>() catch _ { return false }
+  }
+
+  true
+}
+
+test "the release from before indirect parts can't start where this one has" {
+  with_server(() => {
+    _ = enter_taped_example()
+    put_agreement("rcep", listing(`["tape"]`))
+    before = statement(issue(wording())).body
+    kill()
+    expect not can_start<BeforeIndirectParts>()
+    expect can_start<database.Migrations>()
+
+    start([])
+    expect statement(1).body == before and check_of(1) == checked("holds")
+  })
+}
+
 // ## Against the model
 
 fn by_name(quantities: [Int]) -> Map<Text, Int> {
