@@ -8,7 +8,7 @@ import tasks
 import server/access_test { Customer }
 import server/db { Schema }
 import server/request_search
-import server/scenarios { TestClient, anonymous, as_user, kill, start, wait }
+import server/scenarios { TestClient, anonymous, as_user, becomes_true, kill, start, wait }
 import server/test_db
 import server/two_worlds
 import ./model { Bought, Made, Offer, Pact, World }
@@ -1726,6 +1726,32 @@ test "the release from before indirect parts can't start where this one has" {
 
     start([])
     expect statement(1).body == before and check_of(1) == checked("holds")
+  })
+}
+
+// The columns of the agreements, and of every table that refers to them.
+const stored_terms: Sql = """
+  select attrelid::regclass::text, attname::text from pg_attribute
+  where attnum > 0 and (attrelid = to_regclass('agreement') or attrelid in (
+    select conrelid from pg_constraint where confrelid = to_regclass('agreement')))
+  order by 1, 2
+  """
+
+// Each release has the steps up to some point. The library won't start one that lacks a step which
+// blocks rollbacks, and its own database needn't have said that any do.
+test "an upgrade shuts out every release that doesn't know all of an agreement's terms" {
+  earlier = database.Migrations.steps[..each(1..=database.Migrations.steps.size)]
+  unmarked: Sql = "update st_step set blocks_rollback = false"
+  test_db.run(main, earlier, autostart: false, inserts: [unmarked], () => {
+    known_terms = test_db.rows(stored_terms)
+    known_steps = test_db.rows("select name from st_step")
+    start([])
+    expect becomes_true(1m, () => anonymous().get("/healthz").end is :status(200))
+
+    blocking = test_db.rows("select name from st_step where blocks_rollback")
+    if known_terms != test_db.rows(stored_terms) {
+      expect blocking.any(step => not known_steps.has(step))
+    }
   })
 }
 
