@@ -34,6 +34,7 @@
 17. One agreement's `indirect_parts` never affects a verdict under another.
 18. Nobody but the admin can come by a token for a staff account other than their own.
 19. A list of statements never ignores a filter, and is never empty just because a code names nothing.
+20. A release that doesn't know all of an agreement's terms refuses to start on the database.
 
 ## Other rules
 - Amounts are in yen, with up to 4 decimal places, and a threshold is a percentage with up to 2. A

@@ -81,9 +81,6 @@ Country codes are compared as written. So "EU" doesn't cover "DE", and staff mus
 | `GET /statements/:number/check` | Staff | Its `standing` today, and the `changes` since its issue |
 | `GET /statements` | Staff | Filtered by any of `agreement`, `product`, `standing` and `on`, a date in the period |
 
-Earlier releases let any staff add a staff account or get its token, and an upgrade ends no token.
-So after upgrading from one, the admin should look through the staff accounts and replace their tokens.
-
 A list has up to 100 `items`. Pass its `next` as `?after=` for the rest. A request's body has up to
 65,536 bytes.
 
@@ -130,6 +127,16 @@ Only the last page of the list is short, so an empty `?standing=lost` means that
 each page that's filtered by standing judges every product that the other filters leave. That takes
 under a second for 2,000 statements over 200 products of 40 parts, and grows with the products. A
 page that would take over 30 seconds fails, and is never cut short.
+
+## Upgrading and going back
+A release brings the database up to date as it starts. Once this one has started on a database, a
+release that doesn't know all of an agreement's terms exits with an error, since its verdicts would
+be wrong. Today that's any release from before `indirect_parts`. **That's only checked at startup, so
+older copies that are already running have to be stopped first.**
+
+A restart or an upgrade ends no token. Earlier releases let any staff add a staff account or get its
+token, so after upgrading from one, the admin should look through those accounts and replace their
+tokens.
 
 ## What's proved
 The proofs start once an agreement and a product's bill (all of its parts and assemblies) have been
@@ -206,6 +213,7 @@ The proofs say that an answer is right, and not that every request gets one.
   to the accounts carries that condition, from src/access.stet.
 - That no statement of origin or revocation is updated or deleted, and that no statement has two
   revocations or shares its number. The database refuses those.
+- That a release knows all of an agreement's terms. One that lacks the latest such migration exits.
 - That no amount overflows. One that did would fail the request too.
 
 ## What's only tested

@@ -17,7 +17,8 @@ const closes_no_circle: Literal = """
   """
 
 // At startup the server runs any of these that it hasn't run before. To change a table, add a step
-// at the end, and never edit one that has run.
+// at the end, and never edit one that has run. A release that ignored one of an agreement's terms
+// would give wrong verdicts, so the step that adds the latest term has to block rollbacks.
 pub Migrations is db.Schema {
   steps = [
     // Another app has another id, so neither starts on the other's database. Only change it if you
@@ -162,6 +163,6 @@ pub Migrations is db.Schema {
     db.step(
       "add_agreement_indirect_parts",
       "alter table agreement add column indirect_parts text[] not null default array[]::text[]",
-    ),
+    ).block_rollback(),
   ]
 }
