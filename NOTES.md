@@ -35,6 +35,8 @@
 18. Nobody but the admin can come by a token for a staff account other than their own.
 19. A list of statements never ignores a filter, and is never empty just because a code names nothing.
 20. A release that doesn't know all of an agreement's terms refuses to start on the database.
+21. After README.md's steps to restore, no token but `ADMIN_TOKEN` works until its account is given a
+    new one. An ordinary restart or upgrade ends no token.
 
 ## Other rules
 - Amounts are in yen, with up to 4 decimal places, and a threshold is a percentage with up to 2. A

@@ -138,6 +138,29 @@ A restart or an upgrade ends no token. Earlier releases let any staff add a staf
 token, so after upgrading from one, the admin should look through those accounts and replace their
 tokens.
 
+## Backups
+### To back up
+The service can keep running.
+```sh
+pg_dump --format=custom --file=backup.dump "$DATABASE_URL"
+```
+
+### To restore
+1. Stop every copy of the service.
+2. Create an empty database that the service's Postgres user owns, and set `DATABASE_URL` to it.
+3. Run these. The second ends every stored token, since the backup may have some that were replaced
+   later. Run it after any other kind of restore too, such as from a snapshot or to a point in time.
+   ```sh
+   pg_restore --no-owner --single-transaction --dbname="$DATABASE_URL" backup.dump
+   psql "$DATABASE_URL" --command='update account set token_hash = null'
+   ```
+4. Once both have succeeded, start the service. Every token but `ADMIN_TOKEN` now gets 401, until its
+   account is given a new one by `POST /accounts/:id/token`.
+
+**Nothing can know what came after the backup.** Later statements and revocations are gone, like
+every other later change. So a statement that was revoked since is no longer revoked, and **the
+numbers of the later statements will be given again,** perhaps to other importers.
+
 ## What's proved
 The proofs start once an agreement and a product's bill (all of its parts and assemblies) have been
 loaded, and they end before the answer is sent or stored. So these are only tested:
@@ -234,6 +257,8 @@ The proofs say that an answer is right, and not that every request gets one.
   misses no change that had been answered.
 - That numbers have no gaps, when requests are refused or twenty arrive together.
 - That a statement reads the same after what it names is changed or deleted, and after a restart.
+- That the steps above restore a backup and leave no stored token working, and that a restart or an
+  upgrade ends none.
 - That a page takes under 5 seconds with 2,000 statements over 200 products of 40 parts.
   slow/deep_lists.py, which is run by hand, tries the densest such products, and 24 lists at once.
 - That a supplier changes only its own declarations, and that no reply to it depends on a rival's
