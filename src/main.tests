@@ -953,6 +953,32 @@ test "a statement is revoked once, and nothing else of it changes" {
   })
 }
 
+fn addressed_to(importer: Str, agreement: Str = "rcep") -> Text {
+  wording(agreement).replace(`"Busan Media"`, json.quote(importer))
+}
+
+test "a statement isn't issued to nobody, or revoked for no reason" {
+  with_server(() => {
+    _ = enter_example()
+    _ = issue(wording())
+    for blank in [" ", "\t\n", "\u{3000} "] {
+      for agreement in ["rcep", "none"] {
+        expect admin().post("/statements", addressed_to(blank, agreement)).status() == 400
+      }
+
+      expect revoke(1, blank).status() == 400
+    }
+
+    expect statement(1).json_at("revoked") == "null"
+    expect issue(addressed_to(" Busan Media ")) == 2
+    expect statement(2).text_at("importer") == " Busan Media "
+
+    // Other names may still be blank.
+    expect add_account(" ", "supplier") == 3
+    put_named_part("shell", " ", 95, [])
+  })
+}
+
 test "of staff who revoke a statement at the same time, just one does" {
   with_server(() => {
     _ = enter_example()
@@ -1696,6 +1722,40 @@ test "a statement from before indirect parts reads as it did, and is checked as 
 
     put_agreement("rcep", listing(`["controller"]`))
     expect statement(1).body == shown and check_of(1) == checked("holds", terms: true)
+  })
+}
+
+test "blank statements and revocations from an earlier release read as they did, and tokens last" {
+  old_tokens: Sql = """
+    update account set token_hash = sha256(repeat('2', 64)::bytea) where id = 2;
+    insert into account (name, role, token_hash)
+    values ('Desk A', 'staff', sha256(repeat('3', 64)::bytea))
+    """
+
+  // These are the steps up to add_agreement_indirect_parts.
+  test_db.run(main, database.Migrations.steps[..19], inserts: [old_example, old_tokens], () => {
+    expect is_saved("""
+      insert into statement
+      select number, 'rcep', 'card', ' ', '2027-04-01', '2028-03-31', '2027-01-09 06:00Z', 1,
+        {old_terms}, 'JP', {old_parts}, {old_stages}
+      from generate_series(1, 2) number
+      """)
+    expect is_saved("insert into revocation values (1, '2027-01-09 07:00Z', 1, ' ')")
+
+    for number, revocation in [`{"at":"2027-01-09T07:00:00.000Z","by":1,"reason":" "}`, "null"] {
+      expect statement(number + 1).body
+        == "\{\"number\":{number + 1},"
+          + addressed_to(" ").trim_chars(ascii_set(`{}`))
+          + `,"issued_at":"2027-01-09T06:00:00.000Z","issued_by":1,`
+          + "\"revoked\":{revocation},\"terms\":{old_terms},\"origin\":\"JP\","
+          + "\"parts\":{old_parts},\"stages\":{old_stages}}"
+    }
+
+    expect check_of(1) == revoked and check_of(2) == checked("holds")
+    expect pages("standing=revoked") == [[1]] and pages("standing=holds") == [[2]]
+    expect with_token("kofu", "2".repeat(64)).get("/declarations").status() == 200
+    desk = with_token("Desk A", "3".repeat(64))
+    expect desk.post("/statements/2/revocation", `{"reason":"No importer"}`).status() == 204
   })
 }
 
