@@ -42,6 +42,9 @@ claim before statements.save(_, _, wording, kept) inside db.change {
     }
 }
 
+// No statement is issued to nobody.
+claim before statements.save(_, _, wording, _) { not wording.importer.is_blank() }
+
 fn add_routes(edit router: http.Router<access.Bearer>) {
   // A supplier can only call the routes for its declarations, and the health check.
   claim before http.Router.adds(_, route, _) {

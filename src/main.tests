@@ -979,6 +979,29 @@ test "a statement isn't issued to nobody, or revoked for no reason" {
   })
 }
 
+// Unicode's white space, and then the spaces that have no width.
+const spaces: Str = "\t\n\u{b}\u{c}\r \u{85}\u{a0}\u{1680}\u{2000}\u{2001}\u{2002}\u{2003}\u{2004}"
+  + "\u{2005}\u{2006}\u{2007}\u{2008}\u{2009}\u{200a}\u{2028}\u{2029}\u{202f}\u{205f}\u{3000}"
+  + "\u{200b}\u{200c}\u{200d}\u{2060}\u{feff}"
+
+test "no kind of space is an importer or a reason, and none is trimmed from one" {
+  with_server(() => {
+    _ = enter_example()
+    for at, space in spaces.char_list() {
+      (number, padded) = (at + 1, "{space}釜{space}")
+      expect issue(addressed_to(padded)) == number
+      for blank in ["{space}", "{space}{spaces}"] {
+        expect admin().post("/statements", addressed_to(blank)).status() == 400
+        expect revoke(number, blank).status() == 400
+      }
+
+      expect revoke(number, padded).status() == 204
+      kept = statement(number)
+      expect kept.text_at("importer") == padded and kept.text_at("revoked.reason") == padded
+    }
+  })
+}
+
 test "of staff who revoke a statement at the same time, just one does" {
   with_server(() => {
     _ = enter_example()

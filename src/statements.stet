@@ -139,6 +139,9 @@ pub fn find(staff: Staff, edit tx: Tx, number: Int) -> Statement {
 data NewRevocation is Json { reason: Phrase }
 
 fn revoke(staff: Staff, edit tx: Tx, number: Int, new: NewRevocation) {
+  // No statement is revoked for no reason.
+  claim if succeeds { not new.reason.is_blank() }
+
   if find(staff, edit tx, number).revoked is not none {
     fail error.conflict("It has been revoked already.", code: "already_revoked")
   }
