@@ -37,6 +37,8 @@
 20. A release that doesn't know all of an agreement's terms refuses to start on the database.
 21. After README.md's steps to restore, no token but `ADMIN_TOKEN` works until its account is given a
     new one. An ordinary restart or upgrade ends no token.
+22. No statement is issued to a blank importer, or revoked for a blank reason. Every statement and
+    revocation that's already stored reads as before, even a blank one.
 
 ## Other rules
 - Amounts are in yen, with up to 4 decimal places, and a threshold is a percentage with up to 2. A
@@ -78,6 +80,8 @@
 - A statement names its agreement and product by code. So whatever is later entered under that code
   is what it's checked against, and nothing that it names is kept from being changed or deleted.
 - An importer's name has 1 to 200 characters. Two statements may be alike but for their numbers.
+- The zero-width U+200B to U+200D, U+2060 and U+FEFF count as white space in an importer or a reason.
+  Other names may be blank.
 - A statement whose period is over is still checked, listed and open to revocation.
 - A tariff threshold that's added, changed or dropped is a change of terms, even if it applies to
   no stage of the product.

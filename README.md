@@ -98,6 +98,9 @@ before its anniversary, which for 29 February is 1 March. The first of these tha
 statement: malformed input (400), `bad_period`, `unknown_agreement`, `unknown_product`,
 `bill_too_large` (all 422) and `not_qualifying` (409).
 
+An `importer` or a `reason` that's nothing but white space, such as the full-width U+3000, is
+malformed. Any other is kept as it was sent. Blank ones that an earlier release stored are still shown.
+
 A statement shows the five fields that were sent, `number`, `issued_at`, `issued_by` and `revoked`.
 Its evidence is the agreement's `terms`, and the worksheet's `origin`, `parts` and `stages`, with
 each `name` and `supplier_name`. Nothing edits or deletes a statement.
@@ -208,6 +211,7 @@ The proofs say that an answer is right, and not that every request gets one.
 
 ### Statements
 - A statement is only issued for an allowed period, which is never over 366 days.
+- A statement is never issued to a blank importer, or revoked for a blank reason.
 - It's only issued if its own product qualifies under its own agreement, as they were read in the
   transaction that saves it.
 - Its evidence is that agreement's terms, and the worksheet's origin, parts and stages. Those show
@@ -245,7 +249,8 @@ The proofs say that an answer is right, and not that every request gets one.
   plain model, under pairs of agreements with different countries, indirect parts and other terms.
 - That a withdrawal keeps its cost, until there's a new declaration or its supplier is dropped.
   Generated bills have their parts withdrawn over HTTP, and no stage's local share may rise.
-- That agreements, sources and statements which an earlier release stored are still read.
+- That agreements, sources and statements which an earlier release stored are still read, even with
+  a blank importer or reason.
 - That an agreement's indirect parts are stored and shown as they were sent, and that a list of over
   200 is refused.
 - That a worksheet which is read while its bill, declarations and agreement are changing is that of

@@ -25,19 +25,17 @@ pub fn add_routes(edit router: http.Router<access.Bearer>) {
 // The database would refuse a NUL too, but malformed input has to be the first refusal.
 pub type Phrase = Name where not it.bytes.has(0), "can't have a NUL"
 
+// This is only for what's sent. Stored phrases may be blank, and still have to be read.
+pub type NewPhrase = Phrase where not it.is_blank(), "can't be blank"
+
 // ## Issuing
 
-pub data Wording { agreement: Code, product: Code, importer: Phrase, from: Date, until: Date }
-Wording is Json
-
-Wording is Row {
-  from as "valid_from"
-  until as "valid_until"
-}
+pub data NewWording { agreement: Code, product: Code, importer: NewPhrase, from: Date, until: Date }
+NewWording is Json
 
 data Issued is Json, Row { number: Int }
 
-fn issue(staff: Staff, edit tx: Tx, wording: Wording) -> Created<Issued> {
+fn issue(staff: Staff, edit tx: Tx, wording: NewWording) -> Created<Issued> {
   if not periods.is_allowed(wording.from, wording.until) {
     fail error.new(422, "A period has to last from one day to one year.", code: "bad_period")
   }
@@ -83,7 +81,7 @@ fn read_names(staff: Staff, edit tx: Tx, bill: Bill) -> Names {
 
 // A sequence would leave a gap at each rollback. The transaction is serializable, so if two take
 // the same number, one of them runs again.
-fn save(staff: Staff, edit tx: Tx, wording: Wording, kept: Evidence) -> Issued {
+fn save(staff: Staff, edit tx: Tx, wording: NewWording, kept: Evidence) -> Issued {
   statements = access.statements(staff)
   row.required(tx.execute_one<Issued>("""
     insert into {statements} (
@@ -100,6 +98,14 @@ fn save(staff: Staff, edit tx: Tx, wording: Wording, kept: Evidence) -> Issued {
 }
 
 // ## Reading
+
+pub data Wording { agreement: Code, product: Code, importer: Phrase, from: Date, until: Date }
+Wording is Json
+
+Wording is Row {
+  from as "valid_from"
+  until as "valid_until"
+}
 
 // The evidence is sent just as it was stored, so that no later release can reword it.
 pub data Statement {
@@ -136,7 +142,7 @@ pub fn find(staff: Staff, edit tx: Tx, number: Int) -> Statement {
 
 // ## Revoking
 
-data NewRevocation is Json { reason: Phrase }
+data NewRevocation is Json { reason: NewPhrase }
 
 fn revoke(staff: Staff, edit tx: Tx, number: Int, new: NewRevocation) {
   // No statement is revoked for no reason.
