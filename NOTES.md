@@ -1,15 +1,9 @@
 # Notes
 
-## Open questions
-- Should a part in `indirect_parts` count as local even while it's undeclared? The ticket says that
-  a listed part is local whichever country it comes from, but SPEC.md says that an undeclared part
-  always counts as foreign. We keep that rule, so a listed part is only local once its current
-  supplier has declared it. Otherwise its estimate would count as local, and a supplier could gain
-  a product its status by withdrawing (rule 11).
-
 ## Rules that must always hold
 1. A part that its current supplier hasn't declared counts as foreign. None of its value is ever
-   local, at any stage, under any agreement, even one that lists it in `indirect_parts`.
+   local, at any stage, under any agreement. So a part in `indirect_parts` counts as foreign until
+   its current supplier has declared it.
 2. Local and foreign value add up exactly to the total, at every stage.
 3. A stage qualifies only if its exact local share reaches the threshold. Nothing is rounded first.
 4. A verdict under one agreement is never reused under another.
