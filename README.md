@@ -262,6 +262,8 @@ The proofs say that an answer is right, and not that every request gets one.
   misses no change that had been answered.
 - That numbers have no gaps, when requests are refused or twenty arrive together.
 - That a statement reads the same after what it names is changed or deleted, and after a restart.
+- That an upgrade shuts out each release that lacks a term. slow/releases.py, which is run by hand,
+  tries that with real earlier builds.
 - That the steps above restore a backup and leave no stored token working, and that a restart or an
   upgrade ends none.
 - That a page takes under 5 seconds with 2,000 statements over 200 products of 40 parts.

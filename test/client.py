@@ -41,9 +41,9 @@ def wait_until_up():
 
 
 @contextlib.contextmanager
-def running_server():
-    server = subprocess.Popen([os.environ["PROGRAM"]], env=os.environ | {"ADMIN_TOKEN": ADMIN},
-                              stderr=open("server.log", "w"))
+def running_server(program=None):
+    server = subprocess.Popen([program or os.environ["PROGRAM"]],
+                              env=os.environ | {"ADMIN_TOKEN": ADMIN}, stderr=open("server.log", "w"))
     try:
         wait_until_up()
         yield
