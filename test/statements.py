@@ -58,6 +58,14 @@ def try_long_list():
     lost = [PRODUCTS * (a + 1) for a in range(AGREEMENTS)]
     assert numbers("standing=lost") == lost
 
+    # A request's head has up to 32 KB.
+    assert numbers("&" * 31_000 + "standing=lost") == lost
+    call("GET", "/statements?" + "x&" * 15_500, status=400)
+    for name in ["agreement", "product"]:
+        refusal = call("GET", f"/statements?standing=lost&{name}={'x' * 64}", status=422)
+        assert refusal["code"] == f"unknown_{name}"
+    call("POST", "/statements", wording("a0", "card0", "\u3000" * 200), 400)
+
 
 def try_issuing_at_once(callers):
     """The supplier keeps making the product fail and qualify again."""
