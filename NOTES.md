@@ -27,10 +27,12 @@
     term: a declared part is local exactly when its origin is one of the agreement's countries.
 17. One agreement's `indirect_parts` never affects a verdict under another.
 18. Nobody but the admin can come by a token for a staff account other than their own.
-19. A list of statements never ignores a filter, and is never empty just because a code names nothing.
-20. A release that doesn't know all of an agreement's terms refuses to start on the database.
-21. After README.md's steps to restore, no token but `ADMIN_TOKEN` works until its account is given a
-    new one. An ordinary restart or upgrade ends no token.
+19. A list of statements never ignores a filter, and is never empty just because a code names
+    nothing.
+20. Once this release has started on a database, one that doesn't know all of an agreement's terms
+    refuses to start on it.
+21. After README.md's steps to restore, no token but `ADMIN_TOKEN` works until its account is given
+    a new one. An ordinary restart or upgrade ends no token.
 22. No statement is issued to a blank importer, or revoked for a blank reason. Every statement and
     revocation that's already stored reads as before, even a blank one.
 
@@ -64,18 +66,19 @@
   declaration or withdrawn cost, and the others keep theirs.
 - A supplier isn't shown a part's estimate, any withdrawn cost, or whether it's the current supplier.
 - Staff have no route for declaring, but they do hand out suppliers' tokens.
-- Replacing a staff member's token doesn't end the accounts that they added, or the suppliers' tokens
-  that they were shown.
-- A write that repeats an `idempotency-key` within a day gets the first reply, and isn't done again.
-  Declaring, withdrawing and asking for a token ignore that header, and are done every time.
+- Replacing a staff member's token doesn't end the accounts that they added, or the suppliers'
+  tokens that they were shown.
+- A write that repeats an `idempotency-key` within a day gets the first reply, and isn't done again,
+  unless the first was refused. Declaring, withdrawing and asking for a token ignore that header,
+  and are done every time.
 - A part or an assembly can't be deleted while it goes into an assembly. Accounts are never deleted.
 - A part has at most 20 approved suppliers. A worksheet covers at most 100 assemblies, 500 parts,
   5,000 lines and 1,000,000 pieces in all, and a larger product gets 422.
 - A statement names its agreement and product by code. So whatever is later entered under that code
   is what it's checked against, and nothing that it names is kept from being changed or deleted.
 - An importer's name has 1 to 200 characters. Two statements may be alike but for their numbers.
-- The zero-width U+200B to U+200D, U+2060 and U+FEFF count as white space in an importer or a reason.
-  Other names may be blank.
+- The zero-width U+200B to U+200D, U+2060 and U+FEFF count as white space in an importer or a
+  reason. Other names may be blank.
 - A statement whose period is over is still checked, listed and open to revocation.
 - A tariff threshold that's added, changed or dropped is a change of terms, even if it applies to
   no stage of the product.

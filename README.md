@@ -99,7 +99,8 @@ statement: malformed input (400), `bad_period`, `unknown_agreement`, `unknown_pr
 `bill_too_large` (all 422) and `not_qualifying` (409).
 
 An `importer` or a `reason` that's nothing but white space, such as the full-width U+3000, is
-malformed. Any other is kept as it was sent. Blank ones that an earlier release stored are still shown.
+malformed. Any other is kept as it was sent. Blank ones that an earlier release stored are still
+shown.
 
 A statement shows the five fields that were sent, `number`, `issued_at`, `issued_by` and `revoked`.
 Its evidence is the agreement's `terms`, and the worksheet's `origin`, `parts` and `stages`, with
@@ -134,8 +135,8 @@ page that would take over 30 seconds fails, and is never cut short.
 ## Upgrading and going back
 A release brings the database up to date as it starts. Once this one has started on a database, a
 release that doesn't know all of an agreement's terms exits with an error, since its verdicts would
-be wrong. Today that's any release from before `indirect_parts`. **That's only checked at startup, so
-older copies that are already running have to be stopped first.**
+be wrong. Today that's any release from before `indirect_parts`. **That's only checked at startup,
+so older copies that are already running have to be stopped first.**
 
 A restart or an upgrade ends no token. Earlier releases let any staff add a staff account or get its
 token, so after upgrading from one, the admin should look through those accounts and replace their
@@ -157,8 +158,8 @@ pg_dump --format=custom --file=backup.dump "$DATABASE_URL"
    pg_restore --no-owner --single-transaction --dbname="$DATABASE_URL" backup.dump
    psql "$DATABASE_URL" --command='update account set token_hash = null'
    ```
-4. Once both have succeeded, start the service. Every token but `ADMIN_TOKEN` now gets 401, until its
-   account is given a new one by `POST /accounts/:id/token`.
+4. Once both have succeeded, start the service. Every token but `ADMIN_TOKEN` now gets 401, until
+   its account is given a new one by `POST /accounts/:id/token`.
 
 **Nothing can know what came after the backup.** Later statements and revocations are gone, like
 every other later change. So a statement that was revoked since is no longer revoked, and **the
@@ -211,12 +212,12 @@ The proofs say that an answer is right, and not that every request gets one.
 
 ### Statements
 - A statement is only issued for an allowed period, which is never over 366 days.
-- A statement is never issued to a blank importer, or revoked for a blank reason.
 - It's only issued if its own product qualifies under its own agreement, as they were read in the
   transaction that saves it.
 - Its evidence is that agreement's terms, and the worksheet's origin, parts and stages. Those show
   that the product was made in the stated country, which is one of the agreement's, and that its
   exact share reaches the threshold.
+- A statement is never issued to a blank importer, or revoked for a blank reason.
 - A check says `revoked` exactly when it finds a revocation. When it says `holds` or `lost`, it
   agrees with a fresh worksheet for the statement's own agreement and product. The `unknown`
   standing and the `changes` are only tested.
@@ -257,7 +258,7 @@ The proofs say that an answer is right, and not that every request gets one.
   one moment, and misses no change that had been answered.
 - Storing a statement's evidence, finding its `changes`, and filtering and paging the list. Statements
   for generated bills are compared with a plain model after each change, under two agreements.
-- That a list obeys every filter or is refused, and is never empty just because a code names nothing.
+- That a list obeys every filter or is refused, and isn't empty just because a code names nothing.
 - That a statement which is issued, checked or listed during changes is that of one moment, and
   misses no change that had been answered.
 - That numbers have no gaps, when requests are refused or twenty arrive together.
