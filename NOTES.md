@@ -1,40 +1,43 @@
 # Notes
 
 ## Rules that must always hold
+### Verdicts
 1. A part that its current supplier hasn't declared counts as foreign. None of its value is ever
-   local, at any stage, under any agreement. So a part in `indirect_parts` counts as foreign until
-   its current supplier has declared it.
-2. Local and foreign value add up exactly to the total, at every stage.
-3. A stage qualifies only if its exact local share reaches the threshold. Nothing is rounded first.
-4. A verdict under one agreement is never reused under another.
+   local, at any stage, under any agreement, even one that lists it in `indirect_parts`.
+2. Withdrawing a declaration never makes any stage qualify that didn't before.
+3. Local and foreign value add up exactly to the total, at every stage.
+4. A stage qualifies only if its exact local share reaches the threshold. Nothing is rounded first.
 5. A subassembly's foreign value becomes local only if it qualifies, and the agreement rolls up.
    Then all of it does, but for what's undeclared.
-6. The advice is true: the price rise shown loses the status and no smaller one does, and the
+6. No assembly goes into itself, and each is judged after all that go into it.
+7. A verdict under one agreement is never reused under another, or affected by another's terms.
+8. The advice is true: the price rise shown loses the status and no smaller one does, and the
    supplier changes shown are exactly those, among the declarations, that gain it.
-7. A supplier sees and changes only its own declarations.
-8. No assembly goes into itself, and each is judged after all that go into it.
-9. A worksheet is that of one moment, and never mixes rows from before and after a change.
-10. A token that has been replaced does nothing more, even in a request that it had begun to send.
-    Work that the server had already begun may finish, and counts as done before the replacement.
-11. Withdrawing a declaration never makes any stage qualify that didn't before.
-12. A statement is only issued for a product that qualifies on exactly the evidence that it keeps,
-    all of one moment.
-13. An issued statement never changes or disappears, except that it can be revoked once.
+9. A worksheet, or a statement's evidence, is that of one moment. It never mixes rows from before
+   and after a change.
+
+### Statements of origin
+10. A statement is only issued for a product that qualifies on exactly the evidence that it keeps.
+11. No statement is issued to a blank importer, or revoked for a blank reason.
+12. Statements are numbered 1, 2, 3 with no gaps or repeats.
+13. An issued statement never changes or disappears, except that it can be revoked once. Every
+    release reads it and its revocation as they were stored, even with a blank importer or reason.
 14. A standing is never stale. It agrees with the worksheet of that moment under the statement's own
     agreement, in a list as in a check.
-15. Statements are numbered 1, 2, 3 with no gaps or repeats.
-16. An agreement whose `indirect_parts` is empty gives the worksheets that it would without that
-    term: a declared part is local exactly when its origin is one of the agreement's countries.
-17. One agreement's `indirect_parts` never affects a verdict under another.
-18. Nobody but the admin can come by a token for a staff account other than their own.
-19. A list of statements never ignores a filter, and is never empty just because a code names
+15. A list of statements never ignores a filter, and is never empty just because a code names
     nothing.
-20. Once this release has started on a database, one that doesn't know all of an agreement's terms
+
+### Access
+16. A supplier sees and changes only its own declarations.
+17. Nobody but the admin can come by a token for a staff account other than their own.
+18. A token that has been replaced does nothing more, even in a request that it had begun to send.
+    Work that the server had already begun may finish, and counts as done before the replacement.
+
+### Upgrades and restores
+19. Once this release has started on a database, one that doesn't know all of an agreement's terms
     refuses to start on it.
-21. After README.md's steps to restore, no token but `ADMIN_TOKEN` works until its account is given
+20. After README.md's steps to restore, no token but `ADMIN_TOKEN` works until its account is given
     a new one. An ordinary restart or upgrade ends no token.
-22. No statement is issued to a blank importer, or revoked for a blank reason. Every statement and
-    revocation that's already stored reads as before, even a blank one.
 
 ## Other rules
 - Amounts are in yen, with up to 4 decimal places, and a threshold is a percentage with up to 2. A
