@@ -1,87 +1,28 @@
 // These tests run the real server beside an empty database, on a simulated network and clock.
 import concurrency_check { Timing }
 import json
-import keys { FakeKeys }
 import random { Rng }
 import sql
 import tasks
 import server/access_test { Customer }
 import server/db { Schema }
 import server/request_search
-import server/scenarios { TestClient, anonymous, as_user, becomes_true, kill, start, wait }
+import server/scenarios { TestClient, anonymous, becomes_true, kill, start, wait }
 import server/test_db
 import server/two_worlds
+import ./tests/helpers {
+  Supplier, add_account, add_supplier, addressed_to, admin, assembly_json, check_of, checked,
+  enter_card, enter_example, enter_taped_example, indirect_parts, is_saved, issue, issue_two,
+  listing, memory_card, numbers_on, outcome, pages, part_json, put_agreement, put_assembly,
+  put_card, put_japan, put_named_part, put_part, put_strict, put_taped_package, rcep,
+  replace_shell_with_cover, revoke, revoked, split, statement, supplier_writes, unknown,
+  with_database, with_new_token, with_server, with_token, wording, worksheet,
+}
 import ./model { Bought, Made, Offer, Pact, World }
 import ./model_sheets { Tiny }
 import ./model_statements
 
 with scenarios
-
-const admin_token: Str = "the admin's token for tests"
-
-// The test database accepts any client, so its password is empty.
-with Keys, KeyChecks =
-  FakeKeys.with_keys([("DATABASE_URL", "".bytes), ("ADMIN_TOKEN", admin_token.bytes)])
-
-fn with_server(scene: fn()) { test_db.run(main, database.Migrations.steps, scene) }
-
-fn with_token(name: Str, token: Str) -> TestClient {
-  as_user(name).with_header("authorization", "Bearer {token}")
-}
-
-fn admin() -> TestClient { with_token("admin", admin_token) }
-
-data Supplier { id: Int, client: TestClient }
-
-fn add_account(name: Str, role: Str) -> Int {
-  admin()
-    .post("/accounts", json.object().text("name", name).text("role", role).finish())
-    .int_at("id")
-}
-
-fn with_new_token(name: Str, id: Int) -> TestClient {
-  with_token(name, admin().post("/accounts/{id}/token", "").text_at("token"))
-}
-
-fn add_supplier(name: Str) -> Supplier {
-  id = add_account(name, "supplier")
-  Supplier { id, client: with_new_token(name, id) }
-}
-
-// The first of the suppliers is the current one.
-fn part_json(estimated_cost: Int, suppliers: [Int]) -> Text {
-  json.object()
-    .text("name", "A part")
-    .int("estimated_cost", estimated_cost)
-    .put("supplier", suppliers.first())
-    .put("approved_suppliers", copy suppliers)
-    .finish()
-}
-
-fn put_part(code: Str, estimated_cost: Int, suppliers: [Int]) {
-  expect admin().put("/parts/{code}", part_json(estimated_cost, suppliers)).status() == 204
-}
-
-fn Supplier.declare(self, part: Str, origin: Str, cost: Str) {
-  body = "\{\"origin\":\"{origin}\",\"cost\":{cost}}"
-  expect @client.put("/declarations/{part}", body).status() == 204
-}
-
-fn Supplier.withdraw(self, part: Str) {
-  expect @client.delete("/declarations/{part}").status() == 204
-}
-
-// Each list of lines is a JSON object, such as `{"die":2}`.
-fn assembly_json(own_value: Int, parts: Str, subassemblies: Str) -> Text {
-  `{"name":"An assembly","made_in":"JP","tariff_code":"852351",`
-    + "\"own_value\":{own_value},\"parts\":{parts},\"subassemblies\":{subassemblies}}"
-}
-
-fn put_assembly(code: Str, own_value: Int, parts: Str, subassemblies: Str) -> Int {
-  admin().put("/assemblies/{code}", assembly_json(own_value, parts, subassemblies)).status()
-}
-
-const rcep: Str = `{"name":"RCEP","countries":["JP","KR","CN"],"threshold":40,"rolls_up":true}`
 
 test "only staff hand out tokens, and a new token ends the last one" {
   with_server(() => {
@@ -385,15 +326,6 @@ test "staff who act at the same time can't close a circle between them" {
   })
 }
 
-// Sends a statement straight to the database, as a route that forgot its check would.
-fn is_saved(statement: sql.Statement) -> Bool {
-  with db.Pool = db.new_pool(), db.Db = test_db.of_scene() {
-    db.transaction(tx => tx.execute(statement)) catch _ { return false }
-  }
-
-  true
-}
-
 test "the database itself refuses a circle" {
   with_server(() => {
     put_part("die", 300, [])
@@ -414,31 +346,6 @@ test "the database itself refuses a token for the admin" {
     expect not is_saved("update account set token_hash = sha256('a') where id = 1")
     expect is_saved("update account set token_hash = sha256('a') where id = 2")
   })
-}
-
-// A package that's exactly 40% local, in a card that has as much foreign value again.
-fn enter_card() -> (Supplier, Supplier) {
-  kofu = add_supplier("kofu")
-  hsinchu = add_supplier("hsinchu")
-  put_part("die", 10, [kofu.id])
-  put_part("controller", 50, [hsinchu.id, kofu.id])
-  put_part("shell", 95, [hsinchu.id])
-  kofu.declare("die", "JP", "15")
-  hsinchu.declare("controller", "TW", "60")
-  expect put_assembly("package", 10, `{"die":2,"controller":1}`, `{}`) == 204
-  expect put_assembly("card", 5, `{"shell":1}`, `{"package":1}`) == 204
-
-  expect admin().put("/agreements/rcep", rcep).status() == 204
-  expect admin().put("/agreements/traced", rcep.replace("true", "false")).status() == 204
-  (kofu, hsinchu)
-}
-
-fn worksheet(agreement: Str) -> scenarios.Reply {
-  admin().get("/agreements/{agreement}/worksheets/card")
-}
-
-fn split(local: Int, foreign: Int) -> Text {
-  "\{\"total\":{local + foreign}.0000,\"local\":{local}.0000,\"foreign\":{foreign}.0000}"
 }
 
 test "a worksheet shows each stage, with the deepest first" {
@@ -561,18 +468,6 @@ test "a product that qualifies is shown the price rises that would lose its stat
 }
 
 // ## Undeclared parts
-
-// The agreement lists Japan alone. `rolling` is the rest of its JSON.
-fn put_japan(code: Str, threshold: Int, rolling: Str = `"rolls_up":true`) {
-  body = `{"name":"Japan","countries":["JP"],` + "\"threshold\":{threshold},{rolling}}"
-  expect admin().put("/agreements/{code}", body).status() == 204
-}
-
-// The last stage's verdict and local percentage.
-fn outcome(sheet: scenarios.Reply) -> (Text, Text) {
-  product = "stages.{sheet.int_at("stages.size") - 1}"
-  (sheet.text_at("{product}.verdict"), sheet.json_at("{product}.local_percent"))
-}
 
 // Only the dies are declared. The supplier is approved for the controller, but isn't its current
 // one.
@@ -780,67 +675,10 @@ test "under roll-down, a dearer local part can lose the status" {
 
 // ## Statements of origin
 
-fn put_named_part(code: Str, name: Str, estimated_cost: Int, suppliers: [Int]) {
-  body = part_json(estimated_cost, suppliers).replace("A part", name)
-  expect admin().put("/parts/{code}", body).status() == 204
-}
-
-const memory_card: Str =
-  `{"name":"Memory card","made_in":"JP","tariff_code":"852351","own_value":5,`
-    + `"parts":{"shell":1},"subassemblies":{"package":1}}`
-
-fn put_card(body: Str) { expect admin().put("/assemblies/card", body).status() == 204 }
-
-fn put_agreement(code: Str, body: Str) {
-  expect admin().put("/agreements/{code}", body).status() == 204
-}
-
-fn put_strict() { put_agreement("strict", rcep.replace("true", "false")) }
-
-// README.md's example, whose card qualifies at 52.5%.
-fn enter_example() -> Supplier {
-  kofu = add_supplier("Kofu Silicon")
-  put_agreement("rcep", rcep)
-  put_named_part("die", "NAND die", 20, [kofu.id])
-  put_named_part("controller", "Controller", 50, [kofu.id])
-  put_named_part("shell", "Shell", 95, [])
-  kofu.declare("die", "JP", "20")
-  kofu.declare("controller", "TW", "50")
-  package = `{"name":"Flash package","made_in":"JP","tariff_code":"854232","own_value":10,`
-    + `"parts":{"die":2,"controller":1}}`
-  expect admin().put("/assemblies/package", package).status() == 204
-  put_card(memory_card)
-  kofu
-}
-
-fn wording(
-  agreement: Str = "rcep",
-  product: Str = "card",
-  from: Str = "2027-04-01",
-  until: Str = "2028-03-31",
-) -> Text {
-  json.object()
-    .text("agreement", agreement)
-    .text("product", product)
-    .text("importer", "Busan Media")
-    .text("from", from)
-    .text("until", until)
-    .finish()
-}
-
-// Returns the statement's number.
-fn issue(body: Str) -> Int {
-  reply = admin().post("/statements", body)
-  expect reply.status() == 201
-  reply.int_at("number")
-}
-
 fn refusal_of(body: Str) -> (Int, Text) {
   reply = admin().post("/statements", body)
   (reply.status(), reply.text_at("code"))
 }
-
-fn statement(number: Int) -> scenarios.Reply { admin().get("/statements/{number}") }
 
 test "a statement keeps the terms and the worksheet, with names and without advice" {
   with_server(() => {
@@ -927,10 +765,6 @@ test "a statement is refused for the first reason that applies, and takes no num
   })
 }
 
-fn revoke(number: Int, reason: Str) -> scenarios.Reply {
-  admin().post("/statements/{number}/revocation", json.object().text("reason", reason).finish())
-}
-
 test "a statement is revoked once, and nothing else of it changes" {
   with_server(() => {
     _ = enter_example()
@@ -951,10 +785,6 @@ test "a statement is revoked once, and nothing else of it changes" {
     expect statement(issue(wording())).json_at("revoked") == "null"
     expect revoke(2, "é".repeat(200)).status() == 204
   })
-}
-
-fn addressed_to(importer: Str, agreement: Str = "rcep") -> Text {
-  wording(agreement).replace(`"Busan Media"`, json.quote(importer))
 }
 
 test "a statement isn't issued to nobody, or revoked for no reason" {
@@ -1040,31 +870,6 @@ test "the database itself refuses to change or delete a statement, or its revoca
 }
 
 // ## Checking a statement
-
-fn check_of(number: Int) -> Text { admin().get("/statements/{number}/check").body }
-
-fn checked(
-  standing: Str,
-  terms: Bool = false,
-  parts: [Text] = [],
-  assemblies: [Text] = [],
-) -> Text {
-  changes =
-    json.object().put("terms", terms).put("parts", copy parts).put("assemblies", copy assemblies)
-  json.object().text("standing", standing).object("changes", changes).finish()
-}
-
-const unknown: Str = `{"standing":"unknown","changes":null}`
-const revoked: Str = `{"standing":"revoked","changes":null}`
-
-// Number 1 is for the card under rcep, and number 2 for the package under strict.
-fn issue_two() -> Supplier {
-  kofu = enter_example()
-  put_strict()
-  expect issue(wording()) == 1
-  expect issue(wording("strict", "package", "2028-02-29", "2029-02-28")) == 2
-  kofu
-}
 
 test "a declaration can lose statements their standing, and undoing it leaves no change" {
   with_server(() => {
@@ -1157,12 +962,6 @@ test "a part isn't taken for a subassembly that has its code" {
   })
 }
 
-fn replace_shell_with_cover() {
-  put_named_part("cover", "Cover", 90, [])
-  put_card(memory_card.replace("shell", "cover"))
-  expect admin().delete("/parts/shell").status() == 204
-}
-
 test "a statement outlives what it names, and a restart" {
   with_server(() => {
     _ = issue_two()
@@ -1235,21 +1034,6 @@ test "a statement as it was first stored is still shown and checked" {
 }
 
 // ## Listing statements
-
-fn numbers_on(page: scenarios.Reply) -> List<Int> {
-  List.filled_by(page.int_at("items.size"), at => page.int_at("items.{at}.number"))
-}
-
-// The numbers on each page of the list.
-fn pages(query: Str) -> List<List<Int>> {
-  var found = List<List<Int>>(), after = ""
-  loop {
-    page = admin().get("/statements?{query}&after={after}")
-    found.push(numbers_on(page))
-    if not page.body.contains(`"next":"`) { return found }
-    after = page.text_at("next")
-  }
-}
 
 test "the list shows each statement's standing as it is now" {
   with_server(() => {
@@ -1482,29 +1266,6 @@ test "a supplier is refused by every route for statements" {
 
 // ## Indirect materials
 
-// The agreement, with one more term. `codes` is its JSON.
-fn listing(codes: Str, agreement: Str = rcep) -> Text {
-  agreement.trim_suffix("}") + ",\"indirect_parts\":{codes}}"
-}
-
-fn indirect_parts(agreement: Str) -> Text {
-  admin().get("/agreements/{agreement}").json_at("indirect_parts")
-}
-
-fn put_taped_package(made_in: Str) {
-  body = assembly_json(10, `{"die":2,"controller":1,"tape":1}`, `{}`).replace("JP", made_in)
-  expect admin().put("/assemblies/package", body.replace("852351", "854232")).status() == 204
-}
-
-// README.md's example, with Taiwanese tape in its package. No agreement lists that yet.
-fn enter_taped_example() -> Supplier {
-  kofu = enter_example()
-  put_part("tape", 30, [kofu.id])
-  kofu.declare("tape", "TW", "30")
-  put_taped_package("JP")
-  kofu
-}
-
 test "a listed part is local, and keeps its cost and its declared origin" {
   with_server(() => {
     kofu = enter_taped_example()
@@ -1669,7 +1430,7 @@ test "an agreement that was already stored doesn't roll down, and an old withdra
     """
 
   // These are the steps up to admin_has_no_stored_token. The server runs the rest.
-  test_db.run(main, database.Migrations.steps[..10], inserts: [old_rows], () => {
+  with_database(database.Migrations.steps[..10], inserts: [old_rows], () => {
     expect admin().get("/agreements/japan").json_at("rolls_down") == "false"
     for id in [2, 3] {
       Supplier { id, client: with_new_token("supplier {id}", id) }.withdraw("controller")
@@ -1734,7 +1495,7 @@ test "a statement from before indirect parts reads as it did, and is checked as 
     + "\"terms\":{old_terms},\"origin\":\"JP\",\"parts\":{old_parts},\"stages\":{old_stages}}"
 
   // These are the steps up to revocation_is_never_deleted.
-  test_db.run(main, database.Migrations.steps[..18], inserts: [old_example], () => {
+  with_database(database.Migrations.steps[..18], inserts: [old_example], () => {
     expect is_saved("""
       insert into statement values (
         1, 'rcep', 'card', 'Busan Media', '2027-04-01', '2028-03-31', '2027-01-09 06:14:22.906029Z',
@@ -1756,7 +1517,7 @@ test "blank statements and revocations from an earlier release read as they did,
     """
 
   // These are the steps up to add_agreement_indirect_parts.
-  test_db.run(main, database.Migrations.steps[..19], inserts: [old_example, old_tokens], () => {
+  with_database(database.Migrations.steps[..19], inserts: [old_example, old_tokens], () => {
     expect is_saved("""
       insert into statement
       select number, 'rcep', 'card', ' ', '2027-04-01', '2028-03-31', '2027-01-09 06:00Z', 1,
@@ -1825,7 +1586,7 @@ const stored_terms: Sql = """
 test "an upgrade shuts out every release that doesn't know all of an agreement's terms" {
   earlier = database.Migrations.steps[..each(1..=database.Migrations.steps.size)]
   unmarked: Sql = "update st_step set blocks_rollback = false"
-  test_db.run(main, earlier, autostart: false, inserts: [unmarked], () => {
+  with_database(earlier, inserts: [unmarked], autostart: false, () => {
     known_terms = test_db.rows(stored_terms)
     known_steps = test_db.rows("select name from st_step")
     start([])
@@ -2320,11 +2081,6 @@ const staff_writes: List<(Str, Str, Str)> = [
   ("DELETE", "/parts/spare", `{}`),
   ("PUT", "/assemblies/card", assembly_json(1, `{"die":1}`, `{}`)),
   ("DELETE", "/assemblies/card", `{}`),
-]
-
-const supplier_writes: List<(Str, Str, Str)> = [
-  ("PUT", "/declarations/die", `{"origin":"KR","cost":1}`),
-  ("DELETE", "/declarations/die", `{}`),
 ]
 
 test "no route serves a request whose token ended while it was being sent" {

@@ -1,0 +1,277 @@
+// What this folder's tests share. They run the real server beside an empty database, on a simulated
+// network and clock.
+import json
+import sql
+import server/db
+import server/scenarios { TestClient, as_user }
+import server/test_db
+import /src/database
+import /src/main
+
+// ## The server
+
+const admin_token: Str = "the admin's token for tests"
+
+// The database starts with these steps and rows, and the server runs the rest of its migrations.
+pub fn with_database(steps: [db.Step], inserts: [Sql], autostart: Bool = true, scene: fn()) {
+  test_db.run(main.main, steps, autostart, ["ADMIN_TOKEN={admin_token}"], inserts: inserts, scene)
+}
+
+pub fn with_server(scene: fn()) { with_database(database.Migrations.steps, [], scene) }
+
+// Sends a statement straight to the database, as a route that forgot its check would.
+pub fn is_saved(statement: sql.Statement) -> Bool {
+  with db.Pool = db.new_pool(), db.Db = test_db.of_scene() {
+    db.transaction(tx => tx.execute(statement)) catch _ { return false }
+  }
+
+  true
+}
+
+// ## Accounts
+
+pub fn with_token(name: Str, token: Str) -> TestClient {
+  as_user(name).with_header("authorization", "Bearer {token}")
+}
+
+pub fn admin() -> TestClient { with_token("admin", admin_token) }
+
+pub data Supplier { id: Int, client: TestClient }
+
+pub fn add_account(name: Str, role: Str) -> Int {
+  admin()
+    .post("/accounts", json.object().text("name", name).text("role", role).finish())
+    .int_at("id")
+}
+
+pub fn with_new_token(name: Str, id: Int) -> TestClient {
+  with_token(name, admin().post("/accounts/{id}/token", "").text_at("token"))
+}
+
+pub fn add_supplier(name: Str) -> Supplier {
+  id = add_account(name, "supplier")
+  Supplier { id, client: with_new_token(name, id) }
+}
+
+// ## Agreements
+
+pub const rcep: Str = `{"name":"RCEP","countries":["JP","KR","CN"],"threshold":40,"rolls_up":true}`
+
+pub fn put_agreement(code: Str, body: Str) {
+  expect admin().put("/agreements/{code}", body).status() == 204
+}
+
+pub fn put_strict() { put_agreement("strict", rcep.replace("true", "false")) }
+
+// The agreement lists Japan alone. `rolling` is the rest of its JSON.
+pub fn put_japan(code: Str, threshold: Int, rolling: Str = `"rolls_up":true`) {
+  body = `{"name":"Japan","countries":["JP"],` + "\"threshold\":{threshold},{rolling}}"
+  expect admin().put("/agreements/{code}", body).status() == 204
+}
+
+// The agreement, with one more term. `codes` is its JSON.
+pub fn listing(codes: Str, agreement: Str = rcep) -> Text {
+  agreement.trim_suffix("}") + ",\"indirect_parts\":{codes}}"
+}
+
+pub fn indirect_parts(agreement: Str) -> Text {
+  admin().get("/agreements/{agreement}").json_at("indirect_parts")
+}
+
+// ## Parts and declarations
+
+// The first of the suppliers is the current one.
+pub fn part_json(estimated_cost: Int, suppliers: [Int]) -> Text {
+  json.object()
+    .text("name", "A part")
+    .int("estimated_cost", estimated_cost)
+    .put("supplier", suppliers.first())
+    .put("approved_suppliers", copy suppliers)
+    .finish()
+}
+
+pub fn put_part(code: Str, estimated_cost: Int, suppliers: [Int]) {
+  expect admin().put("/parts/{code}", part_json(estimated_cost, suppliers)).status() == 204
+}
+
+pub fn put_named_part(code: Str, name: Str, estimated_cost: Int, suppliers: [Int]) {
+  body = part_json(estimated_cost, suppliers).replace("A part", name)
+  expect admin().put("/parts/{code}", body).status() == 204
+}
+
+pub fn Supplier.declare(self, part: Str, origin: Str, cost: Str) {
+  body = "\{\"origin\":\"{origin}\",\"cost\":{cost}}"
+  expect @client.put("/declarations/{part}", body).status() == 204
+}
+
+pub fn Supplier.withdraw(self, part: Str) {
+  expect @client.delete("/declarations/{part}").status() == 204
+}
+
+pub const supplier_writes: List<(Str, Str, Str)> = [
+  ("PUT", "/declarations/die", `{"origin":"KR","cost":1}`),
+  ("DELETE", "/declarations/die", `{}`),
+]
+
+// ## Assemblies
+
+// Each list of lines is a JSON object, such as `{"die":2}`.
+pub fn assembly_json(own_value: Int, parts: Str, subassemblies: Str) -> Text {
+  `{"name":"An assembly","made_in":"JP","tariff_code":"852351",`
+    + "\"own_value\":{own_value},\"parts\":{parts},\"subassemblies\":{subassemblies}}"
+}
+
+pub fn put_assembly(code: Str, own_value: Int, parts: Str, subassemblies: Str) -> Int {
+  admin().put("/assemblies/{code}", assembly_json(own_value, parts, subassemblies)).status()
+}
+
+pub const memory_card: Str =
+  `{"name":"Memory card","made_in":"JP","tariff_code":"852351","own_value":5,`
+    + `"parts":{"shell":1},"subassemblies":{"package":1}}`
+
+pub fn put_card(body: Str) { expect admin().put("/assemblies/card", body).status() == 204 }
+
+// ## Whole cards
+
+// README.md's example, whose card qualifies at 52.5%.
+pub fn enter_example() -> Supplier {
+  kofu = add_supplier("Kofu Silicon")
+  put_agreement("rcep", rcep)
+  put_named_part("die", "NAND die", 20, [kofu.id])
+  put_named_part("controller", "Controller", 50, [kofu.id])
+  put_named_part("shell", "Shell", 95, [])
+  kofu.declare("die", "JP", "20")
+  kofu.declare("controller", "TW", "50")
+  package = `{"name":"Flash package","made_in":"JP","tariff_code":"854232","own_value":10,`
+    + `"parts":{"die":2,"controller":1}}`
+  expect admin().put("/assemblies/package", package).status() == 204
+  put_card(memory_card)
+  kofu
+}
+
+// A package that's exactly 40% local, in a card that has as much foreign value again.
+pub fn enter_card() -> (Supplier, Supplier) {
+  kofu = add_supplier("kofu")
+  hsinchu = add_supplier("hsinchu")
+  put_part("die", 10, [kofu.id])
+  put_part("controller", 50, [hsinchu.id, kofu.id])
+  put_part("shell", 95, [hsinchu.id])
+  kofu.declare("die", "JP", "15")
+  hsinchu.declare("controller", "TW", "60")
+  expect put_assembly("package", 10, `{"die":2,"controller":1}`, `{}`) == 204
+  expect put_assembly("card", 5, `{"shell":1}`, `{"package":1}`) == 204
+
+  expect admin().put("/agreements/rcep", rcep).status() == 204
+  expect admin().put("/agreements/traced", rcep.replace("true", "false")).status() == 204
+  (kofu, hsinchu)
+}
+
+pub fn replace_shell_with_cover() {
+  put_named_part("cover", "Cover", 90, [])
+  put_card(memory_card.replace("shell", "cover"))
+  expect admin().delete("/parts/shell").status() == 204
+}
+
+pub fn put_taped_package(made_in: Str) {
+  body = assembly_json(10, `{"die":2,"controller":1,"tape":1}`, `{}`).replace("JP", made_in)
+  expect admin().put("/assemblies/package", body.replace("852351", "854232")).status() == 204
+}
+
+// README.md's example, with Taiwanese tape in its package. No agreement lists that yet.
+pub fn enter_taped_example() -> Supplier {
+  kofu = enter_example()
+  put_part("tape", 30, [kofu.id])
+  kofu.declare("tape", "TW", "30")
+  put_taped_package("JP")
+  kofu
+}
+
+// ## Worksheets
+
+pub fn worksheet(agreement: Str) -> scenarios.Reply {
+  admin().get("/agreements/{agreement}/worksheets/card")
+}
+
+pub fn split(local: Int, foreign: Int) -> Text {
+  "\{\"total\":{local + foreign}.0000,\"local\":{local}.0000,\"foreign\":{foreign}.0000}"
+}
+
+// The last stage's verdict and local percentage.
+pub fn outcome(sheet: scenarios.Reply) -> (Text, Text) {
+  product = "stages.{sheet.int_at("stages.size") - 1}"
+  (sheet.text_at("{product}.verdict"), sheet.json_at("{product}.local_percent"))
+}
+
+// ## Statements of origin
+
+pub fn wording(
+  agreement: Str = "rcep",
+  product: Str = "card",
+  from: Str = "2027-04-01",
+  until: Str = "2028-03-31",
+) -> Text {
+  json.object()
+    .text("agreement", agreement)
+    .text("product", product)
+    .text("importer", "Busan Media")
+    .text("from", from)
+    .text("until", until)
+    .finish()
+}
+
+pub fn addressed_to(importer: Str, agreement: Str = "rcep") -> Text {
+  wording(agreement).replace(`"Busan Media"`, json.quote(importer))
+}
+
+// Returns the statement's number.
+pub fn issue(body: Str) -> Int {
+  reply = admin().post("/statements", body)
+  expect reply.status() == 201
+  reply.int_at("number")
+}
+
+pub fn statement(number: Int) -> scenarios.Reply { admin().get("/statements/{number}") }
+
+pub fn revoke(number: Int, reason: Str) -> scenarios.Reply {
+  admin().post("/statements/{number}/revocation", json.object().text("reason", reason).finish())
+}
+
+// Number 1 is for the card under rcep, and number 2 for the package under strict.
+pub fn issue_two() -> Supplier {
+  kofu = enter_example()
+  put_strict()
+  expect issue(wording()) == 1
+  expect issue(wording("strict", "package", "2028-02-29", "2029-02-28")) == 2
+  kofu
+}
+
+pub fn check_of(number: Int) -> Text { admin().get("/statements/{number}/check").body }
+
+pub fn checked(
+  standing: Str,
+  terms: Bool = false,
+  parts: [Text] = [],
+  assemblies: [Text] = [],
+) -> Text {
+  changes =
+    json.object().put("terms", terms).put("parts", copy parts).put("assemblies", copy assemblies)
+  json.object().text("standing", standing).object("changes", changes).finish()
+}
+
+pub const unknown: Str = `{"standing":"unknown","changes":null}`
+pub const revoked: Str = `{"standing":"revoked","changes":null}`
+
+pub fn numbers_on(page: scenarios.Reply) -> List<Int> {
+  List.filled_by(page.int_at("items.size"), at => page.int_at("items.{at}.number"))
+}
+
+// The numbers on each page of the list.
+pub fn pages(query: Str) -> List<List<Int>> {
+  var found = List<List<Int>>(), after = ""
+  loop {
+    page = admin().get("/statements?{query}&after={after}")
+    found.push(numbers_on(page))
+    if not page.body.contains(`"next":"`) { return found }
+    after = page.text_at("next")
+  }
+}
