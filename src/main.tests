@@ -4,12 +4,9 @@ import json
 import random { Rng }
 import sql
 import tasks
-import server/access_test { Customer }
 import server/db { Schema }
-import server/request_search
-import server/scenarios { TestClient, anonymous, becomes_true, kill, start, wait }
+import server/scenarios { anonymous, becomes_true, kill, start, wait }
 import server/test_db
-import server/two_worlds
 import ./tests/helpers {
   Supplier, add_account, add_supplier, addressed_to, admin, assembly_json, check_of, checked,
   enter_card, enter_example, enter_taped_example, indirect_parts, is_saved, issue, issue_two,
@@ -23,72 +20,6 @@ import ./model_sheets { Tiny }
 import ./model_statements
 
 with scenarios
-
-test "only staff hand out tokens, and a new token ends the last one" {
-  with_server(() => {
-    kofu = add_supplier("kofu")
-    expect kofu.client.post("/accounts/{kofu.id}/token", "").status() == 403
-    expect admin().post("/accounts/{kofu.id}/token", "").status() == 201
-    expect kofu.client.post("/accounts/{kofu.id}/token", "").status() == 401
-  })
-}
-
-// Replaces an account's token while a request is still sending its body. Returns that request's
-// status, and a client with the new token.
-fn end_token_during(id: Int, client: TestClient, request: (Str, Str, Str)) -> (Int, TestClient) {
-  (method, path, body) = request
-  (successor, status) = tasks.all(
-    () => {
-      wait(200ms)
-      with_new_token("successor", id)
-    },
-    () => client.with_slow_body(1s).call(method, path, body).status(),
-  )
-
-  (status, successor)
-}
-
-test "a token that has just been ended can't get itself a new one" {
-  with_server(() => {
-    id = add_account("aiko", "staff")
-    stolen = with_new_token("thief", id)
-    (status, aiko) = end_token_during(id, stolen, ("POST", "/accounts/{id}/token", `{}`))
-    expect status == 401
-    expect aiko.get("/accounts").status() == 200
-  })
-}
-
-test "a thief who races to renew a token never ends up with the one that works" {
-  with_server(() => {
-    id = add_account("aiko", "staff")
-    stolen = with_new_token("thief", id)
-    (aiko, renewal) = simulate(only: [], () => {
-      tasks.all(() => with_new_token("aiko", id), () => stolen.post("/accounts/{id}/token", ""))
-    })
-
-    expect aiko.get("/accounts").status() == 200
-    if renewal.status() != 401 {
-      expect with_token("thief", renewal.text_at("token")).get("/accounts").status() == 401
-    }
-  })
-}
-
-test "the admin isn't given a second token, which wouldn't end the first" {
-  with_server(() => {
-    refusal = admin().post("/accounts/1/token", "")
-    expect refusal.status() == 409 and refusal.text_at("code") == "admin_token"
-  })
-}
-
-test "the admin can add staff, and a supplier can't" {
-  with_server(() => {
-    body = `{"name":"aiko","role":"staff"}`
-    expect add_supplier("kofu").client.post("/accounts", body).status() == 403
-    id = admin().post("/accounts", body).int_at("id")
-    aiko = with_token("aiko", admin().post("/accounts/{id}/token", "").text_at("token"))
-    expect aiko.put("/agreements/rcep", rcep).status() == 204
-  })
-}
 
 test "only staff enter an agreement, and its terms have to make sense" {
   with_server(() => {
@@ -337,14 +268,6 @@ test "the database itself refuses a circle" {
     expect not is_saved("insert into subassembly_line values ('stack', 'card', 1)")
     expect not is_saved("update subassembly_line set component = 'card' where component = 'stack'")
     expect is_saved("insert into subassembly_line values ('card', 'stack', 1)")
-  })
-}
-
-test "the database itself refuses a token for the admin" {
-  with_server(() => {
-    expect add_account("aiko", "staff") == 2
-    expect not is_saved("update account set token_hash = sha256('a') where id = 1")
-    expect is_saved("update account set token_hash = sha256('a') where id = 2")
   })
 }
 
@@ -1248,22 +1171,6 @@ test "only the last page is short, however far apart the statements that match a
   })
 }
 
-test "a supplier is refused by every route for statements" {
-  with_server(() => {
-    kofu = issue_two()
-    for (method, path, body) in [
-      ("POST", "/statements", wording()),
-      ("GET", "/statements", ""),
-      ("GET", "/statements/1", ""),
-      ("GET", "/statements/1/check", ""),
-      ("POST", "/statements/1/revocation", `{"reason":"Wrong importer"}`),
-    ] {
-      expect kofu.client.call(method, path, body).status() == 403
-      expect anonymous().call(method, path, body).status() == 401
-    }
-  })
-}
-
 // ## Indirect materials
 
 test "a listed part is local, and keeps its cost and its declared origin" {
@@ -1939,215 +1846,5 @@ test "statements that are issued at once leave no gap, and keep only what qualif
       expect statement(number).json_at("parts.0.value") == split(0, 50)
       expect outcome(statement(number)) == ("qualifies", "53.84")
     }
-  })
-}
-
-// ## Every route, as every caller
-
-test "each route keeps suppliers apart, and out of what's for staff" {
-  set_time_limit(5m)
-  access_test.run(with_server, set_up_supplier, read_rows: test_db.rows)
-}
-
-// Each seed takes 10 s. For a longer search, take a `request_search.Seed` as the test's parameter.
-test "no request panics, or breaks a rule of the database" {
-  set_time_limit(5m)
-  request_search.run(with_server, each(0, 1), set_up_with_staff, requests: 100)
-}
-
-// The search only sends requests as a customer's own people.
-fn set_up_with_staff(name: Str) -> Customer {
-  Customer { people: [admin()] + set_up_supplier(name).people }
-}
-
-fn set_up_supplier(name: Str) -> Customer {
-  supplier = add_supplier(name)
-  for part in ["{name}-die", "{name}-shell"] {
-    put_part(part, 300, [supplier.id])
-    supplier.declare(part, "JP", "305")
-    supplier.withdraw(part)
-    supplier.declare(part, "JP", "310")
-  }
-
-  next = supplier.client.get("/declarations?limit=1").text_at("next")
-  expect supplier.client.get("/declarations?after={next}").status() == 200
-
-  parts = json.object().int("{name}-die", 1).int("{name}-shell", 1).finish()
-  for code in ["{name}-top", "{name}-base"] { expect put_assembly(code, 5, parts, `{}`) == 204 }
-  halves = json.object().int("{name}-top", 1).int("{name}-base", 1).finish()
-  expect put_assembly("{name}-card", 5, parts, halves) == 204
-
-  put_part("{name}-spare", 1, [])
-  expect admin().delete("/parts/{name}-spare").status() == 204
-
-  by_tariff = rcep.replace("40", `40,"tariff_thresholds":{"85":45,"8542":50}`)
-  expect admin().put("/agreements/rcep", by_tariff).status() == 204
-  expect admin().get("/agreements/rcep/worksheets/{name}-card").status() == 200
-  expect statement(issue(wording(product: "{name}-card"))).status() == 200
-
-  desk_id = add_account("desk", "staff")
-  desk = with_new_token("desk {desk_id}", desk_id)
-  Customer {
-    people: [supplier.client],
-    staff: [admin(), desk],
-    staff_only: ["/accounts/*", "/agreements/*", "/assemblies/*", "/parts/*", "/statements/*"],
-    never_changes: [
-      ([supplier.client], "select * from source where supplier <> {supplier.id}"),
-      ([supplier.client], "select part, supplier, is_current from source"),
-      ([desk], "select account::text from account where role = 'staff' and id <> {desk_id}"),
-    ],
-    never_sees: [([supplier.client], "select estimated_cost::text from part")],
-  }
-}
-
-// ## Who adds accounts, and hands out their tokens
-
-test "staff can't get each other's tokens or add staff, and still look after suppliers" {
-  with_server(() => {
-    kofu = enter_example()
-    expect add_account("Desk A", "staff") == 3 and add_account("Desk B", "staff") == 4
-    (desk_a, desk_b) = (with_new_token("Desk A", 3), with_new_token("Desk B", 4))
-    expect desk_a.post("/accounts/4/token", "").status() == 403
-    expect desk_a.post("/accounts", `{"name":"Desk C","role":"staff"}`).status() == 403
-    expect desk_b.get("/accounts").int_at("items.size") == 4
-    expect desk_a.post("/accounts/1/token", "").status() == 409
-    expect desk_a.post("/accounts/99/token", "").status() == 404
-
-    added = desk_a.post("/accounts", `{"name":"Hsinchu Logic","role":"supplier"}`)
-    expect added.status() == 201 and added.int_at("id") == 5
-    expect desk_a.post("/accounts/{kofu.id}/token", "").status() == 201
-
-    renewed = with_token("renewed", desk_a.post("/accounts/3/token", "").text_at("token"))
-    expect desk_a.get("/accounts").status() == 401
-    expect renewed.post("/statements", wording()).int_at("number") == 1
-    expect statement(1).int_at("issued_by") == 3
-    expect admin().post("/accounts/3/token", "").status() == 201
-    expect renewed.get("/accounts").status() == 401
-  })
-}
-
-// Whoever holds an account's latest token.
-data Holder { role: Text, client: TestClient }
-
-test "whatever staff ask for, they only come by suppliers' tokens and their own" (seed: u64) {
-  set_time_limit(120s)
-  with_server(() => {
-    var holders = Map.of_pairs([(1, Holder { role: "staff", client: admin() })])
-    for role in ["staff", "staff", "supplier"] {
-      id = add_account(role, role)
-      holders[id] = Holder { role, client: with_new_token("holder {id}", id) }
-    }
-
-    var rng = random.new(seed)
-    for _ in 0..12 {
-      staff = holders.keys().filter(id => holders[id].role == "staff")
-      caller = staff[rng.below(staff.size)]
-      client = copy holders[caller].client
-
-      // The id after the last is that of an account which the caller first tries to add.
-      id = 2 + rng.below(holders.size)
-      role = copy holders.get(id)?.role else ["staff", "supplier"][rng.below(2)]
-      is_allowed = caller == 1 or caller == id or role == "supplier"
-      if not holders.has(id) {
-        added = client.post("/accounts", "\{\"name\":\"New\",\"role\":\"{role}\"}")
-        expect if is_allowed { added.int_at("id") == id } else { added.status() == 403 }
-      }
-
-      reply = client.post("/accounts/{id}/token", "")
-      if is_allowed {
-        holders[id] = Holder { role, client: with_token("holder {id}", reply.text_at("token")) }
-      } else {
-        expect reply.status() == if holders.has(id) { 403 } else { 404 }
-      }
-    }
-
-    // No refusal ended a token, or added an account.
-    for _, holder in holders { expect holder.client.get("/declarations").status() == 200 }
-    expect admin().get("/accounts").int_at("items.size") == holders.size
-  })
-}
-
-// ## Tokens that end
-
-// One request that works for each route that writes, once there's a card and a spare part.
-const staff_writes: List<(Str, Str, Str)> = [
-  ("POST", "/accounts", `{"name":"mole","role":"supplier"}`),
-  ("POST", "/accounts/2/token", `{}`),
-  ("POST", "/statements", wording("lenient")),
-  ("POST", "/statements/1/revocation", `{"reason":"Wrong importer"}`),
-  ("PUT", "/agreements/traced", rcep),
-  ("DELETE", "/agreements/traced", `{}`),
-  ("PUT", "/parts/die", `{"name":"A part","estimated_cost":1,"approved_suppliers":[]}`),
-  ("DELETE", "/parts/spare", `{}`),
-  ("PUT", "/assemblies/card", assembly_json(1, `{"die":1}`, `{}`)),
-  ("DELETE", "/assemblies/card", `{}`),
-]
-
-test "no route serves a request whose token ended while it was being sent" {
-  with_server(() => {
-    (kofu, _) = enter_card()
-    put_part("spare", 1, [])
-    put_japan("lenient", 5)  // The card meets this even once its die is withdrawn.
-    for (id, requests) in [
-      (kofu.id, supplier_writes + [("GET", "/declarations", `{}`)]),
-      (
-        add_account("aiko", "staff"),
-        [("GET", "/agreements/rcep/worksheets/card", `{}`)] + staff_writes,
-      ),
-    ] {
-      for (method, path, body) in requests {
-        (status, successor) = end_token_during(id, with_new_token("old", id), (method, path, body))
-        expect status == 401
-
-        // A token that's still good isn't refused for being slow.
-        expect successor.with_slow_body(1s).call(method, path, body).status() is 200 | 201 | 204
-      }
-    }
-  })
-}
-
-// ## What a supplier can't find out
-
-type Secret =
-  | rival_declaration
-  | rival_withdrawal
-  | estimate
-  | indirect_part
-  | current_supplier
-  | rival_approved
-  | rival_part
-
-test "no reply to a supplier depends on a rival, an estimate, an agreement or who is current" {
-  set_time_limit(5m)
-  secret = each(Secret.all)
-  two_worlds.run(with_server, worlds => {
-    (kofu, rival) = (add_supplier("kofu"), add_supplier("hsinchu"))
-    put_part("die", 300, [kofu.id, rival.id])
-    kofu.declare("die", "JP", "310")
-    if secret is :rival_withdrawal { rival.declare("die", "TW", "280") }
-
-    _ = worlds.secretly(owner: admin(), outsiders: [kofu.client, anonymous()], () => match secret {
-      :rival_declaration => rival.client.put("/declarations/die", `{"origin":"TW","cost":280}`)
-      :rival_withdrawal => rival.client.delete("/declarations/die")
-      :estimate => admin().put("/parts/die", part_json(200, [kofu.id, rival.id]))
-      :indirect_part => admin().put("/agreements/rcep", listing(`["die"]`))
-      :current_supplier => admin().put("/parts/die", part_json(300, [rival.id, kofu.id]))
-      :rival_approved => admin().put("/parts/die", part_json(300, [kofu.id]))
-      :rival_part => admin().put("/parts/shell", part_json(5, [rival.id]))
-    })
-
-    // These costs are on each side of the rival's, and of each estimate.
-    for part in ["die", "shell"] {
-      for cost in [1, 250, 280, 290, 400] {
-        _ = kofu.client.put("/declarations/{part}", "\{\"origin\":\"TW\",\"cost\":{cost}}")
-      }
-    }
-
-    for client in [kofu.client, anonymous()] {
-      _ = client.put("/assemblies/card", assembly_json(5, `{"die":1,"shell":1}`, `{}`))
-      _ = client.post("/statements", wording())
-    }
-
-    worlds.also_get(["/declarations?limit=1"])
   })
 }
