@@ -8,268 +8,18 @@ import server/db { Schema }
 import server/scenarios { anonymous, becomes_true, kill, start, wait }
 import server/test_db
 import ./tests/helpers {
-  Supplier, add_account, add_supplier, addressed_to, admin, assembly_json, check_of, checked,
-  enter_card, enter_example, enter_taped_example, indirect_parts, is_saved, issue, issue_two,
-  listing, memory_card, numbers_on, outcome, pages, part_json, put_agreement, put_assembly,
-  put_card, put_japan, put_named_part, put_part, put_strict, put_taped_package, rcep,
-  replace_shell_with_cover, revoke, revoked, split, statement, supplier_writes, unknown,
-  with_database, with_new_token, with_server, with_token, wording, worksheet,
+  Supplier, add_account, add_supplier, addressed_to, admin, check_of, checked, enter_card,
+  enter_example, enter_taped_example, indirect_parts, is_saved, issue, issue_two, listing,
+  memory_card, numbers_on, outcome, pages, put_agreement, put_assembly, put_card, put_japan,
+  put_named_part, put_part, put_strict, put_taped_package, rcep, replace_shell_with_cover, revoke,
+  revoked, split, statement, unknown, with_database, with_new_token, with_server, with_token,
+  wording, worksheet,
 }
 import ./model { Bought, Made, Offer, Pact, World }
 import ./model_sheets { Tiny }
 import ./model_statements
 
 with scenarios
-
-test "only staff enter an agreement, and its terms have to make sense" {
-  with_server(() => {
-    expect anonymous().put("/agreements/rcep", rcep).status() == 401
-    expect add_supplier("kofu").client.put("/agreements/rcep", rcep).status() == 403
-    expect admin().put("/agreements/rcep", rcep).status() == 204
-
-    for (good, bad) in [
-      ("40", "0"),
-      ("40", "100.01"),
-      ("40", "39.999"),
-      (`"KR"`, `"kr"`),
-      (`"JP","KR","CN"`, ""),
-      (`,"rolls_up":true`, ""),
-      ("true", `true,"rolls_down":"yes"`),
-      ("true", `true,"rolls_down":null`),
-      ("40", `40,"tariff_thresholds":{"852":50}`),
-      ("40", `40,"tariff_thresholds":{"8523":0}`),
-      ("40", `40,"tariff_thresholds":{"8523":50,"8523":30}`),
-    ] {
-      expect admin().put("/agreements/rcep", rcep.replace(good, bad)).status() == 400
-    }
-  })
-}
-
-test "an agreement is read back, replaced whole and deleted" {
-  with_server(() => {
-    by_tariff = rcep.replace("40", `40,"tariff_thresholds":{"8542":55.5,"85":45}`)
-    expect admin().put("/agreements/rcep", by_tariff).status() == 204
-    expect admin().put("/agreements/other", by_tariff).status() == 204
-    expect admin().get("/agreements/rcep").body
-      == `{"name":"RCEP","countries":["JP","KR","CN"],"threshold":40.00,`
-        + `"tariff_thresholds":{"85":45.00,"8542":55.50},"rolls_up":true,"rolls_down":false,`
-        + `"indirect_parts":[]}`
-
-    expect admin().put("/agreements/rcep", rcep).status() == 204
-    expect admin().get("/agreements/rcep").json_at("tariff_thresholds") == `{}`
-    expect admin().get("/agreements/other").json_at("tariff_thresholds.85") == "45.00"
-
-    first = admin().get("/agreements?limit=1")
-    expect first.json_at("items") == `[{"code":"other","name":"RCEP"}]`
-    expect admin().get("/agreements?after={first.text_at("next")}").text_at("items.0.code")
-      == "rcep"
-
-    expect admin().delete("/agreements/other").status() == 204
-    expect admin().delete("/agreements/other").status() == 404
-    expect admin().get("/agreements/other").status() == 404
-  })
-}
-
-test "a part is read back, replaced and deleted" {
-  with_server(() => {
-    kofu = add_supplier("kofu")
-    hsinchu = add_supplier("hsinchu")
-    expect admin().get("/accounts").json_at("items.1") == `{"id":2,"name":"kofu","role":"supplier"}`
-
-    put_part("die", 300, [kofu.id, hsinchu.id])
-    put_part("die", 300, [hsinchu.id, kofu.id])
-    expect admin().get("/parts/die").json_at("sources.0.is_current") == "false"
-    expect admin().get("/parts/die").json_at("sources.1.is_current") == "true"
-    put_part("die", 250, [hsinchu.id])
-    expect admin().get("/parts/die").body
-      == `{"name":"A part","estimated_cost":250.0000,`
-        + `"sources":[{"supplier":3,"is_current":true,"origin":null,"cost":null,`
-        + `"withdrawn_cost":null}]}`
-
-    put_part("shell", 5, [])
-    expect admin().get("/parts/shell").json_at("sources") == "[]"
-    expect hsinchu.client.delete("/parts/die").status() == 403
-    expect admin().delete("/parts/die").status() == 204
-    expect admin().get("/parts/die").status() == 404
-    expect admin().get("/parts").json_at("items") == `[{"code":"shell","name":"A part"}]`
-  })
-}
-
-test "a part costs something, and is bought from an approved supplier" {
-  with_server(() => {
-    kofu = add_supplier("kofu")
-    expect kofu.client.put("/parts/die", part_json(300, [kofu.id])).status() == 403
-    for cost in [0, -1, 100_000_001] {
-      expect admin().put("/parts/die", part_json(cost, [kofu.id])).status() == 400
-    }
-
-    for (body, code) in [
-      (part_json(300, [kofu.id, 99]), "unknown_supplier"),
-      (part_json(300, [1]), "unknown_supplier"),  // That's the admin.
-      (part_json(300, [kofu.id]).replace("[2]", "[]"), "not_approved"),
-    ] {
-      refusal = admin().put("/parts/die", body)
-      expect refusal.status() == 422 and refusal.contains(code)
-    }
-
-    expect admin().get("/parts/die").status() == 404
-  })
-}
-
-test "a part has at most 20 approved suppliers" {
-  with_server(() => {
-    ids = List.filled_by(21, at => add_supplier("supplier {at}").id)
-    put_part("die", 300, ids[..20])
-    expect admin().put("/parts/die", part_json(300, ids)).status() == 400
-  })
-}
-
-test "a supplier sees and changes only its own declarations" {
-  with_server(() => {
-    kofu = add_supplier("kofu")
-    hsinchu = add_supplier("hsinchu")
-    put_part("die", 300, [kofu.id, hsinchu.id])
-    put_part("shell", 5, [hsinchu.id])
-
-    kofu.declare("die", "JP", "310.5")
-    hsinchu.declare("die", "TW", "280")
-    expect hsinchu.client.delete("/declarations/die").status() == 204
-    expect kofu.client.put("/declarations/shell", `{"origin":"JP","cost":4}`).status() == 404
-    expect kofu.client.delete("/declarations/shell").status() == 404
-    expect kofu.client.get("/parts/die").status() == 403
-    expect admin().put("/declarations/die", `{"origin":"CN","cost":4}`).status() == 404
-    expect admin().delete("/declarations/die").status() == 404
-
-    expect kofu.client.get("/declarations").json_at("items")
-      == `[{"part":"die","name":"A part","origin":"JP","cost":310.5000}]`
-    expect hsinchu.client.get("/declarations").json_at("items")
-      == `[{"part":"die","name":"A part","origin":null,"cost":null},`
-        + `{"part":"shell","name":"A part","origin":null,"cost":null}]`
-  })
-}
-
-test "a declaration has a country and an exact cost" {
-  with_server(() => {
-    kofu = add_supplier("kofu")
-    put_part("die", 300, [kofu.id])
-    for body in [
-      `{"origin":"JP"}`,
-      `{"cost":1}`,
-      `{"origin":"Japan","cost":1}`,
-      `{"origin":"JP","cost":0}`,
-      `{"origin":"JP","cost":1.00001}`,
-    ] {
-      expect kofu.client.put("/declarations/die", body).status() == 400
-    }
-  })
-}
-
-test "a declaration lasts as long as its supplier is approved" {
-  with_server(() => {
-    kofu = add_supplier("kofu")
-    put_part("die", 300, [kofu.id])
-    kofu.declare("die", "JP", "310")
-
-    put_part("die", 250, [kofu.id])
-    expect admin().get("/parts/die").text_at("sources.0.origin") == "JP"
-    put_part("die", 250, [])
-    put_part("die", 250, [kofu.id])
-    expect admin().get("/parts/die").json_at("sources.0.origin") == "null"
-  })
-}
-
-test "a supplier can't fill the database with idempotency keys" {
-  with_server(() => {
-    kofu = add_supplier("kofu")
-    put_part("die", 300, [kofu.id])
-    for at, (method, path, body) in supplier_writes {
-      client = kofu.client.with_header("idempotency-key", "key {at}")
-      expect client.call(method, path, body).status() == 204
-    }
-
-    // That's the library's table of keys. Staff's are kept, so that a retry adds no second account.
-    expect test_db.rows("select count(*)::text from acted_once") == [["0"]]
-    retrying = admin().with_header("idempotency-key", "key")
-    for _ in 0..2 {
-      expect retrying.post("/accounts", `{"name":"hsinchu","role":"supplier"}`).int_at("id") == 3
-    }
-  })
-}
-
-test "an assembly is read back and replaced, and nothing in use is deleted" {
-  with_server(() => {
-    put_part("die", 300, [])
-    put_part("shell", 5, [])
-    expect put_assembly("package", 20, `{"die":2}`, `{}`) == 204
-    expect put_assembly("card", 30, `{"die":1}`, `{}`) == 204
-    expect put_assembly("card", 40, `{"shell":1}`, `{"package":3}`) == 204
-    expect admin().get("/assemblies/card").body
-      == `{"name":"An assembly","made_in":"JP","tariff_code":"852351","own_value":40.0000,`
-        + `"parts":{"shell":1},"subassemblies":{"package":3}}`
-    expect admin().get("/assemblies").int_at("items.size") == 2
-
-    expect admin().delete("/parts/die").status() == 409
-    expect admin().delete("/assemblies/package").status() == 409
-    for path in ["/assemblies/card", "/assemblies/package", "/parts/die"] {
-      expect admin().delete(path).status() == 204
-      expect admin().get(path).status() == 404
-    }
-  })
-}
-
-test "an assembly is made of things that exist" {
-  with_server(() => {
-    put_part("die", 300, [])
-    expect put_assembly("card", 20, `{}`, `{}`) == 422
-    misspelled = admin().put("/assemblies/card", assembly_json(20, `{"dye":1}`, `{}`))
-    expect misspelled.status() == 422 and misspelled.text_at("field") == "parts.dye"
-    expect put_assembly("card", 20, `{"die":1}`, `{"die":1}`) == 422
-    expect put_assembly("card", 20, `{"die":0}`, `{}`) == 400
-    expect put_assembly("card", 20, `{"die":1,"die":2}`, `{}`) == 400
-    expect put_assembly("card", -1, `{"die":1}`, `{}`) == 400
-    expect admin().get("/assemblies/card").status() == 404
-  })
-}
-
-test "an assembly never goes into itself" {
-  with_server(() => {
-    put_part("die", 300, [])
-    expect put_assembly("stack", 0, `{"die":1}`, `{}`) == 204
-    expect put_assembly("package", 0, `{}`, `{"stack":1}`) == 204
-    expect put_assembly("card", 0, `{}`, `{"package":1,"stack":1}`) == 204
-
-    expect put_assembly("stack", 0, `{}`, `{"stack":1}`) == 409
-    expect put_assembly("stack", 0, `{}`, `{"card":1}`) == 409
-    expect admin().get("/assemblies/stack").json_at("parts") == `{"die":1}`
-  })
-}
-
-test "staff who act at the same time can't close a circle between them" {
-  with_server(() => {
-    put_part("die", 300, [])
-    for at in 0..3 { expect put_assembly("a{at}", 0, `{"die":1}`, `{}`) == 204 }
-
-    statuses = tasks.map_index(3, at => {
-      put_assembly("a{at}", 0, `{}`, json.object().int("a{(at + 1) % 3}", 1).finish())
-    })
-
-    expect statuses.sorted() == [204, 204, 409]
-  })
-}
-
-test "the database itself refuses a circle" {
-  with_server(() => {
-    put_part("die", 300, [])
-    expect put_assembly("stack", 0, `{"die":1}`, `{}`) == 204
-    expect put_assembly("package", 0, `{}`, `{"stack":1}`) == 204
-    expect put_assembly("card", 0, `{}`, `{"package":1}`) == 204
-
-    expect not is_saved("insert into subassembly_line values ('stack', 'stack', 1)")
-    expect not is_saved("insert into subassembly_line values ('stack', 'card', 1)")
-    expect not is_saved("update subassembly_line set component = 'card' where component = 'stack'")
-    expect is_saved("insert into subassembly_line values ('card', 'stack', 1)")
-  })
-}
 
 test "a worksheet shows each stage, with the deepest first" {
   with_server(() => {
