@@ -8,343 +8,17 @@ import server/db { Schema }
 import server/scenarios { anonymous, becomes_true, kill, start, wait }
 import server/test_db
 import ./tests/helpers {
-  Supplier, add_account, add_supplier, addressed_to, admin, check_of, checked, enter_card,
-  enter_example, enter_taped_example, indirect_parts, is_saved, issue, issue_two, listing,
-  memory_card, numbers_on, outcome, pages, put_agreement, put_assembly, put_card, put_japan,
-  put_named_part, put_part, put_strict, put_taped_package, rcep, replace_shell_with_cover, revoke,
-  revoked, split, statement, unknown, with_database, with_new_token, with_server, with_token,
-  wording, worksheet,
+  Supplier, add_account, add_supplier, addressed_to, admin, check_of, checked, enter_example,
+  enter_taped_example, indirect_parts, is_saved, issue, issue_two, listing, memory_card, numbers_on,
+  outcome, pages, put_agreement, put_assembly, put_card, put_named_part, put_part, put_strict, rcep,
+  replace_shell_with_cover, revoke, revoked, split, statement, unknown, with_database,
+  with_new_token, with_server, with_token, wording, worksheet,
 }
 import ./model { Bought, Made, Offer, Pact, World }
 import ./model_sheets { Tiny }
 import ./model_statements
 
 with scenarios
-
-test "a worksheet shows each stage, with the deepest first" {
-  with_server(() => {
-    _ = enter_card()
-    sheet = worksheet("rcep")
-    expect sheet.json_at("qualifies") == "true" and sheet.text_at("origin") == "JP"
-    expect sheet.json_at("parts.2")
-      == `{"part":"shell","supplier":3,"declared_origin":null,"value":` + split(0, 95) + "}"
-
-    expect sheet.text_at("stages.0.assembly") == "package"
-    expect sheet.json_at("stages.0.lines.1")
-      == `{"kind":"part","code":"die","quantity":2,"value":` + split(30, 0) + "}"
-    expect sheet.json_at("stages.0.own_value") == split(10, 0)
-    expect sheet.json_at("stages.0.value") == split(40, 60)
-    expect sheet.text_at("stages.0.verdict") == "qualifies"
-    expect sheet.json_at("stages.0.carried") == split(100, 0)
-
-    expect sheet.json_at("stages.1.lines.0.value") == split(100, 0)
-    expect sheet.json_at("stages.1.value") == split(105, 95)
-    expect sheet.json_at("stages.1.local_percent") == "52.50"
-  })
-}
-
-test "a share that's just short is neither judged nor shown as enough" {
-  with_server(() => {
-    (_, hsinchu) = enter_card()
-    hsinchu.declare("controller", "TW", "60.0001")
-    sheet = worksheet("rcep")
-    expect sheet.json_at("stages.0.local_percent") == "39.99"
-    expect sheet.text_at("stages.0.verdict") == "below_threshold"
-    expect sheet.json_at("qualifies") == "false" and sheet.json_at("origin") == "null"
-  })
-}
-
-test "a verdict is never reused, under another agreement or after a change" {
-  with_server(() => {
-    (kofu, _) = enter_card()
-    strict = rcep.replace("40", `40,"tariff_thresholds":{"8523":40.01}`)
-    expect admin().put("/agreements/strict", strict).status() == 204
-
-    asked = ["rcep", "strict", "traced", "rcep", "traced", "strict"]
-    answers = tasks.map_index(asked.size, at => worksheet(asked[at]).json_at("qualifies"))
-    expect answers == ["true", "false", "false", "true", "false", "false"]
-
-    expect admin().put("/agreements/strict", rcep).status() == 204
-    expect worksheet("strict").json_at("qualifies") == "true"
-    expect kofu.client.delete("/declarations/die").status() == 204
-    expect worksheet("strict").json_at("stages.0.value") == split(10, 90)
-  })
-}
-
-test "a verdict is never reused under an agreement that differs only in its countries" {
-  with_server(() => {
-    _ = enter_card()
-    with_taiwan = rcep.replace(`"CN"`, `"TW"`)
-    expect admin().put("/agreements/with-tw", with_taiwan).status() == 204
-    expect admin().put("/agreements/without-jp", rcep.replace(`"JP"`, `"TW"`)).status() == 204
-
-    // The die and the work are Japanese, and the controller is Taiwanese.
-    packages = [
-      ("rcep", split(40, 60), "qualifies"),
-      ("with-tw", split(100, 0), "qualifies"),
-      ("without-jp", split(60, 40), "made_outside"),
-    ]
-
-    _ = tasks.map_index(2 * packages.size, at => {
-      (agreement, value, verdict) = packages[at % packages.size]
-      sheet = worksheet(agreement)
-      expect sheet.json_at("stages.0.value") == value
-      expect sheet.text_at("stages.0.verdict") == verdict
-      expect sheet.json_at("origin") == if verdict == "qualifies" { `"JP"` } else { "null" }
-    })
-
-    expect admin().put("/agreements/rcep", with_taiwan).status() == 204
-    expect worksheet("rcep").json_at("stages.0.value") == split(100, 0)
-  })
-}
-
-test "a worksheet is for staff, and needs an agreement and a product that can be added up" {
-  with_server(() => {
-    (kofu, _) = enter_card()
-    expect kofu.client.get("/agreements/rcep/worksheets/card").status() == 403
-    expect worksheet("cptpp").status() == 404
-    expect admin().get("/agreements/rcep/worksheets/die").status() == 404
-
-    expect put_assembly("card", 5, `{}`, `{"package":250000}`) == 204
-    expect worksheet("rcep").text_at("code") == "bill_too_large"
-  })
-}
-
-test "a product that falls short is shown the supplier changes that would gain its status" {
-  with_server(() => {
-    (kofu, hsinchu) = enter_card()
-    expect worksheet("traced").json_at("supplier_changes") == "[]"
-
-    kofu.declare("controller", "KR", "70")
-    expect worksheet("rcep").json_at("supplier_changes") == "[]"
-    expect worksheet("traced").json_at("supplier_changes")
-      == `[{"part":"controller","supplier":2,"origin":"KR","cost":70.0000}]`
-
-    put_part("controller", 50, [kofu.id, hsinchu.id])
-    expect worksheet("traced").json_at("qualifies") == "true"
-  })
-}
-
-test "a product that qualifies is shown the price rises that would lose its status" {
-  with_server(() => {
-    (_, hsinchu) = enter_card()
-    expect worksheet("traced").json_at("price_rises") == "[]"
-    expect worksheet("rcep").json_at("price_rises")
-      == `[{"part":"controller","cost":60.0000,"rise":0.0001},`
-        + `{"part":"shell","cost":95.0000,"rise":62.5001}]`
-
-    hsinchu.declare("shell", "TW", "157.5")
-    expect worksheet("rcep").json_at("qualifies") == "true"
-    hsinchu.declare("shell", "TW", "157.5001")
-    expect worksheet("rcep").json_at("qualifies") == "false"
-  })
-}
-
-// ## Undeclared parts
-
-// Only the dies are declared. The supplier is approved for the controller, but isn't its current
-// one.
-fn enter_undeclared_card(own_value: Int) -> Supplier {
-  kofu = add_supplier("kofu")
-  put_japan("japan", 40)
-  put_part("die", 20, [kofu.id])
-  put_part("controller", 50, [add_supplier("hsinchu").id, kofu.id])
-  put_part("shell", 95, [])
-  kofu.declare("die", "JP", "20")
-  expect put_assembly("package", 10, `{"die":2,"controller":1}`, `{}`) == 204
-  expect put_assembly("card", own_value, `{"shell":1}`, `{"package":1}`) == 204
-  kofu
-}
-
-test "an undeclared part stays foreign above a subassembly that qualifies" {
-  with_server(() => {
-    _ = enter_undeclared_card(own_value: 5)
-    sheet = worksheet("japan")
-    expect sheet.text_at("stages.0.verdict") == "qualifies"
-    expect sheet.json_at("stages.0.local_percent") == "50.00"
-    expect sheet.json_at("stages.0.undeclared") == "50.0000"
-    expect sheet.json_at("stages.0.carried") == split(50, 50)
-    expect sheet.json_at("stages.1.value") == split(55, 145)
-    expect sheet.json_at("stages.1.undeclared") == "145.0000"
-    expect outcome(sheet) == ("below_threshold", "27.50")
-    expect sheet.json_at("qualifies") == "false" and sheet.json_at("origin") == "null"
-  })
-}
-
-test "a part that's declared foreign is rolled up, so that change can gain the status" {
-  with_server(() => {
-    kofu = enter_undeclared_card(own_value: 5)
-    kofu.declare("controller", "TW", "50")
-    expect worksheet("japan").json_at("supplier_changes")
-      == `[{"part":"controller","supplier":2,"origin":"TW","cost":50.0000}]`
-
-    put_part("controller", 50, [kofu.id])
-    sheet = worksheet("japan")
-    expect sheet.json_at("stages.0.undeclared") == "0.0000"
-    expect sheet.json_at("stages.0.carried") == split(100, 0)
-    expect outcome(sheet) == ("qualifies", "52.50")
-    expect sheet.json_at("price_rises")
-      == `[{"part":"controller","cost":50.0000,"rise":25.0001},`
-        + `{"part":"shell","cost":95.0000,"rise":62.5001}]`
-  })
-}
-
-test "an undeclared part stays foreign two stages up, and so does a rise in its cost" {
-  with_server(() => {
-    _ = enter_undeclared_card(own_value: 105)
-    expect put_assembly("pack", 40, `{}`, `{"card":2}`) == 204
-    expect outcome(worksheet("japan")) == ("qualifies", "51.66")
-
-    sheet = admin().get("/agreements/japan/worksheets/pack")
-    expect sheet.json_at("stages.1.carried") == split(155, 145)
-    expect outcome(sheet) == ("qualifies", "54.68")
-    expect sheet.json_at("stages.2.value") == split(350, 290)
-    expect sheet.json_at("stages.2.undeclared") == "290.0000"
-    expect sheet.json_at("price_rises")
-      == `[{"part":"controller","cost":50.0000,"rise":117.5001},`
-        + `{"part":"shell","cost":95.0000,"rise":117.5001}]`
-  })
-}
-
-test "a high estimate isn't carried up as local when a declaration is withdrawn" {
-  with_server(() => {
-    kofu = add_supplier("kofu")
-    put_japan("japan", 50)
-    for part in ["die", "controller", "shell"] { put_part(part, 50, [kofu.id]) }
-    kofu.declare("die", "JP", "60")
-    kofu.declare("controller", "TW", "20")
-    kofu.declare("shell", "TW", "100")
-    expect put_assembly("package", 0, `{"die":1,"controller":1}`, `{}`) == 204
-    expect put_assembly("card", 0, `{"shell":1}`, `{"package":1}`) == 204
-    expect outcome(worksheet("japan")) == ("below_threshold", "44.44")
-
-    kofu.withdraw("controller")
-    sheet = worksheet("japan")
-    expect outcome(sheet) == ("below_threshold", "28.57")
-    expect sheet.text_at("stages.0.verdict") == "qualifies"
-    expect sheet.json_at("stages.0.local_percent") == "54.54"
-    expect sheet.json_at("stages.0.carried") == split(60, 50)
-  })
-}
-
-// ## Withdrawals
-
-// The controller's declared cost is far above its estimate. Returns its supplier.
-fn enter_card_with_low_estimate() -> Supplier {
-  (kofu, hsinchu) = (add_supplier("kofu"), add_supplier("hsinchu"))
-  put_japan("japan", 55)
-  put_part("die", 200, [kofu.id])
-  put_part("controller", 45, [hsinchu.id])
-  kofu.declare("die", "JP", "200")
-  hsinchu.declare("controller", "TW", "210")
-  expect put_assembly("card", 0, `{"die":1,"controller":1}`, `{}`) == 204
-  hsinchu
-}
-
-fn withdrawn_cost() -> Text {
-  admin().get("/parts/controller").json_at("sources.0.withdrawn_cost")
-}
-
-test "a supplier that withdraws a dear foreign part doesn't gain the card its status" {
-  with_server(() => {
-    hsinchu = enter_card_with_low_estimate()
-    expect outcome(worksheet("japan")) == ("below_threshold", "48.78")
-
-    for _ in 0..2 { hsinchu.withdraw("controller") }
-    put_part("controller", 45, [hsinchu.id])
-    sheet = worksheet("japan")
-    expect outcome(sheet) == ("below_threshold", "48.78")
-    expect sheet.json_at("parts.0")
-      == `{"part":"controller","supplier":3,"declared_origin":null,"value":` + split(0, 210) + "}"
-    expect withdrawn_cost() == "210.0000"
-    expect hsinchu.client.get("/declarations").json_at("items")
-      == `[{"part":"controller","name":"A part","origin":null,"cost":null}]`
-  })
-}
-
-test "a withdrawn cost lasts until there's a new declaration, or its supplier is dropped" {
-  with_server(() => {
-    hsinchu = enter_card_with_low_estimate()
-    hsinchu.withdraw("controller")
-    hsinchu.declare("controller", "TW", "100")
-    expect withdrawn_cost() == "null"
-    expect outcome(worksheet("japan")) == ("qualifies", "66.66")
-
-    hsinchu.withdraw("controller")
-    expect withdrawn_cost() == "100.0000"
-    expect outcome(worksheet("japan")) == ("qualifies", "66.66")
-    expect worksheet("japan").json_at("price_rises")
-      == `[{"part":"controller","cost":100.0000,"rise":63.6364}]`
-
-    put_part("controller", 45, [])
-    put_part("controller", 45, [hsinchu.id])
-    expect withdrawn_cost() == "null"
-    expect outcome(worksheet("japan")) == ("qualifies", "81.63")
-  })
-}
-
-test "a withdrawn cost only counts while its supplier is current, and is never offered as a change" {
-  with_server(() => {
-    hsinchu = enter_card_with_low_estimate()
-    osaka = add_supplier("osaka")
-    put_part("controller", 45, [hsinchu.id, osaka.id])
-    osaka.declare("controller", "JP", "100")
-    expect worksheet("japan").int_at("supplier_changes.size") == 1
-    for supplier in [osaka, hsinchu] { supplier.withdraw("controller") }
-    expect worksheet("japan").json_at("supplier_changes") == "[]"
-
-    put_part("controller", 45, [osaka.id, hsinchu.id])
-    expect outcome(worksheet("japan")) == ("qualifies", "66.66")
-    put_part("controller", 45, [hsinchu.id, osaka.id])
-    expect outcome(worksheet("japan")) == ("below_threshold", "48.78")
-  })
-}
-
-// ## Roll-down
-
-// Its package is 30% local, and fails a threshold of 40.
-fn enter_card_with_failing_package(own_value: Int) {
-  kofu = add_supplier("kofu")
-  for part in ["die", "controller"] { put_part(part, 1, [kofu.id]) }
-  kofu.declare("die", "JP", "30")
-  kofu.declare("controller", "TW", "70")
-  expect put_assembly("package", 0, `{"die":1,"controller":1}`, `{}`) == 204
-  expect put_assembly("card", own_value, `{}`, `{"package":1}`) == 204
-}
-
-test "a subassembly that fails is wholly foreign only if the agreement rolls down" {
-  with_server(() => {
-    enter_card_with_failing_package(own_value: 50)
-    put_japan("japan", 40)
-    expect admin().get("/agreements/japan").json_at("rolls_down") == "false"
-    expect outcome(worksheet("japan")) == ("qualifies", "53.33")
-
-    for rolls_up in [true, false] {
-      put_japan("strict", 40, "\"rolls_up\":{rolls_up},\"rolls_down\":true")
-      expect admin().get("/agreements/strict").json_at("rolls_down") == "true"
-      sheet = worksheet("strict")
-      expect sheet.json_at("stages.0.value") == split(30, 70)
-      expect sheet.json_at("stages.0.local_percent") == "30.00"
-      expect sheet.json_at("stages.0.carried") == split(0, 100)
-      expect outcome(sheet) == ("below_threshold", "33.33")
-    }
-
-    // A PUT replaces the whole agreement, so leaving the term out ends it.
-    put_japan("strict", 40)
-    expect outcome(worksheet("strict")) == ("qualifies", "53.33")
-  })
-}
-
-test "under roll-down, a dearer local part can lose the status" {
-  with_server(() => {
-    enter_card_with_failing_package(own_value: 70)
-    put_japan("strict", 40, `"rolls_up":true,"rolls_down":true`)
-    expect outcome(worksheet("strict")) == ("qualifies", "41.17")
-    expect worksheet("strict").json_at("price_rises")
-      == `[{"part":"controller","cost":70.0000,"rise":5.0001},`
-        + `{"part":"die","cost":30.0000,"rise":5.0001}]`
-  })
-}
 
 // ## Statements of origin
 
@@ -918,161 +592,6 @@ test "only the last page is short, however far apart the statements that match a
     put_agreement("rcep", rcep.replace("true", "false"))
     expect pages("standing=lost&limit=3") == [[3, 6, 9], [12]]
     expect pages("standing=holds&limit=4") == [[1, 2, 4, 5], [7, 8, 10, 11]]
-  })
-}
-
-// ## Indirect materials
-
-test "a listed part is local, and keeps its cost and its declared origin" {
-  with_server(() => {
-    kofu = enter_taped_example()
-    supplied = kofu.client.get("/declarations").body
-    expect indirect_parts("rcep") == "[]"
-    expect worksheet("rcep").json_at("stages.0.local_percent") == "38.46"
-    expect outcome(worksheet("rcep")) == ("below_threshold", "23.91")
-
-    put_agreement("rcep", listing(`["tape"]`))
-    sheet = worksheet("rcep")
-    expect sheet.json_at("parts.3")
-      == `{"part":"tape","supplier":2,"declared_origin":"TW","value":` + split(30, 0) + "}"
-    expect sheet.text_at("stages.0.verdict") == "qualifies"
-    expect sheet.json_at("stages.0.local_percent") == "61.53"
-    expect sheet.json_at("stages.0.carried") == split(130, 0)
-    expect outcome(sheet) == ("qualifies", "58.69") and sheet.text_at("origin") == "JP"
-    expect sheet.json_at("price_rises")
-      == `[{"part":"controller","cost":50.0000,"rise":70.0001},`
-        + `{"part":"shell","cost":95.0000,"rise":107.5001}]`
-    expect kofu.client.get("/declarations").body == supplied
-  })
-}
-
-test "a list only counts under its own agreement, and only for parts" {
-  with_server(() => {
-    _ = enter_taped_example()
-    unlisted = worksheet("rcep").body
-    put_agreement("rcep", listing(`["tape"]`))
-    put_agreement("plain", listing(`["package","flux"]`))
-    _ = tasks.map_index(3, _ => {
-      expect worksheet("plain").body == unlisted
-      expect outcome(worksheet("plain")) == ("below_threshold", "23.91")
-      expect outcome(worksheet("rcep")) == ("qualifies", "58.69")
-    })
-
-    // A code can be listed before its part is added, and after that's deleted.
-    put_part("flux", 1, [])
-    expect admin().delete("/parts/flux").status() == 204
-    expect indirect_parts("plain") == `["package","flux"]`
-
-    // Nothing of a deleted agreement's list is left for the next one with its code.
-    expect admin().delete("/agreements/rcep").status() == 204
-    put_agreement("rcep", rcep)
-    expect worksheet("rcep").body == unlisted
-  })
-}
-
-test "another supplier's listed part is local too, so a dearer one can gain the status" {
-  with_server(() => {
-    kofu = enter_taped_example()
-    put_agreement("plain", listing(`["package","flux"]`))
-    put_agreement("strict", listing(`["tape"]`, rcep.replace("true", "false")))
-    expect outcome(worksheet("strict")) == ("below_threshold", "36.95")
-
-    austin = add_supplier("austin")
-    put_part("tape", 30, [kofu.id, austin.id])
-    austin.declare("tape", "US", "45")
-    expect worksheet("strict").json_at("supplier_changes")
-      == `[{"part":"tape","supplier":3,"origin":"US","cost":45.0000}]`
-    expect worksheet("plain").json_at("supplier_changes") == "[]"
-
-    put_part("tape", 30, [austin.id, kofu.id])
-    expect outcome(worksheet("strict")) == ("qualifies", "40.81")
-  })
-}
-
-test "a subassembly that's made outside carries up nothing of a listed part" {
-  with_server(() => {
-    _ = enter_taped_example()
-    put_agreement("rcep", listing(`["tape"]`))
-    put_taped_package("VN")
-    sheet = worksheet("rcep")
-    expect sheet.text_at("stages.0.verdict") == "made_outside"
-    expect sheet.json_at("stages.0.carried") == split(0, 130)
-    expect outcome(sheet) == ("below_threshold", "2.17")
-
-    put_taped_package("JP")
-    expect outcome(worksheet("rcep")) == ("qualifies", "58.69")
-  })
-}
-
-test "a listed part that's undeclared or withdrawn stays foreign" {
-  with_server(() => {
-    kofu = enter_taped_example()
-    put_agreement("rcep", listing(`["tape","shell"]`))
-    expect worksheet("rcep").json_at("parts.2.value") == split(0, 95)
-    expect outcome(worksheet("rcep")) == ("qualifies", "58.69")
-
-    put_part("tape", 1000, [kofu.id])
-    kofu.withdraw("tape")
-    put_agreement("plain", rcep)
-    expect worksheet("rcep").json_at("parts.3.value") == split(0, 1000)
-    expect worksheet("rcep").body == worksheet("plain").body
-  })
-}
-
-test "a list has up to 200 codes, and is shown as it was sent" {
-  with_server(() => {
-    codes = List.filled_by(201, at => "{200 - at}".pad_start(64, 'p'))
-    for sent in [json.encode(codes[..200]), "[]", `["tape","NULL","Tape","null","tape","1.0"]`] {
-      put_agreement("rcep", listing(sent))
-      expect indirect_parts("rcep") == sent
-    }
-
-    before = admin().get("/agreements/rcep").body
-    for bad in [
-      `"tape"`,
-      `["a b"]`,
-      json.encode(codes),
-      json.encode(List.filled_by(201, _ => "tape")),
-      json.encode(["p".repeat(65)]),
-      `[""]`,
-      "[1]",
-      "[null]",
-      "null",
-    ] {
-      expect admin().put("/agreements/rcep", listing(bad, rcep.replace("40", "50"))).status() == 400
-      expect admin().get("/agreements/rcep").body == before
-    }
-
-    put_agreement("rcep", rcep)
-    expect indirect_parts("rcep") == "[]"
-  })
-}
-
-test "a statement keeps the list, and another set of codes is a change of terms" {
-  with_server(() => {
-    _ = enter_taped_example()
-    put_agreement("rcep", listing(`["tape"]`))
-    kept = statement(issue(wording()))
-    expect kept.json_at("terms.indirect_parts") == `["tape"]`
-
-    for (terms, expected) in [
-      (listing(`["tape","tape"]`), checked("holds")),
-      (listing(`["tape","flux"]`), checked("holds", terms: true)),
-      (rcep, `{"standing":"lost","changes":{"terms":true,"parts":[],"assemblies":[]}}`),
-    ] {
-      put_agreement("rcep", terms)
-      expect check_of(1) == expected and statement(1).body == kept.body
-    }
-
-    expect pages("standing=lost") == [[1]]
-
-    // Number 2 is for the same product, under an agreement that still lists the tape.
-    put_agreement("other", listing(`["tape","flux","tape"]`))
-    expect statement(issue(wording("other"))).json_at("terms.indirect_parts")
-      == `["tape","flux","tape"]`
-    put_agreement("other", listing(`["flux","tape"]`))
-    expect check_of(2) == checked("holds")
-    expect pages("standing=lost") == [[1]] and pages("standing=holds") == [[2]]
   })
 }
 

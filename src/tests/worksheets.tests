@@ -1,0 +1,125 @@
+// A worksheet's stages and its advice.
+import tasks
+import server/scenarios
+import ./helpers { admin, enter_card, put_assembly, put_part, rcep, split, with_server, worksheet }
+
+with scenarios
+
+test "a worksheet shows each stage, with the deepest first" {
+  with_server(() => {
+    _ = enter_card()
+    sheet = worksheet("rcep")
+    expect sheet.json_at("qualifies") == "true" and sheet.text_at("origin") == "JP"
+    expect sheet.json_at("parts.2")
+      == `{"part":"shell","supplier":3,"declared_origin":null,"value":` + split(0, 95) + "}"
+
+    expect sheet.text_at("stages.0.assembly") == "package"
+    expect sheet.json_at("stages.0.lines.1")
+      == `{"kind":"part","code":"die","quantity":2,"value":` + split(30, 0) + "}"
+    expect sheet.json_at("stages.0.own_value") == split(10, 0)
+    expect sheet.json_at("stages.0.value") == split(40, 60)
+    expect sheet.text_at("stages.0.verdict") == "qualifies"
+    expect sheet.json_at("stages.0.carried") == split(100, 0)
+
+    expect sheet.json_at("stages.1.lines.0.value") == split(100, 0)
+    expect sheet.json_at("stages.1.value") == split(105, 95)
+    expect sheet.json_at("stages.1.local_percent") == "52.50"
+  })
+}
+
+test "a share that's just short is neither judged nor shown as enough" {
+  with_server(() => {
+    (_, hsinchu) = enter_card()
+    hsinchu.declare("controller", "TW", "60.0001")
+    sheet = worksheet("rcep")
+    expect sheet.json_at("stages.0.local_percent") == "39.99"
+    expect sheet.text_at("stages.0.verdict") == "below_threshold"
+    expect sheet.json_at("qualifies") == "false" and sheet.json_at("origin") == "null"
+  })
+}
+
+test "a verdict is never reused, under another agreement or after a change" {
+  with_server(() => {
+    (kofu, _) = enter_card()
+    strict = rcep.replace("40", `40,"tariff_thresholds":{"8523":40.01}`)
+    expect admin().put("/agreements/strict", strict).status() == 204
+
+    asked = ["rcep", "strict", "traced", "rcep", "traced", "strict"]
+    answers = tasks.map_index(asked.size, at => worksheet(asked[at]).json_at("qualifies"))
+    expect answers == ["true", "false", "false", "true", "false", "false"]
+
+    expect admin().put("/agreements/strict", rcep).status() == 204
+    expect worksheet("strict").json_at("qualifies") == "true"
+    expect kofu.client.delete("/declarations/die").status() == 204
+    expect worksheet("strict").json_at("stages.0.value") == split(10, 90)
+  })
+}
+
+test "a verdict is never reused under an agreement that differs only in its countries" {
+  with_server(() => {
+    _ = enter_card()
+    with_taiwan = rcep.replace(`"CN"`, `"TW"`)
+    expect admin().put("/agreements/with-tw", with_taiwan).status() == 204
+    expect admin().put("/agreements/without-jp", rcep.replace(`"JP"`, `"TW"`)).status() == 204
+
+    // The die and the work are Japanese, and the controller is Taiwanese.
+    packages = [
+      ("rcep", split(40, 60), "qualifies"),
+      ("with-tw", split(100, 0), "qualifies"),
+      ("without-jp", split(60, 40), "made_outside"),
+    ]
+
+    _ = tasks.map_index(2 * packages.size, at => {
+      (agreement, value, verdict) = packages[at % packages.size]
+      sheet = worksheet(agreement)
+      expect sheet.json_at("stages.0.value") == value
+      expect sheet.text_at("stages.0.verdict") == verdict
+      expect sheet.json_at("origin") == if verdict == "qualifies" { `"JP"` } else { "null" }
+    })
+
+    expect admin().put("/agreements/rcep", with_taiwan).status() == 204
+    expect worksheet("rcep").json_at("stages.0.value") == split(100, 0)
+  })
+}
+
+test "a worksheet is for staff, and needs an agreement and a product that can be added up" {
+  with_server(() => {
+    (kofu, _) = enter_card()
+    expect kofu.client.get("/agreements/rcep/worksheets/card").status() == 403
+    expect worksheet("cptpp").status() == 404
+    expect admin().get("/agreements/rcep/worksheets/die").status() == 404
+
+    expect put_assembly("card", 5, `{}`, `{"package":250000}`) == 204
+    expect worksheet("rcep").text_at("code") == "bill_too_large"
+  })
+}
+
+test "a product that falls short is shown the supplier changes that would gain its status" {
+  with_server(() => {
+    (kofu, hsinchu) = enter_card()
+    expect worksheet("traced").json_at("supplier_changes") == "[]"
+
+    kofu.declare("controller", "KR", "70")
+    expect worksheet("rcep").json_at("supplier_changes") == "[]"
+    expect worksheet("traced").json_at("supplier_changes")
+      == `[{"part":"controller","supplier":2,"origin":"KR","cost":70.0000}]`
+
+    put_part("controller", 50, [kofu.id, hsinchu.id])
+    expect worksheet("traced").json_at("qualifies") == "true"
+  })
+}
+
+test "a product that qualifies is shown the price rises that would lose its status" {
+  with_server(() => {
+    (_, hsinchu) = enter_card()
+    expect worksheet("traced").json_at("price_rises") == "[]"
+    expect worksheet("rcep").json_at("price_rises")
+      == `[{"part":"controller","cost":60.0000,"rise":0.0001},`
+        + `{"part":"shell","cost":95.0000,"rise":62.5001}]`
+
+    hsinchu.declare("shell", "TW", "157.5")
+    expect worksheet("rcep").json_at("qualifies") == "true"
+    hsinchu.declare("shell", "TW", "157.5001")
+    expect worksheet("rcep").json_at("qualifies") == "false"
+  })
+}
