@@ -1,0 +1,135 @@
+// One statement's standing today, and what has changed since its issue.
+import server/scenarios { kill, start }
+import ./helpers {
+  admin, check_of, checked, enter_example, issue, issue_two, memory_card, outcome, put_agreement,
+  put_assembly, put_card, put_named_part, put_part, put_strict, rcep, replace_shell_with_cover,
+  revoke, revoked, split, statement, unknown, with_server, wording, worksheet,
+}
+
+with scenarios
+
+test "a declaration can lose statements their standing, and undoing it leaves no change" {
+  with_server(() => {
+    kofu = issue_two()
+    before = statement(1).body
+    expect check_of(1)
+      == `{"standing":"holds","changes":{"terms":false,"parts":[],"assemblies":[]}}`
+
+    for (cost, expected) in [
+      ("75", checked("holds", parts: ["controller"])),
+      ("75.0001", checked("lost", parts: ["controller"])),
+      ("50", checked("holds")),
+    ] {
+      kofu.declare("controller", "TW", cost)
+      expect check_of(1) == expected and check_of(2) == expected
+      expect statement(1).body == before
+    }
+
+    expect admin().get("/statements/3/check").status() == 404
+  })
+}
+
+test "names are no change, but another origin or a higher threshold loses a statement" {
+  with_server(() => {
+    kofu = issue_two()
+    put_named_part("die", "Renamed die", 21, [kofu.id])
+    put_agreement(
+      "rcep",
+      rcep.replace(`"JP","KR","CN"`, `"CN","JP","KR","JP"`).replace("RCEP", "R"),
+    )
+    put_card(memory_card.replace("Memory card", "Renamed card"))
+    expect check_of(1) == checked("holds") and check_of(2) == checked("holds")
+
+    put_card(memory_card.replace("JP", "KR"))
+    expect worksheet("rcep").text_at("origin") == "KR"
+    expect check_of(1) == checked("lost", assemblies: ["card"]) and check_of(2) == checked("holds")
+
+    put_card(memory_card)
+    put_agreement("rcep", rcep.replace("40", "55"))
+    expect check_of(1) == checked("lost", terms: true) and check_of(2) == checked("holds")
+    put_agreement("rcep", rcep)
+    expect check_of(1) == checked("holds")
+  })
+}
+
+test "each term is a change by itself, and none is a change in a part or an assembly" {
+  with_server(() => {
+    _ = issue_two()
+    for (was, now, standing) in [
+      (`"CN"`, `"CN","TW"`, "holds"),
+      (`"JP",`, "", "lost"),
+      ("40", "40.01", "holds"),
+      ("40", `40,"tariff_thresholds":{"39":40}`, "holds"),
+      ("true", "false", "lost"),
+      ("true", `true,"rolls_down":true`, "holds"),
+    ] {
+      put_agreement("rcep", rcep.replace(was, now))
+      expect check_of(1) == checked(standing, terms: true)
+    }
+  })
+}
+
+test "each fact of a part or an assembly is a change by itself" {
+  with_server(() => {
+    kofu = issue_two()
+    for (was, now) in [("852351", "852352"), (":5,", ":5.0001,"), (`"package":1`, `"package":2`)] {
+      put_card(memory_card.replace(was, now))
+      expect check_of(1) == checked("holds", assemblies: ["card"])
+    }
+
+    put_card(memory_card)
+    kofu.declare("controller", "US", "50")
+    put_part("shell", 95, [kofu.id])
+    expect check_of(1) == checked("holds", parts: ["controller", "shell"])
+    put_part("shell", 94, [])
+    kofu.withdraw("controller")
+    expect check_of(1) == checked("lost", parts: ["controller", "shell"])
+  })
+}
+
+test "a part isn't taken for a subassembly that has its code" {
+  with_server(() => {
+    _ = enter_example()
+    expect put_assembly("die", 0, `{"die":1}`, `{}`) == 204
+    expect put_assembly("stack", 0, `{}`, `{"die":1}`) == 204
+    expect put_assembly("card", 0, `{"die":1}`, `{"stack":1}`) == 204
+    number = issue(wording())
+    expect put_assembly("card", 0, `{}`, `{"die":1,"stack":1}`) == 204
+    expect check_of(number) == checked("holds", assemblies: ["card"])
+  })
+}
+
+test "a statement outlives what it names, and a restart" {
+  with_server(() => {
+    _ = issue_two()
+    before = [statement(1).body, statement(2).body]
+    replace_shell_with_cover()
+    expect outcome(worksheet("rcep")) == ("qualifies", "53.84")
+    expect check_of(1) == checked("holds", parts: ["cover", "shell"], assemblies: ["card"])
+    expect statement(1).text_at("parts.2.name") == "Shell"
+    expect statement(1).json_at("parts.2.value") == split(0, 95)
+
+    expect admin().delete("/agreements/strict").status() == 204
+    expect check_of(2) == unknown
+    kill()
+    start([])
+    expect check_of(2) == unknown and [statement(1).body, statement(2).body] == before
+    put_strict()
+    expect check_of(2) == checked("holds")
+  })
+}
+
+test "a statement is unknown if its product is too large or gone, unless it's revoked" {
+  with_server(() => {
+    _ = issue_two()
+    put_card(memory_card.replace(`"package":1`, `"package":250000`))
+    expect check_of(1) == unknown and check_of(2) == checked("holds")
+    expect admin().delete("/assemblies/card").status() == 204
+    expect check_of(1) == unknown
+
+    expect revoke(1, "Wrong importer").status() == 204
+    expect check_of(1) == revoked and check_of(2) == checked("holds")
+    put_card(memory_card)
+    expect check_of(1) == revoked
+  })
+}
