@@ -1,10 +1,11 @@
-// These tests run the real server beside an empty database, on a simulated network and clock.
+// Generated bills and agreements are sent to the server, and its answers are compared with the
+// model's, or with each other.
 import concurrency_check { Timing }
 import json
 import random { Rng }
 import tasks
 import server/scenarios
-import ./tests/helpers {
+import ./helpers {
   Supplier, add_supplier, admin, check_of, checked, issue, pages, put_part, statement, with_server,
   wording, worksheet,
 }
@@ -14,7 +15,7 @@ import ./model_statements
 
 with scenarios
 
-// ## Against the model
+// ## Worksheets
 
 fn by_name(quantities: [Int]) -> Map<Text, Int> {
   var lines = Map<Text, Int>()
