@@ -6,8 +6,9 @@ import server/scenarios { anonymous }
 import server/test_db
 import server/two_worlds
 import ./helpers {
-  add_account, add_supplier, admin, assembly_json, issue, issue_two, listing, part_json,
-  put_assembly, put_part, rcep, statement, with_new_token, with_server, wording,
+  NewAgreement, add_account, add_supplier, admin, assembly_json, issue, issue_two, listing,
+  part_json, put_agreement, put_assembly, put_part, rcep, statement, with_new_token, with_server,
+  wording,
 }
 
 with scenarios
@@ -50,8 +51,8 @@ fn set_up_supplier(name: Str) -> Customer {
   put_part("{name}-spare", 1, [])
   expect admin().delete("/parts/{name}-spare").status() == 204
 
-  by_tariff = rcep.replace("40", `40,"tariff_thresholds":{"85":45,"8542":50}`)
-  expect admin().put("/agreements/rcep", by_tariff).status() == 204
+  by_tariff = NewAgreement { ..rcep, tariff_thresholds: Map.of_pairs([("85", 45), ("8542", 50)]) }
+  put_agreement("rcep", by_tariff)
   expect admin().get("/agreements/rcep/worksheets/{name}-card").status() == 200
   expect statement(issue(wording(product: "{name}-card"))).status() == 200
 
@@ -110,7 +111,7 @@ test "no reply to a supplier depends on a rival, an estimate, an agreement or wh
       :rival_declaration => rival.client.put("/declarations/die", `{"origin":"TW","cost":280}`)
       :rival_withdrawal => rival.client.delete("/declarations/die")
       :estimate => admin().put("/parts/die", part_json(200, [kofu.id, rival.id]))
-      :indirect_part => admin().put("/agreements/rcep", listing(`["die"]`))
+      :indirect_part => admin().put("/agreements/rcep", json.encode(listing(["die"])))
       :current_supplier => admin().put("/parts/die", part_json(300, [rival.id, kofu.id]))
       :rival_approved => admin().put("/parts/die", part_json(300, [kofu.id]))
       :rival_part => admin().put("/parts/shell", part_json(5, [rival.id]))

@@ -1,10 +1,12 @@
 // Who adds accounts, who hands out their tokens, and when a token ends.
+import json
 import random
 import tasks
 import server/scenarios { TestClient, wait }
 import ./helpers {
-  add_account, add_supplier, admin, assembly_json, enter_card, enter_example, is_saved, put_japan,
-  put_part, rcep, statement, supplier_writes, with_new_token, with_server, with_token, wording,
+  NewAgreement, add_account, add_supplier, admin, assembly_json, enter_card, enter_example,
+  is_saved, japan, put_agreement, put_part, rcep, statement, supplier_writes, with_new_token,
+  with_server, with_token, wording,
 }
 
 with scenarios
@@ -33,7 +35,7 @@ test "the admin can add staff, and a supplier can't" {
     expect add_supplier("kofu").client.post("/accounts", body).status() == 403
     id = admin().post("/accounts", body).int_at("id")
     aiko = with_token("aiko", admin().post("/accounts/{id}/token", "").text_at("token"))
-    expect aiko.put("/agreements/rcep", rcep).status() == 204
+    expect aiko.put("/agreements/rcep", json.encode(rcep)).status() == 204
   })
 }
 
@@ -158,8 +160,8 @@ const staff_writes: List<(Str, Str, Str)> = [
   ("POST", "/accounts/2/token", `{}`),
   ("POST", "/statements", wording("lenient")),
   ("POST", "/statements/1/revocation", `{"reason":"Wrong importer"}`),
-  ("PUT", "/agreements/traced", rcep),
-  ("DELETE", "/agreements/traced", `{}`),
+  ("PUT", "/agreements/no-roll-up", json.encode(rcep)),
+  ("DELETE", "/agreements/no-roll-up", `{}`),
   ("PUT", "/parts/die", `{"name":"A part","estimated_cost":1,"approved_suppliers":[]}`),
   ("DELETE", "/parts/spare", `{}`),
   ("PUT", "/assemblies/card", assembly_json(1, `{"die":1}`, `{}`)),
@@ -170,7 +172,9 @@ test "no route serves a request whose token ended while it was being sent" {
   with_server(() => {
     (kofu, _) = enter_card()
     put_part("spare", 1, [])
-    put_japan("lenient", 5)  // The card meets this even once its die is withdrawn.
+
+    // The card meets this even once its die is withdrawn.
+    put_agreement("lenient", NewAgreement { ..japan, threshold: 5 })
     for (id, requests) in [
       (kofu.id, supplier_writes + [("GET", "/declarations", `{}`)]),
       (

@@ -1,44 +1,49 @@
 // Entering an agreement, and reading it back.
 import server/scenarios { anonymous }
-import ./helpers { add_supplier, admin, rcep, with_server }
+import ./helpers { NewAgreement, add_supplier, admin, put_agreement, rcep, with_server }
 
 with scenarios
 
 test "only staff enter an agreement, and its terms have to make sense" {
   with_server(() => {
-    expect anonymous().put("/agreements/rcep", rcep).status() == 401
-    expect add_supplier("kofu").client.put("/agreements/rcep", rcep).status() == 403
-    expect admin().put("/agreements/rcep", rcep).status() == 204
+    body = `{"name":"RCEP","countries":["JP","KR","CN"],"threshold":40,"rolls_up":true}`
+    expect anonymous().put("/agreements/rcep", body).status() == 401
+    expect add_supplier("kofu").client.put("/agreements/rcep", body).status() == 403
+    expect admin().put("/agreements/rcep", body).status() == 204
 
     for (good, bad) in [
-      ("40", "0"),
-      ("40", "100.01"),
-      ("40", "39.999"),
+      (`"threshold":40`, `"threshold":0`),
+      (`"threshold":40`, `"threshold":100.01`),
+      (`"threshold":40`, `"threshold":39.999`),
       (`"KR"`, `"kr"`),
       (`"JP","KR","CN"`, ""),
       (`,"rolls_up":true`, ""),
-      ("true", `true,"rolls_down":"yes"`),
-      ("true", `true,"rolls_down":null`),
-      ("40", `40,"tariff_thresholds":{"852":50}`),
-      ("40", `40,"tariff_thresholds":{"8523":0}`),
-      ("40", `40,"tariff_thresholds":{"8523":50,"8523":30}`),
+      ("}", `,"rolls_down":"yes"}`),
+      ("}", `,"rolls_down":null}`),
+      ("}", `,"tariff_thresholds":{"852":50}}`),
+      ("}", `,"tariff_thresholds":{"8523":0}}`),
+      ("}", `,"tariff_thresholds":{"8523":50,"8523":30}}`),
     ] {
-      expect admin().put("/agreements/rcep", rcep.replace(good, bad)).status() == 400
+      expect admin().put("/agreements/rcep", body.replace(good, bad)).status() == 400
     }
   })
 }
 
 test "an agreement is read back, replaced whole and deleted" {
   with_server(() => {
-    by_tariff = rcep.replace("40", `40,"tariff_thresholds":{"8542":55.5,"85":45}`)
-    expect admin().put("/agreements/rcep", by_tariff).status() == 204
-    expect admin().put("/agreements/other", by_tariff).status() == 204
+    by_tariff = NewAgreement {
+      ..rcep,
+      tariff_thresholds: Map.of_pairs([("8542", 55.5), ("85", 45)]),
+    }
+
+    put_agreement("rcep", by_tariff)
+    put_agreement("other", by_tariff)
     expect admin().get("/agreements/rcep").body
       == `{"name":"RCEP","countries":["JP","KR","CN"],"threshold":40.00,`
         + `"tariff_thresholds":{"85":45.00,"8542":55.50},"rolls_up":true,"rolls_down":false,`
         + `"indirect_parts":[]}`
 
-    expect admin().put("/agreements/rcep", rcep).status() == 204
+    put_agreement("rcep", rcep)
     expect admin().get("/agreements/rcep").json_at("tariff_thresholds") == `{}`
     expect admin().get("/agreements/other").json_at("tariff_thresholds.85") == "45.00"
 

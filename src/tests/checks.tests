@@ -1,9 +1,10 @@
 // One statement's standing today, and what has changed since its issue.
 import server/scenarios { kill, start }
 import ./helpers {
-  admin, check_of, checked, enter_example, issue, issue_two, memory_card, outcome, put_agreement,
-  put_assembly, put_card, put_named_part, put_part, put_strict, rcep, replace_shell_with_cover,
-  revoke, revoked, split, statement, unknown, with_server, wording, worksheet,
+  NewAgreement, admin, check_of, checked, enter_example, issue, issue_two, memory_card, no_roll_up,
+  outcome, put_agreement, put_assembly, put_card, put_named_part, put_part, rcep,
+  replace_shell_with_cover, revoke, revoked, split, statement, unknown, with_server, wording,
+  worksheet,
 }
 
 with scenarios
@@ -33,10 +34,7 @@ test "names are no change, but another origin or a higher threshold loses a stat
   with_server(() => {
     kofu = issue_two()
     put_named_part("die", "Renamed die", 21, [kofu.id])
-    put_agreement(
-      "rcep",
-      rcep.replace(`"JP","KR","CN"`, `"CN","JP","KR","JP"`).replace("RCEP", "R"),
-    )
+    put_agreement("rcep", NewAgreement { ..rcep, name: "R", countries: ["CN", "JP", "KR", "JP"] })
     put_card(memory_card.replace("Memory card", "Renamed card"))
     expect check_of(1) == checked("holds") and check_of(2) == checked("holds")
 
@@ -45,7 +43,7 @@ test "names are no change, but another origin or a higher threshold loses a stat
     expect check_of(1) == checked("lost", assemblies: ["card"]) and check_of(2) == checked("holds")
 
     put_card(memory_card)
-    put_agreement("rcep", rcep.replace("40", "55"))
+    put_agreement("rcep", NewAgreement { ..rcep, threshold: 55 })
     expect check_of(1) == checked("lost", terms: true) and check_of(2) == checked("holds")
     put_agreement("rcep", rcep)
     expect check_of(1) == checked("holds")
@@ -55,15 +53,15 @@ test "names are no change, but another origin or a higher threshold loses a stat
 test "each term is a change by itself, and none is a change in a part or an assembly" {
   with_server(() => {
     _ = issue_two()
-    for (was, now, standing) in [
-      (`"CN"`, `"CN","TW"`, "holds"),
-      (`"JP",`, "", "lost"),
-      ("40", "40.01", "holds"),
-      ("40", `40,"tariff_thresholds":{"39":40}`, "holds"),
-      ("true", "false", "lost"),
-      ("true", `true,"rolls_down":true`, "holds"),
+    for (terms, standing) in [
+      (NewAgreement { ..rcep, countries: ["JP", "KR", "CN", "TW"] }, "holds"),
+      (NewAgreement { ..rcep, countries: ["KR", "CN"] }, "lost"),
+      (NewAgreement { ..rcep, threshold: 40.01 }, "holds"),
+      (NewAgreement { ..rcep, tariff_thresholds: Map.of_pairs([("39", 40)]) }, "holds"),
+      (NewAgreement { ..rcep, rolls_up: false }, "lost"),
+      (NewAgreement { ..rcep, rolls_down: true }, "holds"),
     ] {
-      put_agreement("rcep", rcep.replace(was, now))
+      put_agreement("rcep", terms)
       expect check_of(1) == checked(standing, terms: true)
     }
   })
@@ -109,12 +107,12 @@ test "a statement outlives what it names, and a restart" {
     expect statement(1).text_at("parts.2.name") == "Shell"
     expect statement(1).json_at("parts.2.value") == split(0, 95)
 
-    expect admin().delete("/agreements/strict").status() == 204
+    expect admin().delete("/agreements/no-roll-up").status() == 204
     expect check_of(2) == unknown
     kill()
     start([])
     expect check_of(2) == unknown and [statement(1).body, statement(2).body] == before
-    put_strict()
+    put_agreement("no-roll-up", no_roll_up)
     expect check_of(2) == checked("holds")
   })
 }

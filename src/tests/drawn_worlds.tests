@@ -6,8 +6,8 @@ import random { Rng }
 import tasks
 import server/scenarios
 import ./helpers {
-  Supplier, add_supplier, admin, check_of, checked, issue, pages, put_part, statement, with_server,
-  wording, worksheet,
+  NewAgreement, Percent, Supplier, add_supplier, admin, check_of, checked, issue, pages,
+  put_agreement, put_part, statement, with_server, wording, worksheet,
 }
 import ./model { Bought, Made, Offer, Pact, World }
 import ./model_sheets { Tiny }
@@ -27,15 +27,15 @@ fn by_name(quantities: [Int]) -> Map<Text, Int> {
 }
 
 fn enter_pact(code: Str, pact: Pact) {
-  body = json.object()
-    .text("name", "Drawn")
-    .put("countries", pact.members)
-    .int("threshold", pact.threshold)
-    .object("tariff_thresholds", json.object().int("8542", pact.chip_threshold))
-    .put("rolls_up", pact.rolls_up)
-    .put("rolls_down", pact.rolls_down)
-    .put("indirect_parts", pact.indirect)
-  expect admin().put("/agreements/{code}", body.finish()).status() == 204
+  put_agreement(code, NewAgreement {
+    name: "Drawn",
+    countries: pact.members,
+    threshold: Percent.units(pact.threshold * 100),
+    tariff_thresholds: Map.of_pairs([("8542", Percent.units(pact.chip_threshold * 100))]),
+    rolls_up: pact.rolls_up,
+    rolls_down: pact.rolls_down,
+    indirect_parts: pact.indirect,
+  })
 }
 
 fn enter_part(at: Int, part: Bought, suppliers: [Supplier]) {

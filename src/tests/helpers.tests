@@ -1,6 +1,6 @@
 // What this folder's tests share. They run the real server beside an empty database, on a simulated
 // network and clock.
-import json
+import json { Json }
 import sql
 import server/db
 import server/scenarios { TestClient, as_user }
@@ -55,23 +55,32 @@ pub fn add_supplier(name: Str) -> Supplier {
 
 // ## Agreements
 
-pub const rcep: Str = `{"name":"RCEP","countries":["JP","KR","CN"],"threshold":40,"rolls_up":true}`
+pub type Percent = Decimal(2)
 
-pub fn put_agreement(code: Str, body: Str) {
-  expect admin().put("/agreements/{code}", body).status() == 204
+// A term that's none is left out of the request.
+pub data NewAgreement {
+  name: Text,
+  countries: List<Text>,
+  threshold: Percent,
+  tariff_thresholds: Map<Text, Percent>? = none,
+  rolls_up: Bool = true,
+  rolls_down: Bool? = none,
+  indirect_parts: List<Text>? = none,
 }
 
-pub fn put_strict() { put_agreement("strict", rcep.replace("true", "false")) }
+pub NewAgreement is Json
 
-// The agreement lists Japan alone. `rolling` is the rest of its JSON.
-pub fn put_japan(code: Str, threshold: Int, rolling: Str = `"rolls_up":true`) {
-  body = `{"name":"Japan","countries":["JP"],` + "\"threshold\":{threshold},{rolling}}"
-  expect admin().put("/agreements/{code}", body).status() == 204
+pub const rcep = NewAgreement { name: "RCEP", countries: ["JP", "KR", "CN"], threshold: 40 }
+pub const japan = NewAgreement { name: "Japan", countries: ["JP"], threshold: 40 }
+pub const no_roll_up = NewAgreement { ..rcep, rolls_up: false }
+
+// RCEP, with these as its indirect parts.
+pub fn listing(take codes: List<Text>) -> NewAgreement {
+  NewAgreement { ..rcep, indirect_parts: codes }
 }
 
-// The agreement, with one more term. `codes` is its JSON.
-pub fn listing(codes: Str, agreement: Str = rcep) -> Text {
-  agreement.trim_suffix("}") + ",\"indirect_parts\":{codes}}"
+pub fn put_agreement(code: Str, agreement: NewAgreement) {
+  expect admin().put("/agreements/{code}", json.encode(agreement)).status() == 204
 }
 
 pub fn indirect_parts(agreement: Str) -> Text {
@@ -161,8 +170,8 @@ pub fn enter_card() -> (Supplier, Supplier) {
   expect put_assembly("package", 10, `{"die":2,"controller":1}`, `{}`) == 204
   expect put_assembly("card", 5, `{"shell":1}`, `{"package":1}`) == 204
 
-  expect admin().put("/agreements/rcep", rcep).status() == 204
-  expect admin().put("/agreements/traced", rcep.replace("true", "false")).status() == 204
+  put_agreement("rcep", rcep)
+  put_agreement("no-roll-up", no_roll_up)
   (kofu, hsinchu)
 }
 
@@ -236,12 +245,12 @@ pub fn revoke(number: Int, reason: Str) -> scenarios.Reply {
   admin().post("/statements/{number}/revocation", json.object().text("reason", reason).finish())
 }
 
-// Number 1 is for the card under rcep, and number 2 for the package under strict.
+// Number 1 is for the card under rcep, and number 2 for the package under no-roll-up.
 pub fn issue_two() -> Supplier {
   kofu = enter_example()
-  put_strict()
+  put_agreement("no-roll-up", no_roll_up)
   expect issue(wording()) == 1
-  expect issue(wording("strict", "package", "2028-02-29", "2029-02-28")) == 2
+  expect issue(wording("no-roll-up", "package", "2028-02-29", "2029-02-28")) == 2
   kofu
 }
 

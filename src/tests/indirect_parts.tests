@@ -3,9 +3,9 @@ import json
 import tasks
 import server/scenarios
 import ./helpers {
-  add_supplier, admin, check_of, checked, enter_taped_example, indirect_parts, issue, listing,
-  outcome, pages, put_agreement, put_part, put_taped_package, rcep, split, statement, with_server,
-  wording, worksheet,
+  NewAgreement, add_supplier, admin, check_of, checked, enter_taped_example, indirect_parts, issue,
+  listing, no_roll_up, outcome, pages, put_agreement, put_part, put_taped_package, rcep, split,
+  statement, with_server, wording, worksheet,
 }
 
 with scenarios
@@ -18,7 +18,7 @@ test "a listed part is local, and keeps its cost and its declared origin" {
     expect worksheet("rcep").json_at("stages.0.local_percent") == "38.46"
     expect outcome(worksheet("rcep")) == ("below_threshold", "23.91")
 
-    put_agreement("rcep", listing(`["tape"]`))
+    put_agreement("rcep", listing(["tape"]))
     sheet = worksheet("rcep")
     expect sheet.json_at("parts.3")
       == `{"part":"tape","supplier":2,"declared_origin":"TW","value":` + split(30, 0) + "}"
@@ -37,8 +37,8 @@ test "a list only counts under its own agreement, and only for parts" {
   with_server(() => {
     _ = enter_taped_example()
     unlisted = worksheet("rcep").body
-    put_agreement("rcep", listing(`["tape"]`))
-    put_agreement("plain", listing(`["package","flux"]`))
+    put_agreement("rcep", listing(["tape"]))
+    put_agreement("plain", listing(["package", "flux"]))
     _ = tasks.map_index(3, _ => {
       expect worksheet("plain").body == unlisted
       expect outcome(worksheet("plain")) == ("below_threshold", "23.91")
@@ -60,26 +60,26 @@ test "a list only counts under its own agreement, and only for parts" {
 test "another supplier's listed part is local too, so a dearer one can gain the status" {
   with_server(() => {
     kofu = enter_taped_example()
-    put_agreement("plain", listing(`["package","flux"]`))
-    put_agreement("strict", listing(`["tape"]`, rcep.replace("true", "false")))
-    expect outcome(worksheet("strict")) == ("below_threshold", "36.95")
+    put_agreement("plain", listing(["package", "flux"]))
+    put_agreement("no-roll-up", NewAgreement { ..no_roll_up, indirect_parts: ["tape"] })
+    expect outcome(worksheet("no-roll-up")) == ("below_threshold", "36.95")
 
     austin = add_supplier("austin")
     put_part("tape", 30, [kofu.id, austin.id])
     austin.declare("tape", "US", "45")
-    expect worksheet("strict").json_at("supplier_changes")
+    expect worksheet("no-roll-up").json_at("supplier_changes")
       == `[{"part":"tape","supplier":3,"origin":"US","cost":45.0000}]`
     expect worksheet("plain").json_at("supplier_changes") == "[]"
 
     put_part("tape", 30, [austin.id, kofu.id])
-    expect outcome(worksheet("strict")) == ("qualifies", "40.81")
+    expect outcome(worksheet("no-roll-up")) == ("qualifies", "40.81")
   })
 }
 
 test "a subassembly that's made outside carries up nothing of a listed part" {
   with_server(() => {
     _ = enter_taped_example()
-    put_agreement("rcep", listing(`["tape"]`))
+    put_agreement("rcep", listing(["tape"]))
     put_taped_package("VN")
     sheet = worksheet("rcep")
     expect sheet.text_at("stages.0.verdict") == "made_outside"
@@ -94,7 +94,7 @@ test "a subassembly that's made outside carries up nothing of a listed part" {
 test "a listed part that's undeclared or withdrawn stays foreign" {
   with_server(() => {
     kofu = enter_taped_example()
-    put_agreement("rcep", listing(`["tape","shell"]`))
+    put_agreement("rcep", listing(["tape", "shell"]))
     expect worksheet("rcep").json_at("parts.2.value") == split(0, 95)
     expect outcome(worksheet("rcep")) == ("qualifies", "58.69")
 
@@ -109,11 +109,17 @@ test "a listed part that's undeclared or withdrawn stays foreign" {
 test "a list has up to 200 codes, and is shown as it was sent" {
   with_server(() => {
     codes = List.filled_by(201, at => "{200 - at}".pad_start(64, 'p'))
-    for sent in [json.encode(codes[..200]), "[]", `["tape","NULL","Tape","null","tape","1.0"]`] {
+    lists: List<List<Text>> = [
+      copy codes[..200],
+      [],
+      ["tape", "NULL", "Tape", "null", "tape", "1.0"],
+    ]
+    for sent in lists {
       put_agreement("rcep", listing(sent))
-      expect indirect_parts("rcep") == sent
+      expect indirect_parts("rcep") == json.encode(sent)
     }
 
+    other_terms = json.encode(NewAgreement { ..rcep, threshold: 50 }).trim_suffix("}")
     before = admin().get("/agreements/rcep").body
     for bad in [
       `"tape"`,
@@ -126,7 +132,8 @@ test "a list has up to 200 codes, and is shown as it was sent" {
       "[null]",
       "null",
     ] {
-      expect admin().put("/agreements/rcep", listing(bad, rcep.replace("40", "50"))).status() == 400
+      body = "{other_terms},\"indirect_parts\":{bad}}"
+      expect admin().put("/agreements/rcep", body).status() == 400
       expect admin().get("/agreements/rcep").body == before
     }
 
@@ -138,13 +145,13 @@ test "a list has up to 200 codes, and is shown as it was sent" {
 test "a statement keeps the list, and another set of codes is a change of terms" {
   with_server(() => {
     _ = enter_taped_example()
-    put_agreement("rcep", listing(`["tape"]`))
+    put_agreement("rcep", listing(["tape"]))
     kept = statement(issue(wording()))
     expect kept.json_at("terms.indirect_parts") == `["tape"]`
 
     for (terms, expected) in [
-      (listing(`["tape","tape"]`), checked("holds")),
-      (listing(`["tape","flux"]`), checked("holds", terms: true)),
+      (listing(["tape", "tape"]), checked("holds")),
+      (listing(["tape", "flux"]), checked("holds", terms: true)),
       (rcep, `{"standing":"lost","changes":{"terms":true,"parts":[],"assemblies":[]}}`),
     ] {
       put_agreement("rcep", terms)
@@ -154,10 +161,10 @@ test "a statement keeps the list, and another set of codes is a change of terms"
     expect pages("standing=lost") == [[1]]
 
     // Number 2 is for the same product, under an agreement that still lists the tape.
-    put_agreement("other", listing(`["tape","flux","tape"]`))
+    put_agreement("other", listing(["tape", "flux", "tape"]))
     expect statement(issue(wording("other"))).json_at("terms.indirect_parts")
       == `["tape","flux","tape"]`
-    put_agreement("other", listing(`["flux","tape"]`))
+    put_agreement("other", listing(["flux", "tape"]))
     expect check_of(2) == checked("holds")
     expect pages("standing=lost") == [[1]] and pages("standing=holds") == [[2]]
   })

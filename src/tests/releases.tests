@@ -1,13 +1,14 @@
 // Reading what an earlier release stored, and going back to one.
+import json
 import sql
 import server/db { Schema }
 import server/scenarios { anonymous, becomes_true, kill, start }
 import server/test_db
 import /src/database
 import ./helpers {
-  Supplier, addressed_to, admin, check_of, checked, enter_taped_example, indirect_parts, is_saved,
-  issue, listing, pages, put_agreement, put_assembly, put_part, rcep, revoked, split, statement,
-  with_database, with_new_token, with_server, with_token, wording,
+  NewAgreement, Supplier, addressed_to, admin, check_of, checked, enter_taped_example,
+  indirect_parts, is_saved, issue, japan, listing, pages, put_agreement, put_assembly, put_part,
+  rcep, revoked, split, statement, with_database, with_new_token, with_server, with_token, wording,
 }
 
 with scenarios
@@ -43,7 +44,7 @@ test "a statement as it was first stored is still shown and checked" {
         + `"issued_by":1,"revoked":null,`
         + "\"terms\":{terms},\"origin\":\"JP\",\"parts\":{parts},\"stages\":{stages}}"
 
-    put_agreement("japan", terms)
+    put_agreement("japan", json.decode<NewAgreement>(terms))
     put_part("shell", 5, [])
     expect put_assembly("card", 5, `{"shell":1}`, `{}`) == 204
     expect check_of(1) == checked("holds")
@@ -133,7 +134,7 @@ test "a statement from before indirect parts reads as it did, and is checked as 
     expect indirect_parts("rcep") == "[]"
     expect statement(1).body == shown and check_of(1) == checked("holds")
 
-    put_agreement("rcep", listing(`["controller"]`))
+    put_agreement("rcep", listing(["controller"]))
     expect statement(1).body == shown and check_of(1) == checked("holds", terms: true)
   })
 }
@@ -191,7 +192,7 @@ fn can_start<Release: Schema>() -> Bool {
 test "the release from before indirect parts can't start where this one has" {
   with_server(() => {
     _ = enter_taped_example()
-    put_agreement("rcep", listing(`["tape"]`))
+    put_agreement("rcep", listing(["tape"]))
     before = statement(issue(wording())).body
     kill()
     expect not can_start<BeforeIndirectParts>()

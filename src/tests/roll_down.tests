@@ -1,7 +1,8 @@
 // Agreements under which a stage that fails is wholly foreign.
 import server/scenarios
 import ./helpers {
-  add_supplier, admin, outcome, put_assembly, put_japan, put_part, split, with_server, worksheet,
+  NewAgreement, add_supplier, admin, japan, outcome, put_agreement, put_assembly, put_part, split,
+  with_server, worksheet,
 }
 
 with scenarios
@@ -19,14 +20,14 @@ fn enter_card_with_failing_package(own_value: Int) {
 test "a subassembly that fails is wholly foreign only if the agreement rolls down" {
   with_server(() => {
     enter_card_with_failing_package(own_value: 50)
-    put_japan("japan", 40)
+    put_agreement("japan", japan)
     expect admin().get("/agreements/japan").json_at("rolls_down") == "false"
     expect outcome(worksheet("japan")) == ("qualifies", "53.33")
 
     for rolls_up in [true, false] {
-      put_japan("strict", 40, "\"rolls_up\":{rolls_up},\"rolls_down\":true")
-      expect admin().get("/agreements/strict").json_at("rolls_down") == "true"
-      sheet = worksheet("strict")
+      put_agreement("roll-down", NewAgreement { ..japan, rolls_up, rolls_down: true })
+      expect admin().get("/agreements/roll-down").json_at("rolls_down") == "true"
+      sheet = worksheet("roll-down")
       expect sheet.json_at("stages.0.value") == split(30, 70)
       expect sheet.json_at("stages.0.local_percent") == "30.00"
       expect sheet.json_at("stages.0.carried") == split(0, 100)
@@ -34,17 +35,17 @@ test "a subassembly that fails is wholly foreign only if the agreement rolls dow
     }
 
     // A PUT replaces the whole agreement, so leaving the term out ends it.
-    put_japan("strict", 40)
-    expect outcome(worksheet("strict")) == ("qualifies", "53.33")
+    put_agreement("roll-down", japan)
+    expect outcome(worksheet("roll-down")) == ("qualifies", "53.33")
   })
 }
 
 test "under roll-down, a dearer local part can lose the status" {
   with_server(() => {
     enter_card_with_failing_package(own_value: 70)
-    put_japan("strict", 40, `"rolls_up":true,"rolls_down":true`)
-    expect outcome(worksheet("strict")) == ("qualifies", "41.17")
-    expect worksheet("strict").json_at("price_rises")
+    put_agreement("roll-down", NewAgreement { ..japan, rolls_down: true })
+    expect outcome(worksheet("roll-down")) == ("qualifies", "41.17")
+    expect worksheet("roll-down").json_at("price_rises")
       == `[{"part":"controller","cost":70.0000,"rise":5.0001},`
         + `{"part":"die","cost":30.0000,"rise":5.0001}]`
   })

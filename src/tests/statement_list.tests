@@ -2,8 +2,8 @@
 import random
 import server/scenarios
 import ./helpers {
-  admin, enter_example, issue, issue_two, memory_card, numbers_on, pages, put_agreement,
-  put_assembly, put_card, put_strict, rcep, replace_shell_with_cover, revoke, with_server, wording,
+  admin, enter_example, issue, issue_two, memory_card, no_roll_up, numbers_on, pages, put_agreement,
+  put_assembly, put_card, rcep, replace_shell_with_cover, revoke, with_server, wording,
 }
 
 with scenarios
@@ -27,7 +27,7 @@ test "the list shows each statement's standing as it is now" {
     put_card(memory_card)
     expect issue(wording()) == 4
     expect revoke(4, "Sent twice").status() == 204
-    expect admin().delete("/agreements/strict").status() == 204
+    expect admin().delete("/agreements/no-roll-up").status() == 204
     for at, standing in ["holds", "unknown", "lost", "revoked"] {
       expect admin().get("/statements").text_at("items.{at}.standing") == standing
       expect pages("standing={standing}") == [[at + 1]]
@@ -103,26 +103,26 @@ test "a filter can name what has no statements yet, or only has statements" {
   with_server(() => {
     _ = enter_example()
     _ = issue(wording())
-    put_strict()
-    expect pages("agreement=strict") == [[]]
+    put_agreement("no-roll-up", no_roll_up)
+    expect pages("agreement=no-roll-up") == [[]]
 
     expect admin().put("/assemblies/tray", admin().get("/assemblies/package").body).status() == 204
-    expect issue(wording("strict", "tray")) == 2
-    for path in ["/agreements/strict", "/assemblies/tray"] {
+    expect issue(wording("no-roll-up", "tray")) == 2
+    for path in ["/agreements/no-roll-up", "/assemblies/tray"] {
       expect admin().delete(path).status() == 204
     }
 
-    for query in ["agreement=strict", "product=tray"] {
+    for query in ["agreement=no-roll-up", "product=tray"] {
       expect pages(query) == [[2]]
       expect admin().get("/statements?{query}").text_at("items.0.standing") == "unknown"
     }
 
-    expect pages("agreement=strict&standing=lost") == [[]]
+    expect pages("agreement=no-roll-up&standing=lost") == [[]]
     expect pages("agreement=rcep&product=tray") == [[]]
 
     expect revoke(2, "No longer made").status() == 204
-    expect pages("agreement=strict&product=tray") == [[2]]
-    expect admin().get("/statements?agreement=strict&product=tray").text_at("items.0.standing")
+    expect pages("agreement=no-roll-up&product=tray") == [[2]]
+    expect admin().get("/statements?agreement=no-roll-up&product=tray").text_at("items.0.standing")
       == "revoked"
   })
 }
@@ -134,7 +134,7 @@ type Effect = leaves(List<Int>) | malformed | unknown_agreement | unknown_produc
 const query_parts: List<List<(Str, Effect)>> = [
   [
     ("agreement=rcep", :leaves([1, 3])),
-    ("%61greement=strict", :leaves([2])),
+    ("%61greement=no-roll-up", :leaves([2])),
     ("agreement=unused", :leaves([])),
     ("agreement=RCEP", :unknown_agreement),
     ("agreement=card", :unknown_agreement),
@@ -174,12 +174,13 @@ test "a list obeys every part of its query, or is refused for the first reason t
 ) {
   set_time_limit(120s)
   with_server(() => {
-    // Only statements name the card and strict. None names the crate, which is too large to judge.
+    // Only statements name the card and no-roll-up. None names the crate, which is too large to
+    // judge.
     _ = issue_two()
     expect issue(wording(product: "package")) == 3
     put_agreement("unused", rcep)
     expect put_assembly("crate", 0, `{}`, `{"package":250000}`) == 204
-    for path in ["/agreements/strict", "/assemblies/card"] {
+    for path in ["/agreements/no-roll-up", "/assemblies/card"] {
       expect admin().delete(path).status() == 204
     }
 
@@ -215,7 +216,7 @@ test "only the last page is short, however far apart the statements that match a
       expect issue(wording(product: if number % 3 == 0 { "card" } else { "package" })) == number
     }
 
-    put_agreement("rcep", rcep.replace("true", "false"))
+    put_agreement("rcep", no_roll_up)
     expect pages("standing=lost&limit=3") == [[3, 6, 9], [12]]
     expect pages("standing=holds&limit=4") == [[1, 2, 4, 5], [7, 8, 10, 11]]
   })

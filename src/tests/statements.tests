@@ -3,8 +3,8 @@ import tasks
 import server/scenarios { wait }
 import ./helpers {
   add_account, add_supplier, addressed_to, admin, enter_example, is_saved, issue, issue_two,
-  outcome, put_assembly, put_named_part, put_strict, replace_shell_with_cover, revoke, split,
-  statement, with_new_token, with_server, wording, worksheet,
+  no_roll_up, outcome, put_agreement, put_assembly, put_named_part, replace_shell_with_cover,
+  revoke, split, statement, with_new_token, with_server, wording, worksheet,
 }
 
 with scenarios
@@ -60,7 +60,7 @@ test "a statement keeps the terms and the worksheet, with names and without advi
 test "a statement is refused for the first reason that applies, and takes no number" {
   with_server(() => {
     _ = enter_example()
-    put_strict()
+    put_agreement("no-roll-up", no_roll_up)
     expect put_assembly("crate", 0, `{}`, `{"package":250000}`) == 204
 
     // Each of these also has the faults that come after its own.
@@ -83,12 +83,12 @@ test "a statement is refused for the first reason that applies, and takes no num
     expect refusal_of(wording(until: "2027-03-31")) == (422, "bad_period")
     expect refusal_of(wording("none", "die")) == (422, "unknown_agreement")
     expect refusal_of(wording("none", "crate")) == (422, "unknown_agreement")
-    expect refusal_of(wording("strict", "die")) == (422, "unknown_product")
-    expect refusal_of(wording("strict", "crate")) == (422, "bill_too_large")
-    expect refusal_of(wording("strict")) == (409, "not_qualifying")
+    expect refusal_of(wording("no-roll-up", "die")) == (422, "unknown_product")
+    expect refusal_of(wording("no-roll-up", "crate")) == (422, "bill_too_large")
+    expect refusal_of(wording("no-roll-up")) == (409, "not_qualifying")
 
     retrying = admin().with_header("idempotency-key", "key")
-    leap = wording("strict", "package", "2028-02-29", "2029-02-28")
+    leap = wording("no-roll-up", "package", "2028-02-29", "2029-02-28")
     for _ in 0..2 {
       expect retrying.post("/statements", leap).int_at("number") == 1
     }

@@ -1,8 +1,8 @@
 // An undeclared part stays foreign, and a withdrawal keeps its cost.
 import server/scenarios
 import ./helpers {
-  Supplier, add_supplier, admin, outcome, put_assembly, put_japan, put_part, split, with_server,
-  worksheet,
+  NewAgreement, Supplier, add_supplier, admin, japan, outcome, put_agreement, put_assembly,
+  put_part, split, with_server, worksheet,
 }
 
 with scenarios
@@ -13,7 +13,7 @@ with scenarios
 // one.
 fn enter_undeclared_card(own_value: Int) -> Supplier {
   kofu = add_supplier("kofu")
-  put_japan("japan", 40)
+  put_agreement("japan", japan)
   put_part("die", 20, [kofu.id])
   put_part("controller", 50, [add_supplier("hsinchu").id, kofu.id])
   put_part("shell", 95, [])
@@ -76,7 +76,7 @@ test "an undeclared part stays foreign two stages up, and so does a rise in its 
 test "a high estimate isn't carried up as local when a declaration is withdrawn" {
   with_server(() => {
     kofu = add_supplier("kofu")
-    put_japan("japan", 50)
+    put_agreement("japan", NewAgreement { ..japan, threshold: 50 })
     for part in ["die", "controller", "shell"] { put_part(part, 50, [kofu.id]) }
     kofu.declare("die", "JP", "60")
     kofu.declare("controller", "TW", "20")
@@ -99,7 +99,7 @@ test "a high estimate isn't carried up as local when a declaration is withdrawn"
 // The controller's declared cost is far above its estimate. Returns its supplier.
 fn enter_card_with_low_estimate() -> Supplier {
   (kofu, hsinchu) = (add_supplier("kofu"), add_supplier("hsinchu"))
-  put_japan("japan", 55)
+  put_agreement("japan", NewAgreement { ..japan, threshold: 55 })
   put_part("die", 200, [kofu.id])
   put_part("controller", 45, [hsinchu.id])
   kofu.declare("die", "JP", "200")

@@ -1,7 +1,10 @@
 // A worksheet's stages and its advice.
 import tasks
 import server/scenarios
-import ./helpers { admin, enter_card, put_assembly, put_part, rcep, split, with_server, worksheet }
+import ./helpers {
+  NewAgreement, admin, enter_card, put_agreement, put_assembly, put_part, rcep, split, with_server,
+  worksheet,
+}
 
 with scenarios
 
@@ -41,26 +44,26 @@ test "a share that's just short is neither judged nor shown as enough" {
 test "a verdict is never reused, under another agreement or after a change" {
   with_server(() => {
     (kofu, _) = enter_card()
-    strict = rcep.replace("40", `40,"tariff_thresholds":{"8523":40.01}`)
-    expect admin().put("/agreements/strict", strict).status() == 204
+    higher = NewAgreement { ..rcep, tariff_thresholds: Map.of_pairs([("8523", 40.01)]) }
+    put_agreement("higher", higher)
 
-    asked = ["rcep", "strict", "traced", "rcep", "traced", "strict"]
+    asked = ["rcep", "higher", "no-roll-up", "rcep", "no-roll-up", "higher"]
     answers = tasks.map_index(asked.size, at => worksheet(asked[at]).json_at("qualifies"))
     expect answers == ["true", "false", "false", "true", "false", "false"]
 
-    expect admin().put("/agreements/strict", rcep).status() == 204
-    expect worksheet("strict").json_at("qualifies") == "true"
+    put_agreement("higher", rcep)
+    expect worksheet("higher").json_at("qualifies") == "true"
     expect kofu.client.delete("/declarations/die").status() == 204
-    expect worksheet("strict").json_at("stages.0.value") == split(10, 90)
+    expect worksheet("higher").json_at("stages.0.value") == split(10, 90)
   })
 }
 
 test "a verdict is never reused under an agreement that differs only in its countries" {
   with_server(() => {
     _ = enter_card()
-    with_taiwan = rcep.replace(`"CN"`, `"TW"`)
-    expect admin().put("/agreements/with-tw", with_taiwan).status() == 204
-    expect admin().put("/agreements/without-jp", rcep.replace(`"JP"`, `"TW"`)).status() == 204
+    with_taiwan = NewAgreement { ..rcep, countries: ["JP", "KR", "TW"] }
+    put_agreement("with-tw", with_taiwan)
+    put_agreement("without-jp", NewAgreement { ..rcep, countries: ["TW", "KR", "CN"] })
 
     // The die and the work are Japanese, and the controller is Taiwanese.
     packages = [
@@ -77,7 +80,7 @@ test "a verdict is never reused under an agreement that differs only in its coun
       expect sheet.json_at("origin") == if verdict == "qualifies" { `"JP"` } else { "null" }
     })
 
-    expect admin().put("/agreements/rcep", with_taiwan).status() == 204
+    put_agreement("rcep", with_taiwan)
     expect worksheet("rcep").json_at("stages.0.value") == split(100, 0)
   })
 }
@@ -97,22 +100,22 @@ test "a worksheet is for staff, and needs an agreement and a product that can be
 test "a product that falls short is shown the supplier changes that would gain its status" {
   with_server(() => {
     (kofu, hsinchu) = enter_card()
-    expect worksheet("traced").json_at("supplier_changes") == "[]"
+    expect worksheet("no-roll-up").json_at("supplier_changes") == "[]"
 
     kofu.declare("controller", "KR", "70")
     expect worksheet("rcep").json_at("supplier_changes") == "[]"
-    expect worksheet("traced").json_at("supplier_changes")
+    expect worksheet("no-roll-up").json_at("supplier_changes")
       == `[{"part":"controller","supplier":2,"origin":"KR","cost":70.0000}]`
 
     put_part("controller", 50, [kofu.id, hsinchu.id])
-    expect worksheet("traced").json_at("qualifies") == "true"
+    expect worksheet("no-roll-up").json_at("qualifies") == "true"
   })
 }
 
 test "a product that qualifies is shown the price rises that would lose its status" {
   with_server(() => {
     (_, hsinchu) = enter_card()
-    expect worksheet("traced").json_at("price_rises") == "[]"
+    expect worksheet("no-roll-up").json_at("price_rises") == "[]"
     expect worksheet("rcep").json_at("price_rises")
       == `[{"part":"controller","cost":60.0000,"rise":0.0001},`
         + `{"part":"shell","cost":95.0000,"rise":62.5001}]`
