@@ -6,9 +6,8 @@ import server/scenarios { anonymous }
 import server/test_db
 import server/two_worlds
 import ./helpers {
-  NewAgreement, add_account, add_supplier, admin, assembly_json, issue, issue_two, listing,
-  part_json, put_agreement, put_assembly, put_part, rcep, statement, with_new_token, with_server,
-  wording,
+  NewAgreement, NewAssembly, add_account, add_supplier, admin, issue, issue_two, listing, part_json,
+  put_agreement, put_assembly, put_part, rcep, statement, with_new_token, with_server, wording,
 }
 
 with scenarios
@@ -43,10 +42,12 @@ fn set_up_supplier(name: Str) -> Customer {
   next = supplier.client.get("/declarations?limit=1").text_at("next")
   expect supplier.client.get("/declarations?after={next}").status() == 200
 
-  parts = json.object().int("{name}-die", 1).int("{name}-shell", 1).finish()
-  for code in ["{name}-top", "{name}-base"] { expect put_assembly(code, 5, parts, `{}`) == 204 }
-  halves = json.object().int("{name}-top", 1).int("{name}-base", 1).finish()
-  expect put_assembly("{name}-card", 5, parts, halves) == 204
+  half = NewAssembly { own_value: 5, parts: [("{name}-die", 1), ("{name}-shell", 1)] }
+  for code in ["{name}-top", "{name}-base"] { put_assembly(code, half) }
+  put_assembly("{name}-card", NewAssembly {
+    ..half,
+    subassemblies: [("{name}-top", 1), ("{name}-base", 1)],
+  })
 
   put_part("{name}-spare", 1, [])
   expect admin().delete("/parts/{name}-spare").status() == 204
@@ -125,7 +126,10 @@ test "no reply to a supplier depends on a rival, an estimate, an agreement or wh
     }
 
     for client in [kofu.client, anonymous()] {
-      _ = client.put("/assemblies/card", assembly_json(5, `{"die":1,"shell":1}`, `{}`))
+      _ = client.put(
+        "/assemblies/card",
+        NewAssembly { own_value: 5, parts: [("die", 1), ("shell", 1)] }.json(),
+      )
       _ = client.post("/statements", wording())
     }
 

@@ -4,9 +4,9 @@ import random
 import tasks
 import server/scenarios { TestClient, wait }
 import ./helpers {
-  NewAgreement, add_account, add_supplier, admin, assembly_json, enter_card, enter_example,
-  is_saved, japan, put_agreement, put_part, rcep, statement, supplier_writes, with_new_token,
-  with_server, with_token, wording,
+  NewAgreement, NewAssembly, add_account, add_supplier, admin, enter_card, enter_example, is_saved,
+  japan, put_agreement, put_part, rcep, statement, supplier_writes, with_new_token, with_server,
+  with_token, wording,
 }
 
 with scenarios
@@ -164,7 +164,7 @@ const staff_writes: List<(Str, Str, Str)> = [
   ("DELETE", "/agreements/no-roll-up", `{}`),
   ("PUT", "/parts/die", `{"name":"A part","estimated_cost":1,"approved_suppliers":[]}`),
   ("DELETE", "/parts/spare", `{}`),
-  ("PUT", "/assemblies/card", assembly_json(1, `{"die":1}`, `{}`)),
+  ("PUT", "/assemblies/card", NewAssembly { own_value: 1, parts: [("die", 1)] }.json()),
   ("DELETE", "/assemblies/card", `{}`),
 ]
 

@@ -1,18 +1,26 @@
 // Entering an assembly, which never goes into itself.
-import json
 import tasks
 import server/scenarios
-import ./helpers { admin, assembly_json, is_saved, put_assembly, put_part, with_server }
+import ./helpers { NewAssembly, admin, is_saved, put_assembly, put_part, with_server }
 
 with scenarios
+
+fn status_of_put(code: Str, assembly: NewAssembly) -> Int {
+  admin().put("/assemblies/{code}", assembly.json()).status()
+}
 
 test "an assembly is read back and replaced, and nothing in use is deleted" {
   with_server(() => {
     put_part("die", 300, [])
     put_part("shell", 5, [])
-    expect put_assembly("package", 20, `{"die":2}`, `{}`) == 204
-    expect put_assembly("card", 30, `{"die":1}`, `{}`) == 204
-    expect put_assembly("card", 40, `{"shell":1}`, `{"package":3}`) == 204
+    put_assembly("package", NewAssembly { own_value: 20, parts: [("die", 2)] })
+    put_assembly("card", NewAssembly { own_value: 30, parts: [("die", 1)] })
+    put_assembly("card", NewAssembly {
+      own_value: 40,
+      parts: [("shell", 1)],
+      subassemblies: [("package", 3)],
+    })
+
     expect admin().get("/assemblies/card").body
       == `{"name":"An assembly","made_in":"JP","tariff_code":"852351","own_value":40.0000,`
         + `"parts":{"shell":1},"subassemblies":{"package":3}}`
@@ -30,13 +38,24 @@ test "an assembly is read back and replaced, and nothing in use is deleted" {
 test "an assembly is made of things that exist" {
   with_server(() => {
     put_part("die", 300, [])
-    expect put_assembly("card", 20, `{}`, `{}`) == 422
-    misspelled = admin().put("/assemblies/card", assembly_json(20, `{"dye":1}`, `{}`))
+    expect status_of_put("card", NewAssembly { own_value: 20 }) == 422
+    misspelled =
+      admin().put("/assemblies/card", NewAssembly { own_value: 20, parts: [("dye", 1)] }.json())
     expect misspelled.status() == 422 and misspelled.text_at("field") == "parts.dye"
-    expect put_assembly("card", 20, `{"die":1}`, `{"die":1}`) == 422
-    expect put_assembly("card", 20, `{"die":0}`, `{}`) == 400
-    expect put_assembly("card", 20, `{"die":1,"die":2}`, `{}`) == 400
-    expect put_assembly("card", -1, `{"die":1}`, `{}`) == 400
+    expect status_of_put("card", NewAssembly {
+      own_value: 20,
+      parts: [("die", 1)],
+      subassemblies: [("die", 1)],
+    }) == 422
+
+    expect status_of_put("card", NewAssembly { own_value: 20, parts: [("die", 0)] }) == 400
+    expect status_of_put("card", NewAssembly { own_value: -1, parts: [("die", 1)] }) == 400
+
+    body = NewAssembly { parts: [("die", 1)] }.json()
+    for (lines, status) in [(`{"die":1,"die":2}`, 400), (`{},"subassemblies":{}`, 422)] {
+      expect admin().put("/assemblies/card", body.replace(`{"die":1}`, lines)).status() == status
+    }
+
     expect admin().get("/assemblies/card").status() == 404
   })
 }
@@ -44,12 +63,12 @@ test "an assembly is made of things that exist" {
 test "an assembly never goes into itself" {
   with_server(() => {
     put_part("die", 300, [])
-    expect put_assembly("stack", 0, `{"die":1}`, `{}`) == 204
-    expect put_assembly("package", 0, `{}`, `{"stack":1}`) == 204
-    expect put_assembly("card", 0, `{}`, `{"package":1,"stack":1}`) == 204
+    put_assembly("stack", NewAssembly { parts: [("die", 1)] })
+    put_assembly("package", NewAssembly { subassemblies: [("stack", 1)] })
+    put_assembly("card", NewAssembly { subassemblies: [("package", 1), ("stack", 1)] })
 
-    expect put_assembly("stack", 0, `{}`, `{"stack":1}`) == 409
-    expect put_assembly("stack", 0, `{}`, `{"card":1}`) == 409
+    expect status_of_put("stack", NewAssembly { subassemblies: [("stack", 1)] }) == 409
+    expect status_of_put("stack", NewAssembly { subassemblies: [("card", 1)] }) == 409
     expect admin().get("/assemblies/stack").json_at("parts") == `{"die":1}`
   })
 }
@@ -57,10 +76,10 @@ test "an assembly never goes into itself" {
 test "staff who act at the same time can't close a circle between them" {
   with_server(() => {
     put_part("die", 300, [])
-    for at in 0..3 { expect put_assembly("a{at}", 0, `{"die":1}`, `{}`) == 204 }
+    for at in 0..3 { put_assembly("a{at}", NewAssembly { parts: [("die", 1)] }) }
 
     statuses = tasks.map_index(3, at => {
-      put_assembly("a{at}", 0, `{}`, json.object().int("a{(at + 1) % 3}", 1).finish())
+      status_of_put("a{at}", NewAssembly { subassemblies: [("a{(at + 1) % 3}", 1)] })
     })
 
     expect statuses.sorted() == [204, 204, 409]
@@ -70,9 +89,9 @@ test "staff who act at the same time can't close a circle between them" {
 test "the database itself refuses a circle" {
   with_server(() => {
     put_part("die", 300, [])
-    expect put_assembly("stack", 0, `{"die":1}`, `{}`) == 204
-    expect put_assembly("package", 0, `{}`, `{"stack":1}`) == 204
-    expect put_assembly("card", 0, `{}`, `{"package":1}`) == 204
+    put_assembly("stack", NewAssembly { parts: [("die", 1)] })
+    put_assembly("package", NewAssembly { subassemblies: [("stack", 1)] })
+    put_assembly("card", NewAssembly { subassemblies: [("package", 1)] })
 
     expect not is_saved("insert into subassembly_line values ('stack', 'stack', 1)")
     expect not is_saved("insert into subassembly_line values ('stack', 'card', 1)")

@@ -1,8 +1,8 @@
 // One statement's standing today, and what has changed since its issue.
 import server/scenarios { kill, start }
 import ./helpers {
-  NewAgreement, admin, check_of, checked, enter_example, issue, issue_two, memory_card, no_roll_up,
-  outcome, put_agreement, put_assembly, put_card, put_named_part, put_part, rcep,
+  NewAgreement, NewAssembly, admin, check_of, checked, enter_example, issue, issue_two, memory_card,
+  no_roll_up, outcome, oversized_card, put_agreement, put_assembly, put_part, rcep,
   replace_shell_with_cover, revoke, revoked, split, statement, unknown, with_server, wording,
   worksheet,
 }
@@ -33,16 +33,16 @@ test "a declaration can lose statements their standing, and undoing it leaves no
 test "names are no change, but another origin or a higher threshold loses a statement" {
   with_server(() => {
     kofu = issue_two()
-    put_named_part("die", "Renamed die", 21, [kofu.id])
+    put_part("die", 21, [kofu.id], name: "Renamed die")
     put_agreement("rcep", NewAgreement { ..rcep, name: "R", countries: ["CN", "JP", "KR", "JP"] })
-    put_card(memory_card.replace("Memory card", "Renamed card"))
+    put_assembly("card", NewAssembly { ..memory_card, name: "Renamed card" })
     expect check_of(1) == checked("holds") and check_of(2) == checked("holds")
 
-    put_card(memory_card.replace("JP", "KR"))
+    put_assembly("card", NewAssembly { ..memory_card, made_in: "KR" })
     expect worksheet("rcep").text_at("origin") == "KR"
     expect check_of(1) == checked("lost", assemblies: ["card"]) and check_of(2) == checked("holds")
 
-    put_card(memory_card)
+    put_assembly("card", memory_card)
     put_agreement("rcep", NewAgreement { ..rcep, threshold: 55 })
     expect check_of(1) == checked("lost", terms: true) and check_of(2) == checked("holds")
     put_agreement("rcep", rcep)
@@ -70,12 +70,16 @@ test "each term is a change by itself, and none is a change in a part or an asse
 test "each fact of a part or an assembly is a change by itself" {
   with_server(() => {
     kofu = issue_two()
-    for (was, now) in [("852351", "852352"), (":5,", ":5.0001,"), (`"package":1`, `"package":2`)] {
-      put_card(memory_card.replace(was, now))
+    for changed in [
+      NewAssembly { ..memory_card, tariff_code: "852352" },
+      NewAssembly { ..memory_card, own_value: 5.0001 },
+      NewAssembly { ..memory_card, subassemblies: [("package", 2)] },
+    ] {
+      put_assembly("card", changed)
       expect check_of(1) == checked("holds", assemblies: ["card"])
     }
 
-    put_card(memory_card)
+    put_assembly("card", memory_card)
     kofu.declare("controller", "US", "50")
     put_part("shell", 95, [kofu.id])
     expect check_of(1) == checked("holds", parts: ["controller", "shell"])
@@ -88,11 +92,11 @@ test "each fact of a part or an assembly is a change by itself" {
 test "a part isn't taken for a subassembly that has its code" {
   with_server(() => {
     _ = enter_example()
-    expect put_assembly("die", 0, `{"die":1}`, `{}`) == 204
-    expect put_assembly("stack", 0, `{}`, `{"die":1}`) == 204
-    expect put_assembly("card", 0, `{"die":1}`, `{"stack":1}`) == 204
+    put_assembly("die", NewAssembly { parts: [("die", 1)] })
+    put_assembly("stack", NewAssembly { subassemblies: [("die", 1)] })
+    put_assembly("card", NewAssembly { parts: [("die", 1)], subassemblies: [("stack", 1)] })
     number = issue(wording())
-    expect put_assembly("card", 0, `{}`, `{"die":1,"stack":1}`) == 204
+    put_assembly("card", NewAssembly { subassemblies: [("die", 1), ("stack", 1)] })
     expect check_of(number) == checked("holds", assemblies: ["card"])
   })
 }
@@ -120,14 +124,14 @@ test "a statement outlives what it names, and a restart" {
 test "a statement is unknown if its product is too large or gone, unless it's revoked" {
   with_server(() => {
     _ = issue_two()
-    put_card(memory_card.replace(`"package":1`, `"package":250000`))
+    put_assembly("card", oversized_card)
     expect check_of(1) == unknown and check_of(2) == checked("holds")
     expect admin().delete("/assemblies/card").status() == 204
     expect check_of(1) == unknown
 
     expect revoke(1, "Wrong importer").status() == 204
     expect check_of(1) == revoked and check_of(2) == checked("holds")
-    put_card(memory_card)
+    put_assembly("card", memory_card)
     expect check_of(1) == revoked
   })
 }

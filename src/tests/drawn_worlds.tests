@@ -6,8 +6,8 @@ import random { Rng }
 import tasks
 import server/scenarios
 import ./helpers {
-  NewAgreement, Percent, Supplier, add_supplier, admin, check_of, checked, issue, pages,
-  put_agreement, put_part, statement, with_server, wording, worksheet,
+  NewAgreement, NewAssembly, Percent, Supplier, Yen, add_supplier, admin, check_of, checked, issue,
+  pages, put_agreement, put_assembly, put_part, statement, with_server, wording, worksheet,
 }
 import ./model { Bought, Made, Offer, Pact, World }
 import ./model_sheets { Tiny }
@@ -17,10 +17,10 @@ with scenarios
 
 // ## Worksheets
 
-fn by_name(quantities: [Int]) -> Map<Text, Int> {
-  var lines = Map<Text, Int>()
+fn by_name(quantities: [Int]) -> List<(Text, Int)> {
+  var lines = List<(Text, Int)>()
   for at, quantity in quantities {
-    if quantity > 0 { lines[model.names[at]] = quantity }
+    if quantity > 0 { lines.push((model.names[at], quantity)) }
   }
 
   lines
@@ -56,14 +56,14 @@ fn enter_offer(at: Int, offer: Offer?, supplier: Supplier) {
 }
 
 fn enter_assembly(at: Int, made: Made) {
-  body = json.object()
-    .text("name", model.names[at])
-    .text("made_in", made.made_in)
-    .text("tariff_code", made.tariff_code)
-    .put("own_value", Tiny.units(made.own))
-    .put("parts", by_name(made.parts))
-    .put("subassemblies", by_name(made.inner))
-  expect admin().put("/assemblies/{model.names[at]}", body.finish()).status() == 204
+  put_assembly(model.names[at], NewAssembly {
+    name: model.names[at],
+    made_in: made.made_in,
+    tariff_code: made.tariff_code,
+    own_value: Yen.units(made.own),
+    parts: by_name(made.parts),
+    subassemblies: by_name(made.inner),
+  })
 }
 
 // This replaces the last world, whose parts and assemblies had the same codes.

@@ -90,22 +90,17 @@ pub fn indirect_parts(agreement: Str) -> Text {
 // ## Parts and declarations
 
 // The first of the suppliers is the current one.
-pub fn part_json(estimated_cost: Int, suppliers: [Int]) -> Text {
+pub fn part_json(estimated_cost: Int, suppliers: [Int], name: Str = "A part") -> Text {
   json.object()
-    .text("name", "A part")
+    .text("name", name)
     .int("estimated_cost", estimated_cost)
     .put("supplier", suppliers.first())
     .put("approved_suppliers", copy suppliers)
     .finish()
 }
 
-pub fn put_part(code: Str, estimated_cost: Int, suppliers: [Int]) {
-  expect admin().put("/parts/{code}", part_json(estimated_cost, suppliers)).status() == 204
-}
-
-pub fn put_named_part(code: Str, name: Str, estimated_cost: Int, suppliers: [Int]) {
-  body = part_json(estimated_cost, suppliers).replace("A part", name)
-  expect admin().put("/parts/{code}", body).status() == 204
+pub fn put_part(code: Str, estimated_cost: Int, suppliers: [Int], name: Str = "A part") {
+  expect admin().put("/parts/{code}", part_json(estimated_cost, suppliers, name)).status() == 204
 }
 
 pub fn Supplier.declare(self, part: Str, origin: Str, cost: Str) {
@@ -124,21 +119,53 @@ pub const supplier_writes: List<(Str, Str, Str)> = [
 
 // ## Assemblies
 
-// Each list of lines is a JSON object, such as `{"die":2}`.
-pub fn assembly_json(own_value: Int, parts: Str, subassemblies: Str) -> Text {
-  `{"name":"An assembly","made_in":"JP","tariff_code":"852351",`
-    + "\"own_value\":{own_value},\"parts\":{parts},\"subassemblies\":{subassemblies}}"
+pub type Yen = Decimal(4)
+
+// Each line is a component's code and its quantity.
+pub data NewAssembly {
+  name: Text = "An assembly",
+  made_in: Text = "JP",
+  tariff_code: Text = "852351",
+  own_value: Yen = 0,
+  parts: List<(Text, Int)> = [],
+  subassemblies: List<(Text, Int)> = [],
 }
 
-pub fn put_assembly(code: Str, own_value: Int, parts: Str, subassemblies: Str) -> Int {
-  admin().put("/assemblies/{code}", assembly_json(own_value, parts, subassemblies)).status()
+// A kind of line that it has none of is left out.
+pub fn NewAssembly.json(self) -> Text {
+  var body = json.object()
+    .text("name", @name)
+    .text("made_in", @made_in)
+    .text("tariff_code", @tariff_code)
+    .put("own_value", @own_value)
+  if not @parts.is_empty() { body = body.put("parts", Map.of_pairs(@parts)) }
+  if not @subassemblies.is_empty() {
+    body = body.put("subassemblies", Map.of_pairs(@subassemblies))
+  }
+
+  body.finish()
 }
 
-pub const memory_card: Str =
-  `{"name":"Memory card","made_in":"JP","tariff_code":"852351","own_value":5,`
-    + `"parts":{"shell":1},"subassemblies":{"package":1}}`
+pub fn put_assembly(code: Str, assembly: NewAssembly) {
+  expect admin().put("/assemblies/{code}", assembly.json()).status() == 204
+}
 
-pub fn put_card(body: Str) { expect admin().put("/assemblies/card", body).status() == 204 }
+pub const flash_package = NewAssembly {
+  name: "Flash package",
+  tariff_code: "854232",
+  own_value: 10,
+  parts: [("die", 2), ("controller", 1)],
+}
+
+pub const memory_card = NewAssembly {
+  name: "Memory card",
+  own_value: 5,
+  parts: [("shell", 1)],
+  subassemblies: [("package", 1)],
+}
+
+// With that many packages, it's over the limit of a million pieces.
+pub const oversized_card = NewAssembly { ..memory_card, subassemblies: [("package", 250_000)] }
 
 // ## Whole cards
 
@@ -146,15 +173,13 @@ pub fn put_card(body: Str) { expect admin().put("/assemblies/card", body).status
 pub fn enter_example() -> Supplier {
   kofu = add_supplier("Kofu Silicon")
   put_agreement("rcep", rcep)
-  put_named_part("die", "NAND die", 20, [kofu.id])
-  put_named_part("controller", "Controller", 50, [kofu.id])
-  put_named_part("shell", "Shell", 95, [])
+  put_part("die", 20, [kofu.id], name: "NAND die")
+  put_part("controller", 50, [kofu.id], name: "Controller")
+  put_part("shell", 95, [], name: "Shell")
   kofu.declare("die", "JP", "20")
   kofu.declare("controller", "TW", "50")
-  package = `{"name":"Flash package","made_in":"JP","tariff_code":"854232","own_value":10,`
-    + `"parts":{"die":2,"controller":1}}`
-  expect admin().put("/assemblies/package", package).status() == 204
-  put_card(memory_card)
+  put_assembly("package", flash_package)
+  put_assembly("card", memory_card)
   kofu
 }
 
@@ -167,8 +192,12 @@ pub fn enter_card() -> (Supplier, Supplier) {
   put_part("shell", 95, [hsinchu.id])
   kofu.declare("die", "JP", "15")
   hsinchu.declare("controller", "TW", "60")
-  expect put_assembly("package", 10, `{"die":2,"controller":1}`, `{}`) == 204
-  expect put_assembly("card", 5, `{"shell":1}`, `{"package":1}`) == 204
+  put_assembly("package", NewAssembly { own_value: 10, parts: [("die", 2), ("controller", 1)] })
+  put_assembly("card", NewAssembly {
+    own_value: 5,
+    parts: [("shell", 1)],
+    subassemblies: [("package", 1)],
+  })
 
   put_agreement("rcep", rcep)
   put_agreement("no-roll-up", no_roll_up)
@@ -176,14 +205,14 @@ pub fn enter_card() -> (Supplier, Supplier) {
 }
 
 pub fn replace_shell_with_cover() {
-  put_named_part("cover", "Cover", 90, [])
-  put_card(memory_card.replace("shell", "cover"))
+  put_part("cover", 90, [], name: "Cover")
+  put_assembly("card", NewAssembly { ..memory_card, parts: [("cover", 1)] })
   expect admin().delete("/parts/shell").status() == 204
 }
 
-pub fn put_taped_package(made_in: Str) {
-  body = assembly_json(10, `{"die":2,"controller":1,"tape":1}`, `{}`).replace("JP", made_in)
-  expect admin().put("/assemblies/package", body.replace("852351", "854232")).status() == 204
+pub const taped_package = NewAssembly {
+  ..flash_package,
+  parts: flash_package.parts + [("tape", 1)],
 }
 
 // README.md's example, with Taiwanese tape in its package. No agreement lists that yet.
@@ -191,7 +220,7 @@ pub fn enter_taped_example() -> Supplier {
   kofu = enter_example()
   put_part("tape", 30, [kofu.id])
   kofu.declare("tape", "TW", "30")
-  put_taped_package("JP")
+  put_assembly("package", taped_package)
   kofu
 }
 
@@ -218,18 +247,15 @@ pub fn wording(
   product: Str = "card",
   from: Str = "2027-04-01",
   until: Str = "2028-03-31",
+  importer: Str = "Busan Media",
 ) -> Text {
   json.object()
     .text("agreement", agreement)
     .text("product", product)
-    .text("importer", "Busan Media")
+    .text("importer", importer)
     .text("from", from)
     .text("until", until)
     .finish()
-}
-
-pub fn addressed_to(importer: Str, agreement: Str = "rcep") -> Text {
-  wording(agreement).replace(`"Busan Media"`, json.quote(importer))
 }
 
 // Returns the statement's number.

@@ -3,9 +3,9 @@ import json
 import tasks
 import server/scenarios
 import ./helpers {
-  NewAgreement, add_supplier, admin, check_of, checked, enter_taped_example, indirect_parts, issue,
-  listing, no_roll_up, outcome, pages, put_agreement, put_part, put_taped_package, rcep, split,
-  statement, with_server, wording, worksheet,
+  NewAgreement, NewAssembly, add_supplier, admin, check_of, checked, enter_taped_example,
+  indirect_parts, issue, listing, no_roll_up, outcome, pages, put_agreement, put_assembly, put_part,
+  rcep, split, statement, taped_package, with_server, wording, worksheet,
 }
 
 with scenarios
@@ -80,13 +80,13 @@ test "a subassembly that's made outside carries up nothing of a listed part" {
   with_server(() => {
     _ = enter_taped_example()
     put_agreement("rcep", listing(["tape"]))
-    put_taped_package("VN")
+    put_assembly("package", NewAssembly { ..taped_package, made_in: "VN" })
     sheet = worksheet("rcep")
     expect sheet.text_at("stages.0.verdict") == "made_outside"
     expect sheet.json_at("stages.0.carried") == split(0, 130)
     expect outcome(sheet) == ("below_threshold", "2.17")
 
-    put_taped_package("JP")
+    put_assembly("package", taped_package)
     expect outcome(worksheet("rcep")) == ("qualifies", "58.69")
   })
 }

@@ -6,7 +6,7 @@ import server/scenarios { anonymous, becomes_true, kill, start }
 import server/test_db
 import /src/database
 import ./helpers {
-  NewAgreement, Supplier, addressed_to, admin, check_of, checked, enter_taped_example,
+  NewAgreement, NewAssembly, Supplier, admin, check_of, checked, enter_taped_example,
   indirect_parts, is_saved, issue, japan, listing, pages, put_agreement, put_assembly, put_part,
   rcep, revoked, split, statement, with_database, with_new_token, with_server, with_token, wording,
 }
@@ -46,7 +46,7 @@ test "a statement as it was first stored is still shown and checked" {
 
     put_agreement("japan", json.decode<NewAgreement>(terms))
     put_part("shell", 5, [])
-    expect put_assembly("card", 5, `{"shell":1}`, `{}`) == 204
+    put_assembly("card", NewAssembly { own_value: 5, parts: [("shell", 1)] })
     expect check_of(1) == checked("holds")
   })
 }
@@ -159,7 +159,7 @@ test "blank statements and revocations from an earlier release read as they did,
     for number, revocation in [`{"at":"2027-01-09T07:00:00.000Z","by":1,"reason":" "}`, "null"] {
       expect statement(number + 1).body
         == "\{\"number\":{number + 1},"
-          + addressed_to(" ").trim_chars(ascii_set(`{}`))
+          + wording(importer: " ").trim_chars(ascii_set(`{}`))
           + `,"issued_at":"2027-01-09T06:00:00.000Z","issued_by":1,`
           + "\"revoked\":{revocation},\"terms\":{old_terms},\"origin\":\"JP\","
           + "\"parts\":{old_parts},\"stages\":{old_stages}}"

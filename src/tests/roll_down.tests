@@ -1,20 +1,20 @@
 // Agreements under which a stage that fails is wholly foreign.
 import server/scenarios
 import ./helpers {
-  NewAgreement, add_supplier, admin, japan, outcome, put_agreement, put_assembly, put_part, split,
-  with_server, worksheet,
+  NewAgreement, NewAssembly, Yen, add_supplier, admin, japan, outcome, put_agreement, put_assembly,
+  put_part, split, with_server, worksheet,
 }
 
 with scenarios
 
 // Its package is 30% local, and fails a threshold of 40.
-fn enter_card_with_failing_package(own_value: Int) {
+fn enter_card_with_failing_package(own_value: Yen) {
   kofu = add_supplier("kofu")
   for part in ["die", "controller"] { put_part(part, 1, [kofu.id]) }
   kofu.declare("die", "JP", "30")
   kofu.declare("controller", "TW", "70")
-  expect put_assembly("package", 0, `{"die":1,"controller":1}`, `{}`) == 204
-  expect put_assembly("card", own_value, `{}`, `{"package":1}`) == 204
+  put_assembly("package", NewAssembly { parts: [("die", 1), ("controller", 1)] })
+  put_assembly("card", NewAssembly { own_value, subassemblies: [("package", 1)] })
 }
 
 test "a subassembly that fails is wholly foreign only if the agreement rolls down" {

@@ -2,8 +2,9 @@
 import random
 import server/scenarios
 import ./helpers {
-  admin, enter_example, issue, issue_two, memory_card, no_roll_up, numbers_on, pages, put_agreement,
-  put_assembly, put_card, rcep, replace_shell_with_cover, revoke, with_server, wording,
+  NewAssembly, admin, enter_example, issue, issue_two, memory_card, no_roll_up, numbers_on,
+  oversized_card, pages, put_agreement, put_assembly, rcep, replace_shell_with_cover, revoke,
+  with_server, wording,
 }
 
 with scenarios
@@ -22,9 +23,9 @@ test "the list shows each statement's standing as it is now" {
     expect pages("standing=lost") == [[]] and pages("standing=holds") == [[1, 2]]
 
     // These are for the same agreement and product as number 1, and the first has another origin.
-    put_card(memory_card.replace("JP", "KR"))
+    put_assembly("card", NewAssembly { ..memory_card, made_in: "KR" })
     expect issue(wording()) == 3
-    put_card(memory_card)
+    put_assembly("card", memory_card)
     expect issue(wording()) == 4
     expect revoke(4, "Sent twice").status() == 204
     expect admin().delete("/agreements/no-roll-up").status() == 204
@@ -33,7 +34,7 @@ test "the list shows each statement's standing as it is now" {
       expect pages("standing={standing}") == [[at + 1]]
     }
 
-    put_card(memory_card.replace(`"package":1`, `"package":250000`))
+    put_assembly("card", oversized_card)
     expect pages("standing=unknown") == [[1, 2, 3]]
     expect admin().delete("/assemblies/card").status() == 204
     expect pages("standing=unknown") == [[1, 2, 3]]
@@ -179,7 +180,7 @@ test "a list obeys every part of its query, or is refused for the first reason t
     _ = issue_two()
     expect issue(wording(product: "package")) == 3
     put_agreement("unused", rcep)
-    expect put_assembly("crate", 0, `{}`, `{"package":250000}`) == 204
+    put_assembly("crate", oversized_card)
     for path in ["/agreements/no-roll-up", "/assemblies/card"] {
       expect admin().delete(path).status() == 204
     }

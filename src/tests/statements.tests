@@ -2,9 +2,9 @@
 import tasks
 import server/scenarios { wait }
 import ./helpers {
-  add_account, add_supplier, addressed_to, admin, enter_example, is_saved, issue, issue_two,
-  no_roll_up, outcome, put_agreement, put_assembly, put_named_part, replace_shell_with_cover,
-  revoke, split, statement, with_new_token, with_server, wording, worksheet,
+  add_account, add_supplier, admin, enter_example, is_saved, issue, issue_two, no_roll_up, outcome,
+  oversized_card, put_agreement, put_assembly, put_part, replace_shell_with_cover, revoke, split,
+  statement, with_new_token, with_server, wording, worksheet,
 }
 
 with scenarios
@@ -20,7 +20,7 @@ test "a statement keeps the terms and the worksheet, with names and without advi
   with_server(() => {
     kofu = enter_example()
     rival = add_supplier("Hsinchu Logic")
-    put_named_part("controller", "Controller", 50, [kofu.id, rival.id])
+    put_part("controller", 50, [kofu.id, rival.id], name: "Controller")
     rival.declare("controller", "KR", "77")
     expect admin().post("/statements", wording()).body == `{"number":1}`
 
@@ -61,7 +61,7 @@ test "a statement is refused for the first reason that applies, and takes no num
   with_server(() => {
     _ = enter_example()
     put_agreement("no-roll-up", no_roll_up)
-    expect put_assembly("crate", 0, `{}`, `{"package":250000}`) == 204
+    put_assembly("crate", oversized_card)
 
     // Each of these also has the faults that come after its own.
     hopeless = wording("none", "die", until: "2028-04-01")
@@ -196,19 +196,19 @@ test "a statement isn't issued to nobody, or revoked for no reason" {
     _ = issue(wording())
     for blank in [" ", "\t\n", "\u{3000} "] {
       for agreement in ["rcep", "none"] {
-        expect admin().post("/statements", addressed_to(blank, agreement)).status() == 400
+        expect admin().post("/statements", wording(agreement, importer: blank)).status() == 400
       }
 
       expect revoke(1, blank).status() == 400
     }
 
     expect statement(1).json_at("revoked") == "null"
-    expect issue(addressed_to(" Busan Media ")) == 2
+    expect issue(wording(importer: " Busan Media ")) == 2
     expect statement(2).text_at("importer") == " Busan Media "
 
     // Other names may still be blank.
     expect add_account(" ", "supplier") == 3
-    put_named_part("shell", " ", 95, [])
+    put_part("shell", 95, [], name: " ")
   })
 }
 
@@ -222,9 +222,9 @@ test "no kind of space is an importer or a reason, and none is trimmed from one"
     _ = enter_example()
     for at, space in spaces.char_list() {
       (number, padded) = (at + 1, "{space}釜{space}")
-      expect issue(addressed_to(padded)) == number
+      expect issue(wording(importer: padded)) == number
       for blank in ["{space}", "{space}{spaces}"] {
-        expect admin().post("/statements", addressed_to(blank)).status() == 400
+        expect admin().post("/statements", wording(importer: blank)).status() == 400
         expect revoke(number, blank).status() == 400
       }
 

@@ -1,8 +1,8 @@
 // An undeclared part stays foreign, and a withdrawal keeps its cost.
 import server/scenarios
 import ./helpers {
-  NewAgreement, Supplier, add_supplier, admin, japan, outcome, put_agreement, put_assembly,
-  put_part, split, with_server, worksheet,
+  NewAgreement, NewAssembly, Supplier, Yen, add_supplier, admin, japan, outcome, put_agreement,
+  put_assembly, put_part, split, with_server, worksheet,
 }
 
 with scenarios
@@ -11,15 +11,20 @@ with scenarios
 
 // Only the dies are declared. The supplier is approved for the controller, but isn't its current
 // one.
-fn enter_undeclared_card(own_value: Int) -> Supplier {
+fn enter_undeclared_card(own_value: Yen) -> Supplier {
   kofu = add_supplier("kofu")
   put_agreement("japan", japan)
   put_part("die", 20, [kofu.id])
   put_part("controller", 50, [add_supplier("hsinchu").id, kofu.id])
   put_part("shell", 95, [])
   kofu.declare("die", "JP", "20")
-  expect put_assembly("package", 10, `{"die":2,"controller":1}`, `{}`) == 204
-  expect put_assembly("card", own_value, `{"shell":1}`, `{"package":1}`) == 204
+  put_assembly("package", NewAssembly { own_value: 10, parts: [("die", 2), ("controller", 1)] })
+  put_assembly("card", NewAssembly {
+    own_value,
+    parts: [("shell", 1)],
+    subassemblies: [("package", 1)],
+  })
+
   kofu
 }
 
@@ -59,7 +64,7 @@ test "a part that's declared foreign is rolled up, so that change can gain the s
 test "an undeclared part stays foreign two stages up, and so does a rise in its cost" {
   with_server(() => {
     _ = enter_undeclared_card(own_value: 105)
-    expect put_assembly("pack", 40, `{}`, `{"card":2}`) == 204
+    put_assembly("pack", NewAssembly { own_value: 40, subassemblies: [("card", 2)] })
     expect outcome(worksheet("japan")) == ("qualifies", "51.66")
 
     sheet = admin().get("/agreements/japan/worksheets/pack")
@@ -81,8 +86,8 @@ test "a high estimate isn't carried up as local when a declaration is withdrawn"
     kofu.declare("die", "JP", "60")
     kofu.declare("controller", "TW", "20")
     kofu.declare("shell", "TW", "100")
-    expect put_assembly("package", 0, `{"die":1,"controller":1}`, `{}`) == 204
-    expect put_assembly("card", 0, `{"shell":1}`, `{"package":1}`) == 204
+    put_assembly("package", NewAssembly { parts: [("die", 1), ("controller", 1)] })
+    put_assembly("card", NewAssembly { parts: [("shell", 1)], subassemblies: [("package", 1)] })
     expect outcome(worksheet("japan")) == ("below_threshold", "44.44")
 
     kofu.withdraw("controller")
@@ -104,7 +109,7 @@ fn enter_card_with_low_estimate() -> Supplier {
   put_part("controller", 45, [hsinchu.id])
   kofu.declare("die", "JP", "200")
   hsinchu.declare("controller", "TW", "210")
-  expect put_assembly("card", 0, `{"die":1,"controller":1}`, `{}`) == 204
+  put_assembly("card", NewAssembly { parts: [("die", 1), ("controller", 1)] })
   hsinchu
 }
 

@@ -2,8 +2,8 @@
 import tasks
 import server/scenarios
 import ./helpers {
-  NewAgreement, admin, enter_card, put_agreement, put_assembly, put_part, rcep, split, with_server,
-  worksheet,
+  NewAgreement, admin, enter_card, oversized_card, put_agreement, put_assembly, put_part, rcep,
+  split, with_server, worksheet,
 }
 
 with scenarios
@@ -92,7 +92,7 @@ test "a worksheet is for staff, and needs an agreement and a product that can be
     expect worksheet("cptpp").status() == 404
     expect admin().get("/agreements/rcep/worksheets/die").status() == 404
 
-    expect put_assembly("card", 5, `{}`, `{"package":250000}`) == 204
+    put_assembly("card", oversized_card)
     expect worksheet("rcep").text_at("code") == "bill_too_large"
   })
 }
