@@ -4,9 +4,9 @@ import random
 import tasks
 import server/scenarios { TestClient, wait }
 import ./helpers {
-  NewAgreement, NewAssembly, add_account, add_supplier, admin, enter_card, enter_example, is_saved,
-  japan, put_agreement, put_part, rcep, statement, supplier_writes, with_new_token, with_server,
-  with_token, wording,
+  NewAgreement, NewAssembly, add_account, add_supplier, admin, enter_example, is_saved, japan,
+  no_roll_up, put_agreement, put_part, rcep, statement, supplier_writes, with_new_token,
+  with_server, with_token, wording,
 }
 
 with scenarios
@@ -154,14 +154,15 @@ test "a thief who races to renew a token never ends up with the one that works" 
   })
 }
 
-// One request that works for each route that writes, once there's a card and a spare part.
+// One request that works for each route that writes, once there's a card, a spare part and a spare
+// agreement.
 const staff_writes: List<(Str, Str, Str)> = [
   ("POST", "/accounts", `{"name":"mole","role":"supplier"}`),
   ("POST", "/accounts/2/token", `{}`),
   ("POST", "/statements", wording("lenient")),
   ("POST", "/statements/1/revocation", `{"reason":"Wrong importer"}`),
-  ("PUT", "/agreements/no-roll-up", json.encode(rcep)),
-  ("DELETE", "/agreements/no-roll-up", `{}`),
+  ("PUT", "/agreements/spare", json.encode(rcep)),
+  ("DELETE", "/agreements/spare", `{}`),
   ("PUT", "/parts/die", `{"name":"A part","estimated_cost":1,"approved_suppliers":[]}`),
   ("DELETE", "/parts/spare", `{}`),
   ("PUT", "/assemblies/card", NewAssembly { own_value: 1, parts: [("die", 1)] }.json()),
@@ -170,7 +171,8 @@ const staff_writes: List<(Str, Str, Str)> = [
 
 test "no route serves a request whose token ended while it was being sent" {
   with_server(() => {
-    (kofu, _) = enter_card()
+    kofu = enter_example()
+    put_agreement("spare", no_roll_up)
     put_part("spare", 1, [])
 
     // The card meets this even once its die is withdrawn.

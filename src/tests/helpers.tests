@@ -183,24 +183,12 @@ pub fn enter_example() -> Supplier {
   kofu
 }
 
-// A package that's exactly 40% local, in a card that has as much foreign value again.
-pub fn enter_card() -> (Supplier, Supplier) {
-  kofu = add_supplier("kofu")
-  hsinchu = add_supplier("hsinchu")
-  put_part("die", 10, [kofu.id])
+// The same, but Hsinchu supplies the controller, and nobody has declared it. Kofu is approved for
+// it too. Returns Kofu and Hsinchu.
+pub fn enter_example_with_undeclared_controller() -> (Supplier, Supplier) {
+  (kofu, hsinchu) = (enter_example(), add_supplier("hsinchu"))
+  put_part("controller", 50, [])  // This ends Kofu's declaration.
   put_part("controller", 50, [hsinchu.id, kofu.id])
-  put_part("shell", 95, [hsinchu.id])
-  kofu.declare("die", "JP", "15")
-  hsinchu.declare("controller", "TW", "60")
-  put_assembly("package", NewAssembly { own_value: 10, parts: [("die", 2), ("controller", 1)] })
-  put_assembly("card", NewAssembly {
-    own_value: 5,
-    parts: [("shell", 1)],
-    subassemblies: [("package", 1)],
-  })
-
-  put_agreement("rcep", rcep)
-  put_agreement("no-roll-up", no_roll_up)
   (kofu, hsinchu)
 }
 

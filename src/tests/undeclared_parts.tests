@@ -1,7 +1,8 @@
 // An undeclared part stays foreign, and a withdrawal keeps its cost.
 import server/scenarios
 import ./helpers {
-  NewAgreement, NewAssembly, Supplier, Yen, add_supplier, admin, japan, outcome, put_agreement,
+  NewAgreement, NewAssembly, Supplier, add_supplier, admin,
+  enter_example_with_undeclared_controller, japan, memory_card, outcome, put_agreement,
   put_assembly, put_part, split, with_server, worksheet,
 }
 
@@ -9,28 +10,15 @@ with scenarios
 
 // ## Undeclared parts
 
-// Only the dies are declared. The supplier is approved for the controller, but isn't its current
-// one.
-fn enter_undeclared_card(own_value: Yen) -> Supplier {
-  kofu = add_supplier("kofu")
+// Only the dies are declared. Returns their supplier, which isn't the controller's current one.
+fn enter_undeclared_card() -> Supplier {
   put_agreement("japan", japan)
-  put_part("die", 20, [kofu.id])
-  put_part("controller", 50, [add_supplier("hsinchu").id, kofu.id])
-  put_part("shell", 95, [])
-  kofu.declare("die", "JP", "20")
-  put_assembly("package", NewAssembly { own_value: 10, parts: [("die", 2), ("controller", 1)] })
-  put_assembly("card", NewAssembly {
-    own_value,
-    parts: [("shell", 1)],
-    subassemblies: [("package", 1)],
-  })
-
-  kofu
+  enter_example_with_undeclared_controller().0
 }
 
 test "an undeclared part stays foreign above a subassembly that qualifies" {
   with_server(() => {
-    _ = enter_undeclared_card(own_value: 5)
+    _ = enter_undeclared_card()
     sheet = worksheet("japan")
     expect sheet.text_at("stages.0.verdict") == "qualifies"
     expect sheet.json_at("stages.0.local_percent") == "50.00"
@@ -45,7 +33,7 @@ test "an undeclared part stays foreign above a subassembly that qualifies" {
 
 test "a part that's declared foreign is rolled up, so that change can gain the status" {
   with_server(() => {
-    kofu = enter_undeclared_card(own_value: 5)
+    kofu = enter_undeclared_card()
     kofu.declare("controller", "TW", "50")
     expect worksheet("japan").json_at("supplier_changes")
       == `[{"part":"controller","supplier":2,"origin":"TW","cost":50.0000}]`
@@ -63,7 +51,8 @@ test "a part that's declared foreign is rolled up, so that change can gain the s
 
 test "an undeclared part stays foreign two stages up, and so does a rise in its cost" {
   with_server(() => {
-    _ = enter_undeclared_card(own_value: 105)
+    _ = enter_undeclared_card()
+    put_assembly("card", NewAssembly { ..memory_card, own_value: 105 })
     put_assembly("pack", NewAssembly { own_value: 40, subassemblies: [("card", 2)] })
     expect outcome(worksheet("japan")) == ("qualifies", "51.66")
 

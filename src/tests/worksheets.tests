@@ -2,15 +2,27 @@
 import tasks
 import server/scenarios
 import ./helpers {
-  NewAgreement, admin, enter_card, oversized_card, put_agreement, put_assembly, put_part, rcep,
-  split, with_server, worksheet,
+  NewAgreement, Supplier, admin, enter_example_with_undeclared_controller, no_roll_up,
+  oversized_card, put_agreement, put_assembly, put_part, rcep, split, with_server, worksheet,
 }
 
 with scenarios
 
+// The package is exactly 40% local. Neither of its parts costs what was estimated, and the shell
+// has a supplier but no declaration.
+fn enter_card_at_threshold() -> (Supplier, Supplier) {
+  (kofu, hsinchu) = enter_example_with_undeclared_controller()
+  put_part("die", 10, [kofu.id])
+  put_part("shell", 95, [hsinchu.id])
+  kofu.declare("die", "JP", "15")
+  hsinchu.declare("controller", "TW", "60")
+  put_agreement("no-roll-up", no_roll_up)
+  (kofu, hsinchu)
+}
+
 test "a worksheet shows each stage, with the deepest first" {
   with_server(() => {
-    _ = enter_card()
+    _ = enter_card_at_threshold()
     sheet = worksheet("rcep")
     expect sheet.json_at("qualifies") == "true" and sheet.text_at("origin") == "JP"
     expect sheet.json_at("parts.2")
@@ -32,7 +44,7 @@ test "a worksheet shows each stage, with the deepest first" {
 
 test "a share that's just short is neither judged nor shown as enough" {
   with_server(() => {
-    (_, hsinchu) = enter_card()
+    (_, hsinchu) = enter_card_at_threshold()
     hsinchu.declare("controller", "TW", "60.0001")
     sheet = worksheet("rcep")
     expect sheet.json_at("stages.0.local_percent") == "39.99"
@@ -43,8 +55,8 @@ test "a share that's just short is neither judged nor shown as enough" {
 
 test "a verdict is never reused, under another agreement or after a change" {
   with_server(() => {
-    (kofu, _) = enter_card()
-    higher = NewAgreement { ..rcep, tariff_thresholds: Map.of_pairs([("8523", 40.01)]) }
+    (kofu, _) = enter_card_at_threshold()
+    higher = NewAgreement { ..rcep, tariff_thresholds: Map.of_pairs([("8542", 40.01)]) }
     put_agreement("higher", higher)
 
     asked = ["rcep", "higher", "no-roll-up", "rcep", "no-roll-up", "higher"]
@@ -60,7 +72,7 @@ test "a verdict is never reused, under another agreement or after a change" {
 
 test "a verdict is never reused under an agreement that differs only in its countries" {
   with_server(() => {
-    _ = enter_card()
+    _ = enter_card_at_threshold()
     with_taiwan = NewAgreement { ..rcep, countries: ["JP", "KR", "TW"] }
     put_agreement("with-tw", with_taiwan)
     put_agreement("without-jp", NewAgreement { ..rcep, countries: ["TW", "KR", "CN"] })
@@ -87,7 +99,7 @@ test "a verdict is never reused under an agreement that differs only in its coun
 
 test "a worksheet is for staff, and needs an agreement and a product that can be added up" {
   with_server(() => {
-    (kofu, _) = enter_card()
+    (kofu, _) = enter_card_at_threshold()
     expect kofu.client.get("/agreements/rcep/worksheets/card").status() == 403
     expect worksheet("cptpp").status() == 404
     expect admin().get("/agreements/rcep/worksheets/die").status() == 404
@@ -99,7 +111,7 @@ test "a worksheet is for staff, and needs an agreement and a product that can be
 
 test "a product that falls short is shown the supplier changes that would gain its status" {
   with_server(() => {
-    (kofu, hsinchu) = enter_card()
+    (kofu, hsinchu) = enter_card_at_threshold()
     expect worksheet("no-roll-up").json_at("supplier_changes") == "[]"
 
     kofu.declare("controller", "KR", "70")
@@ -114,7 +126,7 @@ test "a product that falls short is shown the supplier changes that would gain i
 
 test "a product that qualifies is shown the price rises that would lose its status" {
   with_server(() => {
-    (_, hsinchu) = enter_card()
+    (_, hsinchu) = enter_card_at_threshold()
     expect worksheet("no-roll-up").json_at("price_rises") == "[]"
     expect worksheet("rcep").json_at("price_rises")
       == `[{"part":"controller","cost":60.0000,"rise":0.0001},`
