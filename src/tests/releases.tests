@@ -4,7 +4,7 @@ import sql
 import server/db { Schema }
 import server/scenarios { anonymous, becomes_true, kill, start }
 import server/test_db
-import /src/database
+import /src/database { Migrations }
 import ./helpers {
   NewAgreement, NewAssembly, Supplier, admin, check_of, checked, enter_taped_example,
   indirect_parts, is_saved, issue, japan, listing, pages, put_agreement, put_assembly, put_part,
@@ -12,6 +12,19 @@ import ./helpers {
 }
 
 with scenarios
+
+// ## The migrations that each earlier release had
+
+const before_withdrawn_costs = copy Migrations.steps[..step_that_adds("withdrawn_cost")]
+const before_indirect_parts = copy Migrations.steps[..step_that_adds("indirect_parts")]
+const with_indirect_parts = copy Migrations.steps[..step_that_adds("indirect_parts") + 1]
+
+// The library doesn't tell a step's name, so this goes by its SQL.
+fn step_that_adds(column: Str) -> Size {
+  Migrations.steps.find_where(step => {
+    step.statement().text_if_constant() is some(text) and text.contains("add column {column} ")
+  }) else panic("no step adds that column")
+}
 
 // ## Rows from an earlier release
 
@@ -59,8 +72,7 @@ test "an agreement that was already stored doesn't roll down, and an old withdra
     insert into source values ('controller', 2, true, null, null), ('controller', 3, false, 'TW', 210)
     """
 
-  // These are the steps up to admin_has_no_stored_token. The server runs the rest.
-  with_database(database.Migrations.steps[..10], inserts: [old_rows], () => {
+  with_database(before_withdrawn_costs, inserts: [old_rows], () => {
     expect admin().get("/agreements/japan").json_at("rolls_down") == "false"
     for id in [2, 3] {
       Supplier { id, client: with_new_token("supplier {id}", id) }.withdraw("controller")
@@ -124,8 +136,7 @@ test "a statement from before indirect parts reads as it did, and is checked as 
     + `"issued_by":1,"revoked":null,`
     + "\"terms\":{old_terms},\"origin\":\"JP\",\"parts\":{old_parts},\"stages\":{old_stages}}"
 
-  // These are the steps up to revocation_is_never_deleted.
-  with_database(database.Migrations.steps[..18], inserts: [old_example], () => {
+  with_database(before_indirect_parts, inserts: [old_example], () => {
     expect is_saved("""
       insert into statement values (
         1, 'rcep', 'card', 'Busan Media', '2027-04-01', '2028-03-31', '2027-01-09 06:14:22.906029Z',
@@ -146,8 +157,7 @@ test "blank statements and revocations from an earlier release read as they did,
     values ('Desk A', 'staff', sha256(repeat('3', 64)::bytea))
     """
 
-  // These are the steps up to add_agreement_indirect_parts.
-  with_database(database.Migrations.steps[..19], inserts: [old_example, old_tokens], () => {
+  with_database(with_indirect_parts, inserts: [old_example, old_tokens], () => {
     expect is_saved("""
       insert into statement
       select number, 'rcep', 'card', ' ', '2027-04-01', '2028-03-31', '2027-01-09 06:00Z', 1,
@@ -175,9 +185,8 @@ test "blank statements and revocations from an earlier release read as they did,
 
 // ## Going back to an earlier release
 
-// This release's steps end with revocation_is_never_deleted.
 type BeforeIndirectParts {}
-BeforeIndirectParts is Schema { steps = copy database.Migrations.steps[..18] }
+BeforeIndirectParts is Schema { steps = before_indirect_parts }
 
 // A release migrates the database before it serves.
 fn can_start<Release: Schema>() -> Bool {
@@ -196,7 +205,7 @@ test "the release from before indirect parts can't start where this one has" {
     before = statement(issue(wording())).body
     kill()
     expect not can_start<BeforeIndirectParts>()
-    expect can_start<database.Migrations>()
+    expect can_start<Migrations>()
 
     start([])
     expect statement(1).body == before and check_of(1) == checked("holds")
@@ -214,7 +223,7 @@ const stored_terms: Sql = """
 // Each release has the steps up to some point. The library won't start one that lacks a step which
 // blocks rollbacks, and its own database needn't have said that any do.
 test "an upgrade shuts out every release that doesn't know all of an agreement's terms" {
-  earlier = database.Migrations.steps[..each(1..=database.Migrations.steps.size)]
+  earlier = Migrations.steps[..each(1..=Migrations.steps.size)]
   unmarked: Sql = "update st_step set blocks_rollback = false"
   with_database(earlier, inserts: [unmarked], autostart: false, () => {
     known_terms = test_db.rows(stored_terms)
