@@ -9,7 +9,7 @@ gate doesn't run this. Build, and then:
 import time
 from concurrent.futures import ThreadPoolExecutor
 
-from client import call, put_assembly, put_part, running_server, wording
+from client import add_account, call, put_assembly, put_part, running_server, wording
 
 STATEMENTS, PRODUCTS, PARTS, STAGES, SUPPLIERS, CALLERS = 2000, 200, 40, 100, 20, 24
 
@@ -19,8 +19,7 @@ def list_lost(_=None):
 
 
 with running_server():
-    ids = [call("POST", "/accounts", {"name": "A supplier", "role": "supplier"}, 201)["id"]
-           for _ in range(SUPPLIERS)]
+    ids = [add_account("A supplier", "supplier") for _ in range(SUPPLIERS)]
     for n in range(PRODUCTS):
         parts = {f"p{n}-{k}": 1 for k in range(PARTS)}
         for code in parts:

@@ -5,7 +5,7 @@ import string
 import time
 from concurrent.futures import ThreadPoolExecutor
 
-from client import call, put_assembly, put_part, running_server, wording
+from client import add_account, call, new_token, put_assembly, put_part, running_server, wording
 
 PARTS, ASSEMBLIES, LINES, SUPPLIERS, INDIRECT = 500, 100, 5000, 20, 200
 
@@ -77,13 +77,12 @@ def try_longest_list(hard):
 
 def enter_parts():
     """Every supplier declares every part, four at a time. Only the last one's are local."""
-    ids = [call("POST", "/accounts", {"name": f"supplier {n}", "role": "supplier"}, 201)["id"]
-           for n in range(SUPPLIERS)]
+    ids = [add_account(f"supplier {n}", "supplier") for n in range(SUPPLIERS)]
     for n in range(PARTS):
         put_part(f"p{n}", 1, ids)
 
     def declare_all(supplier):
-        token = call("POST", f"/accounts/{supplier}/token", status=201)["token"]
+        token = new_token(supplier)
         declared = {"origin": "JP" if supplier == ids[-1] else "TW", "cost": 1}
         for n in range(PARTS):
             call("PUT", f"/declarations/p{n}", declared, token=token)
@@ -126,7 +125,7 @@ def try_largest_bill(current_supplier, local_supplier):
         {"part": "p0", "supplier": local_supplier, "origin": "JP", "cost": 1}]
 
     # Once every part is withdrawn, roll-up makes none of them local.
-    token = call("POST", f"/accounts/{current_supplier}/token", status=201)["token"]
+    token = new_token(current_supplier)
     for n in range(PARTS):
         call("DELETE", f"/declarations/p{n}", token=token)
     sources = call("GET", "/parts/p0", status=200)["sources"]

@@ -5,7 +5,7 @@ import threading
 import time
 from concurrent.futures import ThreadPoolExecutor
 
-from client import call, put_assembly, put_part, running_server, send, wording
+from client import add_account, call, new_token, put_assembly, put_part, running_server, send, wording
 
 PRODUCTS, PARTS, AGREEMENTS = 200, 40, 10
 LAST = PRODUCTS - 1
@@ -98,8 +98,8 @@ def try_issuing_at_once(callers):
 
 
 with running_server():
-    supplier = call("POST", "/accounts", {"name": "Kofu Silicon", "role": "supplier"}, 201)["id"]
-    token = call("POST", f"/accounts/{supplier}/token", status=201)["token"]
+    supplier = add_account("Kofu Silicon", "supplier")
+    token = new_token(supplier)
     for a in range(AGREEMENTS):
         call("PUT", f"/agreements/a{a}", {
             "name": "A pact", "countries": ["JP"], "threshold": 40 + a, "rolls_up": True,
