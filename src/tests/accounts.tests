@@ -2,11 +2,14 @@
 import json
 import random
 import tasks
-import server/scenarios { TestClient, wait }
+import server/scenarios { TestClient, kill, run_command, start, wait }
+import server/test_db
+import /src/database { Migrations }
+import /src/main
 import ./helpers {
-  NewAgreement, NewAssembly, add_account, add_supplier, admin, enter_example, is_saved, japan,
-  no_roll_up, put_agreement, put_part, rcep, statement, supplier_writes, with_new_token,
-  with_server, with_token, wording,
+  NewAgreement, NewAssembly, add_account, add_supplier, admin, admin_token, enter_example, is_saved,
+  japan, no_roll_up, put_agreement, put_part, rcep, statement, supplier_writes, wait_until_up,
+  with_new_token, with_server, with_token, wording,
 }
 
 with scenarios
@@ -193,4 +196,42 @@ test "no route serves a request whose token ended while it was being sent" {
       }
     }
   })
+}
+
+test "a repeated idempotency key gets a new token, which ends the first" {
+  with_server(() => {
+    kofu = enter_example()
+    retrying = admin().with_header("idempotency-key", "k2")
+    tokens = List.filled_by(2, _ => retrying.post("/accounts/{kofu.id}/token", "").text_at("token"))
+    expect tokens.map(token => with_token("kofu", token).get("/declarations").status())
+      == [401, 200]
+  })
+}
+
+// ## The admin's token
+
+test "the service needs an ADMIN_TOKEN of 16 bytes, and a new one ends only the admin's last" {
+  // Unlike `with_server`, this leaves the setting unset until a start gives it.
+  test_db.run(main.main, Migrations.steps, autostart: false, () => {
+    expect_no_start("")
+    start_with_admin_token(admin_token)
+    kofu = enter_example()
+    kill()
+
+    expect_no_start("ADMIN_TOKEN={"x".repeat(15)}")
+    start_with_admin_token("x".repeat(16))
+    expect with_token("new admin", "x".repeat(16)).get("/accounts").status() == 200
+    expect admin().get("/accounts").status() == 401
+    expect kofu.client.get("/declarations").status() == 200
+  })
+}
+
+fn expect_no_start(setting: Str) {
+  ended = run_command(setting)
+  expect ended.exit_code != 0 and ended.stderr.contains("ADMIN_TOKEN")
+}
+
+fn start_with_admin_token(token: Str) {
+  start(["ADMIN_TOKEN={token}"])
+  wait_until_up()
 }

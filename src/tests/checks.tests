@@ -2,7 +2,7 @@
 import server/scenarios { kill, start }
 import ./helpers {
   NewAgreement, NewAssembly, admin, check_of, checked, enter_example, issue, issue_two, memory_card,
-  no_roll_up, outcome, oversized_card, put_agreement, put_assembly, put_part, rcep,
+  no_roll_up, outcome, oversized_card, pages, put_agreement, put_assembly, put_part, rcep,
   replace_shell_with_cover, revoke, revoked, split, statement, unknown, with_server, wording,
   worksheet,
 }
@@ -27,6 +27,24 @@ test "a declaration can lose statements their standing, and undoing it leaves no
     }
 
     expect admin().get("/statements/3/check").status() == 404
+  })
+}
+
+test "a fall in a local price can lose a statement, though no price rise warned of it" {
+  with_server(() => {
+    kofu = enter_example()
+    expect issue(wording()) == 1
+    expect worksheet("rcep").json_at("price_rises")
+      == `[{"part":"controller","cost":50.0000,"rise":25.0001},`
+        + `{"part":"shell","cost":95.0000,"rise":62.5001}]`
+
+    kofu.declare("die", "JP", "11.6667")
+    expect outcome(worksheet("rcep")) == ("qualifies", "48.18")
+    expect check_of(1) == checked("holds", parts: ["die"])
+
+    kofu.declare("die", "JP", "11.6666")
+    expect outcome(worksheet("rcep")) == ("below_threshold", "20.90")
+    expect check_of(1) == checked("lost", parts: ["die"])
   })
 }
 
@@ -132,6 +150,30 @@ test "a statement is unknown if its product is too large or gone, unless it's re
     expect revoke(1, "Wrong importer").status() == 204
     expect check_of(1) == revoked and check_of(2) == checked("holds")
     put_assembly("card", memory_card)
+    expect check_of(1) == revoked
+  })
+}
+
+test "a statement whose product is gone isn't lost, and is checked against the next with its code" {
+  with_server(() => {
+    _ = enter_example()
+    expect issue(wording()) == 1
+    expect admin().delete("/assemblies/card").status() == 204
+    expect pages("standing=lost") == [[]] and pages("standing=unknown") == [[1]]
+
+    put_assembly("card", NewAssembly { ..memory_card, parts: [("die", 1)], subassemblies: [] })
+    expect check_of(1)
+      == checked("holds", parts: ["controller", "shell"], assemblies: ["card", "package"])
+  })
+}
+
+test "a statement whose period is over is still checked, listed and revoked" {
+  with_server(() => {
+    _ = enter_example()
+    expect issue(wording(from: "2020-01-01", until: "2020-12-31")) == 1
+    expect check_of(1) == checked("holds")
+    expect pages("on=2020-12-31") == [[1]] and pages("on=2021-01-01") == [[]]
+    expect revoke(1, "Wrong importer").status() == 204
     expect check_of(1) == revoked
   })
 }

@@ -1,7 +1,10 @@
 // What a supplier declares, and how long that lasts.
 import server/scenarios
 import server/test_db
-import ./helpers { add_supplier, admin, put_part, supplier_writes, with_server }
+import ./helpers {
+  NewAssembly, add_supplier, admin, check_of, checked, enter_example, flash_package, issue, outcome,
+  put_assembly, put_part, statement, supplier_writes, with_server, wording, worksheet,
+}
 
 with scenarios
 
@@ -56,6 +59,25 @@ test "a declaration lasts as long as its supplier is approved" {
     put_part("die", 250, [])
     put_part("die", 250, [kofu.id])
     expect admin().get("/parts/die").json_at("sources.0.origin") == "null"
+  })
+}
+
+test "a declaration outlasts a change to its part, but not the part's deletion" {
+  with_server(() => {
+    kofu = enter_example()
+    put_part("die", 20, [kofu.id], name: "NAND die, 1 Tb")
+    kept = statement(issue(wording()))
+    expect kept.text_at("parts.1.name") == "NAND die, 1 Tb"
+    expect kept.text_at("parts.1.declared_origin") == "JP"
+
+    put_assembly("package", NewAssembly { ..flash_package, parts: [("controller", 1)] })
+    expect admin().delete("/parts/die").status() == 204
+    put_part("die", 20, [kofu.id], name: "NAND die, 1 Tb")
+    put_assembly("package", flash_package)
+    expect admin().get("/parts/die").json_at("sources")
+      == `[{"supplier":2,"is_current":true,"origin":null,"cost":null,"withdrawn_cost":null}]`
+    expect outcome(worksheet("rcep")) == ("below_threshold", "7.50")
+    expect check_of(1) == checked("lost", parts: ["die"])
   })
 }
 

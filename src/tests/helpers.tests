@@ -3,14 +3,14 @@
 import json { Json }
 import sql
 import server/db
-import server/scenarios { TestClient, as_user }
+import server/scenarios { TestClient, anonymous, as_user, becomes_true }
 import server/test_db
 import /src/database
 import /src/main
 
 // ## The server
 
-const admin_token: Str = "the admin's token for tests"
+pub const admin_token: Str = "the admin's token for tests"
 
 // The database starts with these steps and rows, and the server runs the rest of its migrations.
 pub fn with_database(steps: [db.Step], inserts: [Sql], autostart: Bool = true, scene: fn()) {
@@ -18,6 +18,10 @@ pub fn with_database(steps: [db.Step], inserts: [Sql], autostart: Bool = true, s
 }
 
 pub fn with_server(scene: fn()) { with_database(database.Migrations.steps, [], scene) }
+
+pub fn wait_until_up() {
+  expect becomes_true(1m, () => anonymous().get("/healthz").end is :status(200))
+}
 
 // Sends a statement straight to the database, as a route that forgot its check would.
 pub fn is_saved(statement: sql.Statement) -> Bool {

@@ -2,13 +2,14 @@
 import json
 import sql
 import server/db { Schema }
-import server/scenarios { anonymous, becomes_true, kill, start }
+import server/scenarios { kill, start }
 import server/test_db
 import /src/database { Migrations }
 import ./helpers {
   NewAgreement, NewAssembly, Supplier, admin, check_of, checked, enter_taped_example,
   indirect_parts, is_saved, issue, japan, listing, pages, put_agreement, put_assembly, put_part,
-  rcep, revoked, split, statement, with_database, with_new_token, with_server, with_token, wording,
+  rcep, revoked, split, statement, wait_until_up, with_database, with_new_token, with_server,
+  with_token, wording,
 }
 
 with scenarios
@@ -229,7 +230,7 @@ test "an upgrade shuts out every release that doesn't know all of an agreement's
     known_terms = test_db.rows(stored_terms)
     known_steps = test_db.rows("select name from st_step")
     start([])
-    expect becomes_true(1m, () => anonymous().get("/healthz").end is :status(200))
+    wait_until_up()
 
     blocking = test_db.rows("select name from st_step where blocks_rollback")
     if known_terms != test_db.rows(stored_terms) {

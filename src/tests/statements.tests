@@ -3,8 +3,8 @@ import tasks
 import server/scenarios { wait }
 import ./helpers {
   add_account, add_supplier, admin, enter_example, is_saved, issue, issue_two, no_roll_up, outcome,
-  oversized_card, put_agreement, put_assembly, put_part, replace_shell_with_cover, revoke, split,
-  statement, with_new_token, with_server, wording, worksheet,
+  oversized_card, pages, put_agreement, put_assembly, put_part, replace_shell_with_cover, revoke,
+  split, statement, with_new_token, with_server, wording, worksheet,
 }
 
 with scenarios
@@ -98,6 +98,25 @@ test "a statement is refused for the first reason that applies, and takes no num
     }
 
     expect statement(3).status() == 200 and statement(4).status() == 404
+  })
+}
+
+test "a request is run again under its idempotency key only if it was refused" {
+  with_server(() => {
+    kofu = enter_example()
+    retrying = admin().with_header("idempotency-key", "k1")
+    kofu.declare("controller", "TW", "80")
+    refusal = retrying.post("/statements", wording())
+    expect refusal.status() == 409 and refusal.text_at("code") == "not_qualifying"
+
+    for cost in ["50", "80"] {
+      kofu.declare("controller", "TW", cost)
+      reply = retrying.post("/statements", wording())
+      expect reply.status() == 201 and reply.int_at("number") == 1
+    }
+
+    expect pages("") == [[1]]
+    expect admin().get("/statements").text_at("items.0.standing") == "lost"
   })
 }
 
