@@ -16,9 +16,9 @@ import ./core/changes { Basis, Changes }
 import ./core/sheets { PartEntry, StageEntry }
 import ./core/standing { Standing }
 import ./core/terms { Agreement, Terms }
+import ./products
 import ./statements { Statement, Wording }
 import ./values { Code, Country, Paging }
-import ./worksheets
 
 pub fn add_routes(edit router: http.Router<access.Bearer>) {
   router.query("GET /statements/:number/check", check_statement)
@@ -41,7 +41,7 @@ fn agreement_today(staff: Staff, edit tx: Tx, code: Code) -> Agreement? {
 }
 
 fn bill_today(staff: Staff, edit tx: Tx, product: Code) -> Bill? {
-  worksheets.read_bill(staff, edit tx, product) catch e {
+  products.read_bill(staff, edit tx, product) catch e {
     if e.status == 404 or e.code == "bill_too_large" { return none }
     fail e
   }
@@ -62,7 +62,7 @@ fn check_statement(staff: Staff, edit tx: Tx, number: Int) -> Check {
         and if result.standing is :lost | :holds {
           any agreements.find(_, _, code) returned terms {
             code == found.wording.value.agreement
-              and any worksheets.read_bill(_, _, top) returned bill {
+              and any products.read_bill(_, _, top) returned bill {
                 top == found.wording.value.product
                   and result.standing == standing.judge(found.origin, terms.agreement(), bill)
               }
@@ -213,7 +213,7 @@ fn judge_all(staff: Staff, edit tx: Tx, asserted: [Assertion]) -> Map<Assertion,
   claim if succeeds {
     every assertion, found in result {
       found is :unknown or any agreements.find(_, _, code) returned terms {
-        code == assertion.agreement and any worksheets.read_bill(_, _, top) returned bill {
+        code == assertion.agreement and any products.read_bill(_, _, top) returned bill {
           top == assertion.product
             and found == standing.judge(assertion.origin, terms.agreement(), bill)
         }

@@ -19,11 +19,12 @@ import ./core/periods
 import ./database
 import ./declarations
 import ./parts
+import ./products
 import ./statements
 import ./worksheets
 
 // A bill is always read in the same snapshot or transaction as an agreement.
-claim before worksheets.read_bill(_, _, _) inside db.snapshot, db.change {
+claim before products.read_bill(_, _, _) inside db.snapshot, db.change {
   agreements.find returned _
 }
 
@@ -32,7 +33,7 @@ claim before worksheets.read_bill(_, _, _) inside db.snapshot, db.change {
 claim before statements.save(_, _, wording, kept) inside db.change {
   periods.is_allowed(wording.from, wording.until)
     and any agreements.find(_, _, code) returned terms {
-      code == wording.agreement and any worksheets.read_bill(_, _, top) returned bill {
+      code == wording.agreement and any products.read_bill(_, _, top) returned bill {
         top == wording.product and any evidence.gather(used_terms, used_bill, _) returned gathered {
           identical(used_terms, terms)
             and identical(used_bill, bill)

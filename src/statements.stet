@@ -13,8 +13,8 @@ import ./agreements
 import ./core/bills { Bill, SupplierId }
 import ./core/evidence { Evidence, Names }
 import ./core/periods
+import ./products
 import ./values { Code, Country, Listed, Name }
-import ./worksheets
 
 pub fn add_routes(edit router: http.Router<access.Bearer>) {
   router.change("POST /statements", issue)
@@ -44,11 +44,7 @@ fn issue(staff: Staff, edit tx: Tx, wording: NewWording) -> Created<Issued> {
     fail error.new(422, "No agreement has that code.", code: "unknown_agreement")
   }
 
-  bill = worksheets.read_bill(
-    staff,
-    edit tx,
-    wording.product,
-  ) catch error.Error { status: 404, .. } {
+  bill = products.read_bill(staff, edit tx, wording.product) catch error.Error { status: 404, .. } {
     fail error.new(422, "No assembly has that code.", code: "unknown_product")
   }
 
