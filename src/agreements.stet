@@ -10,7 +10,7 @@ import ./values { Code, Listed, Name, Paging, TariffPrefix, Threshold }
 
 pub fn add_routes(edit router: http.Router<access.Bearer>) {
   router.query("GET /agreements", list_agreements)
-  router.query("GET /agreements/:code", find)
+  router.query("GET /agreements/:code", show_agreement)
   router.change("PUT /agreements/:code", put_agreement)
   router.change("DELETE /agreements/:code", delete_agreement)
 }
@@ -30,10 +30,18 @@ fn list_agreements(staff: Staff, edit tx: Tx, paging: Paging) -> db.Page<Listed>
   tx.page<Listed>(access.agreements(staff), "code", paging.page())
 }
 
-pub fn find(staff: Staff, edit tx: Tx, code: Code) -> Terms {
-  AgreementRow { name, countries, threshold, rolls_up, rolls_down, indirect_parts } = error.found(
-    tx.one<AgreementRow>("select * from {access.agreements(staff)} where code = {code}")
-  )
+fn show_agreement(staff: Staff, edit tx: Tx, code: Code) -> Terms {
+  error.found(find(staff, edit tx, code))
+}
+
+// The refusal for a code in a body or a query. One in a path gets 404.
+pub fn unknown_agreement() -> error.Error {
+  error.new(422, "No agreement has that code.", code: "unknown_agreement")
+}
+
+pub fn find(staff: Staff, edit tx: Tx, code: Code) -> Terms? {
+  AgreementRow { name, countries, threshold, rolls_up, rolls_down, indirect_parts } =
+    try tx.one<AgreementRow>("select * from {access.agreements(staff)} where code = {code}")
 
   tariffs = tx.all<TariffRow>("""
     select * from {access.tariff_thresholds(staff)} where agreement = {code} order by prefix

@@ -11,7 +11,6 @@ import server/http
 import server/verbs { Verbs }
 import ./access { Staff }
 import ./agreements
-import ./core/bills { Bill }
 import ./core/changes { Basis, Changes }
 import ./core/sheets { PartEntry, StageEntry }
 import ./core/standing { Standing }
@@ -30,23 +29,6 @@ pub fn add_routes(edit router: http.Router<access.Bearer>) {
   })
 }
 
-// These two are none where a worksheet would be refused.
-
-fn agreement_today(staff: Staff, edit tx: Tx, code: Code) -> Agreement? {
-  found = agreements.find(staff, edit tx, code) catch error.Error { status: 404, .. } {
-    return none
-  }
-
-  found.agreement()
-}
-
-fn bill_today(staff: Staff, edit tx: Tx, product: Code) -> Bill? {
-  products.read_bill(staff, edit tx, product) catch e {
-    if e.status == 404 or e.code == "bill_too_large" { return none }
-    fail e
-  }
-}
-
 // ## One statement
 
 data Check { standing: Standing, changes: Changes? = none }
@@ -60,9 +42,9 @@ fn check_statement(staff: Staff, edit tx: Tx, number: Int) -> Check {
         and (result.standing is :revoked) == (found.revoked is not none)
         and (result.changes is none) == (result.standing is :revoked | :unknown)
         and if result.standing is :lost | :holds {
-          any agreements.find(_, _, code) returned terms {
+          any agreements.find(_, _, code) returned some(terms) {
             code == found.wording.value.agreement
-              and any products.read_bill(_, _, top) returned bill {
+              and any products.read_bill(_, _, top) returned :found(bill) {
                 top == found.wording.value.product
                   and result.standing == standing.judge(found.origin, terms.agreement(), bill)
               }
@@ -75,9 +57,12 @@ fn check_statement(staff: Staff, edit tx: Tx, number: Int) -> Check {
   if statement.revoked is not none { return Check { standing: :revoked } }
 
   wording = statement.wording.value
-  agreement = agreement_today(staff, edit tx, wording.agreement)
+  terms = agreements.find(staff, edit tx, wording.agreement)
     else return Check { standing: :unknown }
-  bill = bill_today(staff, edit tx, wording.product) else return Check { standing: :unknown }
+  :found(bill) = products.read_bill(staff, edit tx, wording.product)
+    else return Check { standing: :unknown }
+
+  agreement = terms.agreement()
   Check {
     standing: standing.judge(statement.origin, agreement, bill),
     changes: changes.between(kept_basis(statement), Basis.of(agreement, bill)),
@@ -121,7 +106,7 @@ fn check_codes(staff: Staff, edit tx: Tx, filter: Filter) {
       select code from {access.agreements(staff)} where code = {code}
       union all select agreement from {issued} where agreement = {code} limit 1
       """)
-      else fail error.new(422, "No agreement has that code.", code: "unknown_agreement")
+      else fail agreements.unknown_agreement()
   }
 
   if filter.product is some(code) {
@@ -129,7 +114,7 @@ fn check_codes(staff: Staff, edit tx: Tx, filter: Filter) {
       select code from {access.assemblies(staff)} where code = {code}
       union all select product from {issued} where product = {code} limit 1
       """)
-      else fail error.new(422, "No assembly has that code.", code: "unknown_product")
+      else fail products.unknown_product()
   }
 }
 
@@ -212,8 +197,8 @@ fn judge_all(staff: Staff, edit tx: Tx, asserted: [Assertion]) -> Map<Assertion,
   // read.
   claim if succeeds {
     every assertion, found in result {
-      found is :unknown or any agreements.find(_, _, code) returned terms {
-        code == assertion.agreement and any products.read_bill(_, _, top) returned bill {
+      found is :unknown or any agreements.find(_, _, code) returned some(terms) {
+        code == assertion.agreement and any products.read_bill(_, _, top) returned :found(bill) {
           top == assertion.product
             and found == standing.judge(assertion.origin, terms.agreement(), bill)
         }
@@ -224,18 +209,19 @@ fn judge_all(staff: Staff, edit tx: Tx, asserted: [Assertion]) -> Map<Assertion,
   var known = Map<Code, Agreement>()
   for code in Set.of(asserted.map(assertion => assertion.agreement)) {
     invariant every key, agreement in known {
-      any agreements.find(_, _, asked) returned terms {
+      any agreements.find(_, _, asked) returned some(terms) {
         asked == key and identical(agreement, terms.agreement())
       }
     }
 
-    known[code] = agreement_today(staff, edit tx, code) else continue
+    terms = agreements.find(staff, edit tx, code) else continue
+    known[code] = terms.agreement()
   }
 
   var standings = Map.of(asserted, assertion => (assertion, Standing.unknown))
   judgeable = standings.keys().filter(assertion => known.has(assertion.agreement))
   for product, group in judgeable.group_by(assertion => assertion.product) {
-    bill = bill_today(staff, edit tx, product) else continue
+    :found(bill) = products.read_bill(staff, edit tx, product) else continue
     for assertion in group {
       standings[assertion] = standing.judge(assertion.origin, known[assertion.agreement], bill)
     }

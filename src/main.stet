@@ -25,15 +25,15 @@ import ./worksheets
 
 // A bill is always read in the same snapshot or transaction as an agreement.
 claim before products.read_bill(_, _, _) inside db.snapshot, db.change {
-  agreements.find returned _
+  agreements.find returned some(_)
 }
 
 // A statement is only saved for an allowed period, and with the evidence of its own agreement and
 // product, as they were read in the transaction that saves it.
 claim before statements.save(_, _, wording, kept) inside db.change {
   periods.is_allowed(wording.from, wording.until)
-    and any agreements.find(_, _, code) returned terms {
-      code == wording.agreement and any products.read_bill(_, _, top) returned bill {
+    and any agreements.find(_, _, code) returned some(terms) {
+      code == wording.agreement and any products.read_bill(_, _, top) returned :found(bill) {
         top == wording.product and any evidence.gather(used_terms, used_bill, _) returned gathered {
           identical(used_terms, terms)
             and identical(used_bill, bill)

@@ -9,20 +9,52 @@ import ./core/layout { Draft }
 import ./values { Code, Cost, Country, OwnValue, Quantity, TariffCode, max_pieces }
 
 // These bound the work of one request. A memory card has a few dozen parts.
-const max_assemblies = 100
-const max_parts = 500
-const max_lines = 5_000
-
-// It fails with 404 if there's no such product, and with 422 if the bill is too large.
-pub fn read_bill(staff: Staff, edit tx: Tx, product: Code) -> Bill {
-  drafts = read_drafts(staff, edit tx, product)
-  codes = Set.of(drafts.values().flat_map(draft => draft.parts.map(((code, _)) => code))).keys()
-  check_size(codes.size, max_parts, "parts")
-
-  layout.lay_out(product, drafts, read_parts(staff, edit tx, codes)) catch layout.TooManyPieces {
-    fail too_large(max_pieces, "pieces")
-  }
+pub table Limit | most: Int {
+  assemblies    | 100
+  lines         | 5_000
+  parts         | 500
+  pieces        | max_pieces
 }
+
+pub type Lookup = found(Bill) | missing | too_large(Limit)
+
+pub fn read_bill(staff: Staff, edit tx: Tx, product: Code) -> Lookup {
+  codes = assemblies.with_all_below(staff, edit tx, [product])
+  if codes.size > Limit.assemblies.most { return :too_large(:assemblies) }
+
+  rows = tx.all<AssemblyRow>("select * from {access.assemblies(staff)} where code = any({codes})")
+  if rows.is_empty() { return :missing }
+
+  lines = read_lines(staff, edit tx, codes)
+  if lines.size > Limit.lines.most { return :too_large(:lines) }
+
+  drafts = drafts_of(rows, lines)
+  bought = Set.of(drafts.values().flat_map(draft => draft.parts.map(((code, _)) => code))).keys()
+  if bought.size > Limit.parts.most { return :too_large(:parts) }
+
+  bill = layout.lay_out(
+    product,
+    drafts,
+    read_parts(staff, edit tx, bought),
+  ) catch layout.TooManyPieces {
+    return :too_large(:pieces)
+  }
+
+  :found(bill)
+}
+
+// ## Refusals
+
+// This is for a code in a body or a query. One in a path gets 404.
+pub fn unknown_product() -> error.Error {
+  error.new(422, "No assembly has that code.", code: "unknown_product")
+}
+
+pub fn bill_too_large(limit: Limit) -> error.Error {
+  error.new(422, "A product can have at most {limit.most} {limit}.", code: "bill_too_large")
+}
+
+// ## Rows
 
 data AssemblyRow is Row {
   code: Code,
@@ -33,21 +65,17 @@ data AssemblyRow is Row {
 
 data LineRow is Row { assembly: Code, is_part: Bool, component: Code, quantity: Quantity }
 
-fn read_drafts(staff: Staff, edit tx: Tx, product: Code) -> Map<Code, Draft> {
-  codes = assemblies.with_all_below(staff, edit tx, [product])
-  check_size(codes.size, max_assemblies, "assemblies")
-
-  rows = tx.all<AssemblyRow>("select * from {access.assemblies(staff)} where code = any({codes})")
-  if rows.is_empty() { fail error.not_found() }
-
-  lines = tx.all<LineRow>("""
+// It stops one line past the limit, which is enough to tell that a bill is too large.
+fn read_lines(staff: Staff, edit tx: Tx, codes: [Code]) -> List<LineRow> {
+  tx.all<LineRow>("""
     select true as is_part, * from {access.part_lines(staff)} where assembly = any({codes})
     union all
     select false, * from {access.subassembly_lines(staff)} where assembly = any({codes})
-    order by component limit {max_lines + 1}
+    order by component limit {Limit.lines.most + 1}
     """)
-  check_size(lines.size, max_lines, "lines")
+}
 
+fn drafts_of(rows: [AssemblyRow], lines: [LineRow]) -> Map<Code, Draft> {
   var drafts = Map.of(rows, row => {
     (
       row.code,
@@ -105,12 +133,4 @@ fn read_parts(staff: Staff, edit tx: Tx, codes: [Code]) -> List<Part> {
   }
 
   parts.values()
-}
-
-fn check_size(size: Int, most: Int, things: Literal) {
-  if size > most { fail too_large(most, things) }
-}
-
-fn too_large(most: Int, things: Literal) -> error.Error {
-  error.new(422, "A product can have at most {most} {things}.", code: "bill_too_large")
 }

@@ -40,12 +40,12 @@ fn issue(staff: Staff, edit tx: Tx, wording: NewWording) -> Created<Issued> {
     fail error.new(422, "A period has to last from one day to one year.", code: "bad_period")
   }
 
-  terms = agreements.find(staff, edit tx, wording.agreement) catch error.Error { status: 404, .. } {
-    fail error.new(422, "No agreement has that code.", code: "unknown_agreement")
-  }
-
-  bill = products.read_bill(staff, edit tx, wording.product) catch error.Error { status: 404, .. } {
-    fail error.new(422, "No assembly has that code.", code: "unknown_product")
+  terms =
+    agreements.find(staff, edit tx, wording.agreement) else fail agreements.unknown_agreement()
+  bill = match products.read_bill(staff, edit tx, wording.product) {
+    :found(found) => found
+    :missing => fail products.unknown_product()
+    :too_large(limit) => fail products.bill_too_large(limit)
   }
 
   kept = evidence.gather(terms, bill, read_names(staff, edit tx, bill))

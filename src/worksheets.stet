@@ -1,5 +1,6 @@
 // Staff ask for a product's worksheet under an agreement. No verdict is ever stored or cached, so
 // none can be stale, or be reused under another agreement.
+import error
 import server/db
 import server/http
 import server/verbs { Verbs }
@@ -21,8 +22,8 @@ fn show_worksheet(
 ) -> Worksheet {
   // The reply is worked out afresh, from the agreement and the product that were asked for.
   claim if succeeds {
-    any agreements.find(_, _, code) returned terms {
-      code == agreement and any products.read_bill(_, _, top) returned bill {
+    any agreements.find(_, _, code) returned some(terms) {
+      code == agreement and any products.read_bill(_, _, top) returned :found(bill) {
         top == product and any sheets.fill_in(used_terms, used_bill) returned sheet {
           identical(used_terms, terms.agreement())
             and identical(used_bill, bill)
@@ -34,7 +35,12 @@ fn show_worksheet(
 
   // One snapshot, so that a worksheet never mixes the rows from before and after a change.
   (terms, bill) = db.snapshot(tx => {
-    (agreements.find(staff, edit tx, agreement), products.read_bill(staff, edit tx, product))
+    entered = error.found(agreements.find(staff, edit tx, agreement))
+    match take products.read_bill(staff, edit tx, product) {
+      :found(found) => (entered, found)
+      :missing => fail error.not_found()
+      :too_large(limit) => fail products.bill_too_large(limit)
+    }
   })
 
   request.compute(() => sheets.fill_in(terms.agreement(), bill))
