@@ -20,6 +20,7 @@ import ./database
 import ./declarations
 import ./parts
 import ./products
+import ./statement_list
 import ./statements
 import ./worksheets
 
@@ -64,6 +65,7 @@ fn add_routes(edit router: http.Router<access.Bearer>) {
   worksheets.add_routes(edit router)
   statements.add_routes(edit router)
   checks.add_routes(edit router)
+  statement_list.add_routes(edit router)
   router.health("/healthz", () => true)
 }
 
