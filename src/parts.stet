@@ -22,7 +22,8 @@ fn list_parts(staff: Staff, edit tx: Tx, paging: Paging) -> db.Page<Listed> {
 
 data PartRow is Row { name: Name, estimated_cost: Cost }
 
-data Source is Row {
+// A supplier that's approved for a part, with whatever it has declared or withdrawn.
+pub data Source {
   supplier: SupplierId,
   is_current: Bool,
   origin: Country?,
@@ -30,6 +31,7 @@ data Source is Row {
   withdrawn_cost: Cost?,
 }
 
+pub Source is Row
 Source is Json { writes_null = true }
 
 data PartView is Json { name: Name, estimated_cost: Cost, sources: List<Source> }

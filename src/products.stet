@@ -4,8 +4,9 @@ import sql { Row }
 import server/db { Tx }
 import ./access { Staff }
 import ./assemblies
-import ./core/bills { Bill, Declaration, Part, SupplierId }
+import ./core/bills { Bill, Declaration, Part }
 import ./core/layout { Draft }
+import ./parts { Source }
 import ./values { Code, Cost, Country, OwnValue, Quantity, TariffCode, max_pieces }
 
 // These bound the work of one request. A memory card has a few dozen parts.
@@ -22,7 +23,7 @@ pub fn read_bill(staff: Staff, edit tx: Tx, product: Code) -> Lookup {
   codes = assemblies.with_all_below(staff, edit tx, [product])
   if codes.size > Limit.assemblies.most { return :too_large(:assemblies) }
 
-  rows = tx.all<AssemblyRow>("select * from {access.assemblies(staff)} where code = any({codes})")
+  rows = tx.all<DraftRow>("select * from {access.assemblies(staff)} where code = any({codes})")
   if rows.is_empty() { return :missing }
 
   lines = read_lines(staff, edit tx, codes)
@@ -56,18 +57,13 @@ pub fn bill_too_large(limit: Limit) -> error.Error {
 
 // ## Rows
 
-data AssemblyRow is Row {
-  code: Code,
-  made_in: Country,
-  tariff_code: TariffCode,
-  own_value: OwnValue,
-}
+data DraftRow is Row { code: Code, made_in: Country, tariff_code: TariffCode, own_value: OwnValue }
 
-data LineRow is Row { assembly: Code, is_part: Bool, component: Code, quantity: Quantity }
+data DraftLineRow is Row { assembly: Code, is_part: Bool, component: Code, quantity: Quantity }
 
 // It stops one line past the limit, which is enough to tell that a bill is too large.
-fn read_lines(staff: Staff, edit tx: Tx, codes: [Code]) -> List<LineRow> {
-  tx.all<LineRow>("""
+fn read_lines(staff: Staff, edit tx: Tx, codes: [Code]) -> List<DraftLineRow> {
+  tx.all<DraftLineRow>("""
     select true as is_part, * from {access.part_lines(staff)} where assembly = any({codes})
     union all
     select false, * from {access.subassembly_lines(staff)} where assembly = any({codes})
@@ -75,7 +71,7 @@ fn read_lines(staff: Staff, edit tx: Tx, codes: [Code]) -> List<LineRow> {
     """)
 }
 
-fn drafts_of(rows: [AssemblyRow], lines: [LineRow]) -> Map<Code, Draft> {
+fn drafts_of(rows: [DraftRow], lines: [DraftLineRow]) -> Map<Code, Draft> {
   var drafts = Map.of(rows, row => {
     (
       row.code,
@@ -92,21 +88,14 @@ fn drafts_of(rows: [AssemblyRow], lines: [LineRow]) -> Map<Code, Draft> {
   drafts
 }
 
-data PartRow is Row { code: Code, estimated_cost: Cost }
-
-data SourceRow is Row {
-  part: Code,
-  supplier: SupplierId,
-  is_current: Bool,
-  origin: Country?,
-  cost: Cost?,
-  withdrawn_cost: Cost?,
-}
+data EstimateRow is Row { code: Code, estimated_cost: Cost }
+data SourceOfPart is Row { part: Code, source: Source }
 
 fn read_parts(staff: Staff, edit tx: Tx, codes: [Code]) -> List<Part> {
-  rows =
-    tx.all<PartRow>("select * from {access.parts(staff)} where code = any({codes}) order by code")
-  var parts = Map.of(rows, row => {
+  rows = tx.all<EstimateRow>(
+    "select * from {access.parts(staff)} where code = any({codes}) order by code"
+  )
+  var by_code = Map.of(rows, row => {
     (
       row.code,
       Part {
@@ -119,11 +108,11 @@ fn read_parts(staff: Staff, edit tx: Tx, codes: [Code]) -> List<Part> {
     )
   })
 
-  sources = tx.all<SourceRow>(
+  sources = tx.all<SourceOfPart>(
     "select * from {access.sources(staff)} where part = any({codes}) order by supplier"
   )
-  for source in sources {
-    edit part = parts[source.part]
+  for SourceOfPart { part: code, source } in sources {
+    edit part = by_code[code]
     if source.is_current { part.supplier = source.supplier }
     if source.origin is some(origin) and source.cost is some(cost) {
       part.declarations[source.supplier] = Declaration { origin, cost }
@@ -132,5 +121,5 @@ fn read_parts(staff: Staff, edit tx: Tx, codes: [Code]) -> List<Part> {
     if source.withdrawn_cost is some(cost) { part.withdrawn_costs[source.supplier] = cost }
   }
 
-  parts.values()
+  by_code.values()
 }

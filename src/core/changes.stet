@@ -26,7 +26,7 @@ pub fn between(kept: Basis, today: Basis) -> Changes uses nothing {
   Changes {
     terms: kept.agreement != today.agreement,
     parts: differing(purchases(kept.parts), purchases(today.parts)),
-    assemblies: differing(recipes(kept.stages), recipes(today.stages)),
+    assemblies: differing(makeups(kept.stages), makeups(today.stages)),
   }
 }
 
@@ -40,18 +40,18 @@ fn purchases(parts: [PartEntry]) -> Map<Code, Purchase> {
 }
 
 // A part and a subassembly may have the same code.
-data Recipe {
+data Makeup {
   made_in: Country,
   tariff_code: TariffCode,
   own_value: Yen,
   quantities: Map<(Kind, Code), Quantity>,
 }
 
-fn recipes(stages: [StageEntry]) -> Map<Code, Recipe> {
+fn makeups(stages: [StageEntry]) -> Map<Code, Makeup> {
   Map.of(stages, entry => {
     StageEntry { assembly, made_in, tariff_code, own_value, lines, .. } = entry
     quantities = Map.of(lines, line => ((line.kind, line.code), line.quantity))
-    (assembly, Recipe { made_in, tariff_code, own_value: own_value.total, quantities })
+    (assembly, Makeup { made_in, tariff_code, own_value: own_value.total, quantities })
   })
 }
 
