@@ -5,7 +5,7 @@ limits src/main.stet
   may listen on ($HOST or 127.0.0.1):($PORT or 8080)
   may connect to $DATABASE_URL
 
-  // One file says which rows a statement can reach. Plain SQL can reach any (stet doc POSTGRES),
+  // One file says which rows a query can reach. Plain SQL can reach any (stet doc POSTGRES),
   // and an opt-out could reach another supplier's without a Staff.
   only src/access may use server/tables
   nobody may use db.unchecked, other opt-outs

@@ -1,5 +1,5 @@
-// Who is calling, and which rows they may reach. A statement takes each table from one of these
-// functions, and the library adds the owner's condition, so a handler can't forget it.
+// Who is calling, and which rows they may reach. All SQL takes its tables from these functions, and
+// the library adds the owner's condition, so a handler can't forget it.
 
 import error
 import json { Json }

@@ -81,7 +81,7 @@ fn put_part(staff: Staff, edit tx: Tx, code: Code, part: NewPart) {
     on conflict do nothing
     """)
 
-  // These are two statements because no part may have two current suppliers, even for a moment.
+  // These are two updates because no part may have two current suppliers, even for a moment.
   tx.execute("update {sources} set is_current = false where part = {code} and is_current")
   tx.execute(
     "update {sources} set is_current = true where part = {code} and supplier = {part.supplier}"

@@ -23,10 +23,10 @@ pub fn wait_until_up() {
   expect becomes_true(1m, () => anonymous().get("/healthz").end is :status(200))
 }
 
-// Sends a statement straight to the database, as a route that forgot its check would.
-pub fn is_saved(statement: sql.Statement) -> Bool {
+// Sends SQL straight to the database, as a route that forgot its check would.
+pub fn is_saved(write: sql.Statement) -> Bool {
   with db.Pool = db.new_pool(), db.Db = test_db.of_scene() {
-    db.transaction(tx => tx.execute(statement)) catch _ { return false }
+    db.transaction(tx => tx.execute(write)) catch _ { return false }
   }
 
   true
