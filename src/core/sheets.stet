@@ -189,8 +189,8 @@ fn supplier_change(bill: Bill, switch: Switch) -> SupplierChange {
   }
 }
 
-// This is only shown, and never tested. It's rounded down, so that a share that misses its
-// threshold never looks as if it reached it.
+// This is only for showing, and no verdict depends on it. It's rounded down, so that a share that
+// misses its threshold never looks as if it reached it.
 fn local_percent(value: Value) -> Percent {
   claim every threshold: Threshold {
     (result >= threshold) == (value.local.units * 10_000 >= value.total.units * threshold.units)
