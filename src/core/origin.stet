@@ -68,7 +68,7 @@ pub fn own_value(agreement: Agreement, assembly: Assembly) -> Value {
   Value.wholly(assembly.own_value, is_local: agreement.countries.has(assembly.made_in))
 }
 
-pub fn add_up(lines: [Line], parts: [Value], below: [Stage]) -> Value {
+fn add_up(lines: [Line], parts: [Value], below: [Stage]) -> Value {
   claim rules.are_known(lines, parts, below)
   claim result.total.units == rules.total_in(lines, parts, below)
   claim result.local.units == rules.local_in(lines, parts, below)

@@ -7,7 +7,7 @@ part rises_proof
 
 import /src/values { Yen, max_cost }
 import ./amounts { Value }
-import ./bills { Assembly, Line }
+import ./bills { Assembly, Component, Line }
 import ./origin { Stage }
 import ./rules
 import ./terms { Agreement }
@@ -100,32 +100,48 @@ fn at_cost(part: Value, cost: Yen) -> Value {
   }
 }
 
-// How much each stage's amounts grow for each unit of the rise, as long as no verdict changes.
+// How much a stage's value, and what it carries up, grow for each unit of the rise.
+data Growth { value: Value, carried: Value }
+
+// This holds for as long as no verdict changes. `part_growth` is the same rate for each part.
 fn stage_growth(
   agreement: Agreement,
   assemblies: [Assembly],
-  parts: [Value],
+  part_growth: [Value],
   stages: [Stage],
-) -> List<Stage> {
-  claim is_growth(agreement, assemblies, parts, stages, result)
+) -> List<Growth> {
+  claim is_growth(agreement, assemblies, part_growth, stages, result)
 
-  var growth = List<Stage>()
+  var growth = List<Growth>()
   for at, assembly in assemblies {
-    Stage { threshold, verdict, .. } = stages[at]
-    value = origin.add_up(assembly.lines, parts, growth)
-    growth.push(Stage {
-      value,
-      threshold,
-      verdict,
-      carried: origin.carry(agreement, verdict, value),
-    })
+    value = add_up_growth(assembly.lines, part_growth, growth)
+    growth.push(Growth { value, carried: origin.carry(agreement, stages[at].verdict, value) })
   }
 
   growth
 }
 
+// An assembly's own value doesn't grow, so only its lines count.
+fn add_up_growth(lines: [Line], part_growth: [Value], below: [Growth]) -> Value {
+  claim is_sum_of_growth(result, lines, part_growth, below)
+
+  var sum = Value.wholly(0, is_local: false)
+  for at, line in lines {
+    invariant is_sum_of_growth(sum, lines[..at], part_growth, below)
+
+    one_piece = match line.component {
+      :part(k) => part_growth[k]
+      :subassembly(k) => below[k].carried
+    }
+
+    sum = sum.plus(one_piece.times(line.quantity))
+  }
+
+  sum
+}
+
 // The least further rise that changes any stage's verdict, if that's at most `most`.
-fn next_change(stages: [Stage], growth: [Stage], most: Int) -> Int? {
+fn next_change(stages: [Stage], growth: [Growth], most: Int) -> Int? {
   require most >= 0, stages.size == growth.size
   proved require every stage in stages { fits_margin(stage) }
   claim if result is some(step) { 1 <= step <= most }
@@ -139,16 +155,24 @@ fn next_change(stages: [Stage], growth: [Stage], most: Int) -> Int? {
   if least <= most { Int(least) } else { none }
 }
 
-fn rise_that_changes(stage: Stage, growth: Stage) -> i128? {
+// This is more than any Int, so a verdict that lasts until it outlasts every rise.
+const past_any_rise: i128 = 1 << 64
+
+// The least rise that changes this stage's verdict, if the verdicts below it stay as they are.
+fn rise_that_changes(stage: Stage, growth: Growth) -> i128? {
   proved require fits_margin(stage)
   claim if result is some(rise) {
     rise >= 1 and lasts_until(stage, growth, rise)
   } else {
-    lasts_until(stage, growth, 1 << 64)
+    lasts_until(stage, growth, past_any_rise)
   }
 
   margin = origin.margin(stage.value, stage.threshold)
   slope = origin.margin(growth.value, stage.threshold)
+
+  // After a rise, the margin is `margin + rise * slope`, and exactly 0 still qualifies. So a stage
+  // that qualifies has to get past 0, which takes the quotient rounded down, and one more. One
+  // that's short only has to reach 0, which takes the quotient rounded up.
   match stage.verdict {
     :qualifies => if slope < 0 { margin / -slope + 1 } else { none }
     :below_threshold => if slope > 0 { (-margin - 1) / slope + 1 } else { none }

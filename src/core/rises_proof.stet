@@ -7,7 +7,7 @@ spec fn is_growth(
   assemblies: [Assembly],
   parts: [Value],
   stages: [Stage],
-  growth: [Stage],
+  growth: [Growth],
 ) -> Bool {
   growth.size == assemblies.size
     and growth.size <= stages.size
@@ -20,13 +20,13 @@ spec fn grows(
   agreement: Agreement,
   assembly: Assembly,
   parts: [Value],
-  below: [Stage],
+  below: [Growth],
   stage: Stage,
-  growth: Stage,
+  growth: Growth,
 ) -> Bool {
-  total = rules.total_in(assembly.lines, parts, below)
-  local = rules.local_in(assembly.lines, parts, below)
-  undeclared = rules.undeclared_in(assembly.lines, parts, below)
+  total = total_growth(assembly.lines, parts, below)
+  local = local_growth(assembly.lines, parts, below)
+  undeclared = undeclared_growth(assembly.lines, parts, below)
   carried = if stage.verdict is :made_outside
       or (stage.verdict is :below_threshold and agreement.rolls_down) {
     0
@@ -44,12 +44,39 @@ spec fn grows(
     and growth.carried.undeclared.units == undeclared
 }
 
+spec fn is_sum_of_growth(sum: Value, lines: [Line], parts: [Value], below: [Growth]) -> Bool {
+  sum.total.units == total_growth(lines, parts, below)
+    and sum.local.units == local_growth(lines, parts, below)
+    and sum.undeclared.units == undeclared_growth(lines, parts, below)
+}
+
+spec fn total_growth(lines: [Line], parts: [Value], below: [Growth]) -> Int {
+  lines.sum(line => line.quantity * growth_of(line.component, parts, below).total.units)
+}
+
+spec fn local_growth(lines: [Line], parts: [Value], below: [Growth]) -> Int {
+  lines.sum(line => line.quantity * growth_of(line.component, parts, below).local.units)
+}
+
+spec fn undeclared_growth(lines: [Line], parts: [Value], below: [Growth]) -> Int {
+  lines.sum(line => line.quantity * growth_of(line.component, parts, below).undeclared.units)
+}
+
+// Like the rules, it counts a component that isn't there as 0.
+spec fn growth_of(component: Component, parts: [Value], below: [Growth]) -> Value {
+  nothing = Value.wholly(0, is_local: false)
+  match component {
+    :part(at) => if at < parts.size { parts[at] } else { nothing }
+    :subassembly(at) => if at < below.size { below[at].carried } else { nothing }
+  }
+}
+
 spec fn exact_margin(value: Value, stage: Stage) -> Int {
   value.local.units * 10_000 - value.total.units * stage.threshold.units
 }
 
 // Whether the stage's own test would still give its verdict, after this much growth.
-spec fn holds_after(stage: Stage, growth: Stage, rise: Int) -> Bool {
+spec fn holds_after(stage: Stage, growth: Growth, rise: Int) -> Bool {
   stage.verdict is :made_outside
     or (stage.verdict is :qualifies)
       == (exact_margin(stage.value, stage) + rise * exact_margin(growth.value, stage) >= 0)
@@ -60,7 +87,7 @@ spec fn fits_margin(stage: Stage) -> Bool {
     or (stage.verdict is :qualifies) == (exact_margin(stage.value, stage) >= 0)
 }
 
-spec fn lasts_until(stage: Stage, growth: Stage, end: Int) -> Bool {
+spec fn lasts_until(stage: Stage, growth: Growth, end: Int) -> Bool {
   every rise in 0..end { holds_after(stage, growth, rise) }
 }
 
@@ -80,7 +107,7 @@ proof fn status_lasts(
   raised: [Value],
   stages: [Stage],
   part_growth: [Value],
-  growth: [Stage],
+  growth: [Growth],
 ) {
   require is_raised(values, part, rise, raised),
     rules.are_judged(agreement, assemblies, raised, stages)
@@ -131,7 +158,7 @@ proof fn verdicts_last(
   parts: [Value],
   stages: [Stage],
   part_growth: [Value],
-  growth: [Stage],
+  growth: [Growth],
   dearer: [Value],
   after: [Stage],
   at: Int,
@@ -175,7 +202,7 @@ proof fn lines_grow(
   parts: [Value],
   stages: [Stage],
   part_growth: [Value],
-  growth: [Stage],
+  growth: [Growth],
   dearer: [Value],
   after: [Stage],
 ) {
@@ -187,24 +214,24 @@ proof fn lines_grow(
   }
 
   claim rules.total_in(lines, dearer, after)
-    == rules.total_in(lines, parts, stages) + rise * rules.total_in(lines, part_growth, growth)
+    == rules.total_in(lines, parts, stages) + rise * total_growth(lines, part_growth, growth)
   claim rules.local_in(lines, dearer, after)
-    == rules.local_in(lines, parts, stages) + rise * rules.local_in(lines, part_growth, growth)
+    == rules.local_in(lines, parts, stages) + rise * local_growth(lines, part_growth, growth)
   claim rules.undeclared_in(lines, dearer, after)
     == rules.undeclared_in(lines, parts, stages)
-      + rise * rules.undeclared_in(lines, part_growth, growth)
+      + rise * undeclared_growth(lines, part_growth, growth)
   decreases lines.size
 
   if lines.last() is some(line) {
     lines_grow(lines[..lines.size - 1], rise, parts, stages, part_growth, growth, dearer, after)
     prove rules.total_of(line.component, dearer, after)
       == rules.total_of(line.component, parts, stages)
-        + rise * rules.total_of(line.component, part_growth, growth)
+        + rise * growth_of(line.component, part_growth, growth).total.units
     prove rules.local_of(line.component, dearer, after)
       == rules.local_of(line.component, parts, stages)
-        + rise * rules.local_of(line.component, part_growth, growth)
+        + rise * growth_of(line.component, part_growth, growth).local.units
     prove rules.undeclared_of(line.component, dearer, after)
       == rules.undeclared_of(line.component, parts, stages)
-        + rise * rules.undeclared_of(line.component, part_growth, growth)
+        + rise * growth_of(line.component, part_growth, growth).undeclared.units
   }
 }
