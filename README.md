@@ -1,22 +1,68 @@
 # Where the Card Originates
 
-An HTTP service on Postgres that decides a memory card's country of origin, stage by stage. Staff
-enter agreements, parts and assemblies, and suppliers declare their parts' origins and costs. A
-worksheet judges the deepest assemblies first, and carries each verdict upward. It ends with the
-price rises that would lose the status, or the single supplier changes that would gain it.
-Staff issue statements of origin, which keep their evidence, and see which of them no longer hold.
-NOTES.md has the rules that must always hold, and those that the spec left to us.
+A Japanese memory card maker pays lower import duties under a trade agreement when enough of a
+card's value counts as local. This HTTP service works out whether it does, and keeps its data in
+Postgres. Compliance staff enter the agreements, parts and assemblies, and suppliers declare their
+parts' origins and costs.
 
-## Running it
-Build it with `stet build`. Then set `DATABASE_URL` to an empty Postgres database, and `ADMIN_TOKEN`
-to a secret of 16 bytes or more, and run `tmp/main`. It listens on `HOST` and `PORT`
-(127.0.0.1:8080), and `HOSTS` lists any other names that it answers to.
+Its main job is the **worksheet**, which says whether one product qualifies under one agreement, and
+why. It also gives the price rises that would lose that status, or the single changes of supplier
+that would gain it. Staff can then issue a **statement of origin** to an importer, and later see
+whether that still holds. NOTES.md has the rules that must always hold, and some finer points.
 
+## How a product is judged
+A **part** is bought, and an **assembly** is made from parts and other assemblies, which are its
+subassemblies. Making it adds its **own value**, which is labor, overhead and profit. Any assembly
+can be asked about as a **product**, and its **bill** is everything that goes into it, at any depth.
+Each assembly of the bill is one **stage**. The deepest stages are judged first, and the product is
+judged last.
+
+Value is **local** if it comes from one of the agreement's countries, and otherwise it's foreign. A
+part goes by the origin that its current supplier declared, and an assembly's own value goes by
+where it's made. A stage **qualifies** when it's made in one of those countries, and the local share
+of its value is at least the agreement's **threshold**. If the product qualifies, its **origin** is
+the country where it's made.
+
+Each stage **carries up** its value into the stage above. By default, what's local stays local and
+what's foreign stays foreign, but a stage that's made outside the agreement's countries carries up
+all of its value as foreign. An agreement has these terms:
+
+| Term | What it means |
+|-|-|
+| `countries` | Value from these is local. Codes are compared as written, so "EU" doesn't cover "DE", and staff must list each member. |
+| `threshold` | This is the percentage that a stage has to reach. |
+| `tariff_thresholds` | These replace it for some assemblies, as in `{"8542":50}`. Each is for 2, 4 or 6 digits, and the longest that begins an assembly's tariff code applies. There are none if it's left out. |
+| `rolls_up` | With **roll-up**, a stage that qualifies carries up all of its value as local, except for its undeclared parts. |
+| `rolls_down` | With **roll-down**, a stage that's below its threshold carries up all of its value as foreign. Its own `value` and `local_percent` don't change. This is independent of roll-up, and is false if it's left out. |
+| `indirect_parts` | These are the codes of up to 200 parts that are used up in making a product, as in `["tape"]`. Once such a part is declared, it's local whichever country it's from. There are none if it's left out. |
+
+A part is **undeclared** until its current supplier declares it. Such a part counts as foreign in
+every stage above it, even under roll-up, and even if it's one of the `indirect_parts`. It's worth
+the estimate that staff entered. But when a supplier withdraws a declaration, its cost is kept, and
+while that supplier is the current one, the part is worth the higher of the two. That lasts until
+the supplier declares again, or is left out of the part's approved ones.
+
+## An example
+You need Stet, Postgres, openssl, curl and jq. Run these in one shell, from the project's folder.
+
+### Start the service
+The example needs an empty database. If `DATABASE_URL` isn't set, `with-database` starts one for
+development, and a new `DATA` folder gets a new one.
+```sh
+stet build
+export ADMIN_TOKEN=$(openssl rand -hex 16) DATA=$(mktemp -d)
+kit/bin/with-database tmp/main > service.log 2>&1 &
+curl -s -o /dev/null --retry 60 --retry-delay 1 --retry-connrefused localhost:8080/healthz
+```
+
+### Enter a card
+The card is a shell around a flash package, which has two dies and a controller. Kofu Silicon gets
+account 2, and declares the dies and the controller. Nobody declares the shell.
 ```sh
 call() { curl -s -X "$2" "localhost:8080$3" -H "authorization: Bearer $1" --json "${4:-}"; }
 
-call "$ADMIN_TOKEN" POST /accounts '{"name":"Kofu Silicon","role":"supplier"}'  # {"id":2}
-kofu=$(call "$ADMIN_TOKEN" POST /accounts/2/token | cut -d'"' -f4)
+call "$ADMIN_TOKEN" POST /accounts '{"name":"Kofu Silicon","role":"supplier"}' | jq -c .
+kofu=$(call "$ADMIN_TOKEN" POST /accounts/2/token | jq -r .token)
 
 call "$ADMIN_TOKEN" PUT /agreements/rcep \
   '{"name":"RCEP","countries":["JP","KR","CN"],"threshold":40,"rolls_up":true}'
@@ -32,67 +78,83 @@ call "$ADMIN_TOKEN" PUT /assemblies/package '{"name":"Flash package","made_in":"
   "tariff_code":"854232","own_value":10,"parts":{"die":2,"controller":1}}'
 call "$ADMIN_TOKEN" PUT /assemblies/card '{"name":"Memory card","made_in":"JP",
   "tariff_code":"852351","own_value":5,"parts":{"shell":1},"subassemblies":{"package":1}}'
-
-call "$ADMIN_TOKEN" GET /agreements/rcep/worksheets/card
 ```
-The package is 50% local, so it qualifies and counts as wholly local. That makes the card 52.5%
-local, and its origin is JP. It would lose that if the controller cost 25.0001 yen more, or the
-shell 62.5001 more.
+```json
+{"id":2}
+```
 
-An undeclared part, such as the shell, stays foreign in every stage above it, even under roll-up.
-Each stage's `undeclared` is the value of all such parts in one piece of it, at any depth. Without
-the controller's declaration, the package would carry up only 50 as local, and the card would fail
-at 27.5%.
+### Ask for its worksheet
+The whole reply also shows each part, and each line of each stage. This picks out the answer.
+```sh
+call "$ADMIN_TOKEN" GET /agreements/rcep/worksheets/card |
+  jq -c '{qualifies, origin}, (.stages[] | {assembly, local_percent, verdict}), .price_rises[]'
+```
+```json
+{"qualifies":true,"origin":"JP"}
+{"assembly":"package","local_percent":50,"verdict":"qualifies"}
+{"assembly":"card","local_percent":52.5,"verdict":"qualifies"}
+{"part":"controller","cost":50,"rise":25.0001}
+{"part":"shell","cost":95,"rise":62.5001}
+```
+The card qualifies, and its origin is Japan. The package is worth 100 yen, and its dies and own
+value make 50 of that local. That's over the threshold of 40%, so it rolls up as 100 local yen. With
+the card's own 5, that makes 105 of the card's 200 yen local, or 52.5%. The card would lose its
+status if the controller cost 25.0001 yen more, or the shell 62.5001 more. A product that doesn't
+qualify has `supplier_changes` in place of those price rises.
 
-An undeclared part is worth its estimate. But a withdrawal keeps the cost that was withdrawn, and
-while that supplier is the current one, the part is worth the higher of the two. That lasts until
-the supplier declares again, or is left out of the part's approved ones. **A part that was never
-declared has only its estimate, and one that's too low can make a product qualify.** The same goes
-for one that was withdrawn before this service kept such costs.
+### Issue a statement, and check it later
+Here the controller gets dearer after the statement is issued, so the statement is lost.
+```sh
+call "$ADMIN_TOKEN" POST /statements '{"agreement":"rcep","product":"card",
+  "importer":"Busan Media","from":"2027-04-01","until":"2028-03-31"}' | jq -c .
+call "$kofu" PUT /declarations/controller '{"origin":"TW","cost":80}'
+call "$ADMIN_TOKEN" GET /statements/1/check | jq -c .
+```
+```json
+{"number":1}
+{"standing":"lost","changes":{"terms":false,"parts":["controller"],"assemblies":[]}}
+```
+To stop the service, run `kill $!`.
 
-If an agreement has `"rolls_down":true`, a stage that's below its threshold carries all of its value
-up as foreign. Its own `value` and `local_percent` are unchanged. The term is false if it's left
-out, and is independent of `rolls_up`.
+## What to watch for
+- **An estimate that's too low can make a product qualify.** A part that was never declared has only
+  its estimate, and so does one that was withdrawn before this service kept such costs.
+- **A worksheet only warns of price rises,** though a fall in a local price can lose the status too.
+  The example's card fails if the die falls from 20 yen to 11.6666.
+- **A declaration has no date, and outlasts a change to its part.** If staff enter another die under
+  the same code and keep its supplier, what was declared for the old one still counts.
+- **An empty `?standing=lost` says nothing of statements that are `unknown`.** Ask for those too.
+- **`/healthz` doesn't ask the database,** so it answers 200 even while other requests get 503.
 
-Indirect materials, such as dicing tape, are used up in making a product. An agreement can list up
-to 200 of their part codes, as in `"indirect_parts":["tape"]`. Under that agreement a listed part is
-local whichever country it's declared from, and is then like any other local part. Its cost and its
-`declared_origin` are shown as usual. **A listed part that's undeclared still counts as foreign,** so
-its current supplier has to declare it. The list is empty if it's left out, and is shown as it was
-sent. A code needn't name a part yet, doesn't keep one from being deleted, and never stands for an
-assembly.
+## Settings and routes
+Outside development, set `DATABASE_URL` to a Postgres database that's empty at first, and run the
+program by itself. `ADMIN_TOKEN` is the admin's token, and has to be a secret of 16 bytes or more.
+The service listens on `HOST` and `PORT` (127.0.0.1:8080), and `HOSTS` lists any other names that it
+answers to.
 
-Country codes are compared as written. So "EU" doesn't cover "DE", and staff must list each member.
-
-| Route | Who | What |
+| Route | Who | What it does |
 |-|-|-|
-| `GET`, `POST /accounts` | Staff | An account's `role` is `staff` or `supplier`. Only the admin adds `staff`, and others get 403 |
-| `POST /accounts/:id/token` | Staff | A new token, which ends the last one. Only the admin gets one for another staff account, and others get 403. For the admin's own, change `ADMIN_TOKEN` instead |
-| `GET`, `PUT`, `DELETE /agreements/:code` | Staff | It may also have `"tariff_thresholds":{"8542":50}`, `"rolls_down":true` and `"indirect_parts":["tape"]` |
-| `GET`, `PUT`, `DELETE /parts/:code` | Staff | `GET` shows each approved supplier's declaration and `withdrawn_cost` |
-| `GET`, `PUT`, `DELETE /assemblies/:code` | Staff | `own_value` is labor, overhead and profit |
-| `GET /agreements`, `/parts`, `/assemblies` | Staff | Their codes and names |
-| `GET /agreements/:code/worksheets/:assembly` | Staff | `qualifies`, `origin`, `parts`, `stages`, `price_rises` and `supplier_changes` |
-| `GET /declarations` | A supplier | The parts that it's approved for |
-| `PUT`, `DELETE /declarations/:part` | A supplier | Declares a part, or withdraws that |
-| `POST /statements` | Staff | Issues a statement of origin, and replies with its `number` |
-| `GET /statements/:number` | Staff | The statement, and its evidence as it was at issue |
-| `POST /statements/:number/revocation` | Staff | Revokes it, once, with a `reason` of 1 to 200 characters |
-| `GET /statements/:number/check` | Staff | Its `standing` today, and the `changes` since its issue |
-| `GET /statements` | Staff | Filtered by any of `agreement`, `product`, `standing` and `on`, a date in the period |
+| `GET`, `POST /accounts` | Staff | An account's `role` is `staff` or `supplier`. Only the admin adds `staff`, and others get 403. |
+| `POST /accounts/:id/token` | Staff | It gives a new token, which ends the last one. Only the admin gets one for another staff account, and others get 403. For the admin's own, change `ADMIN_TOKEN` instead. |
+| `GET`, `PUT`, `DELETE /agreements/:code` | Staff | An agreement has a `name`, and the terms above. |
+| `GET`, `PUT`, `DELETE /parts/:code` | Staff | `GET` shows each approved supplier's declaration and `withdrawn_cost`. |
+| `GET`, `PUT`, `DELETE /assemblies/:code` | Staff | Its `parts` and `subassemblies` give the quantity of each code. |
+| `GET /agreements`, `/parts`, `/assemblies` | Staff | These list codes and names. |
+| `GET /agreements/:code/worksheets/:assembly` | Staff | It has `qualifies`, `origin`, `parts`, `stages`, `price_rises` and `supplier_changes`. A stage's `undeclared` is the value of the undeclared parts in one piece, at any depth. |
+| `GET /declarations` | A supplier | It lists the parts that the supplier is approved for. |
+| `PUT`, `DELETE /declarations/:part` | A supplier | These declare a part, and withdraw that. |
+| `POST /statements` | Staff | It issues a statement of origin, and replies with its `number`. |
+| `GET /statements/:number` | Staff | It shows the statement, and its evidence as it was at issue. |
+| `POST /statements/:number/revocation` | Staff | It revokes the statement, once, with a `reason` of 1 to 200 characters. |
+| `GET /statements/:number/check` | Staff | It gives the statement's `standing` today, and the `changes` since its issue. |
+| `GET /statements` | Staff | It lists statements, filtered by any of `agreement`, `product`, `standing` and `on`, a date in the period. |
+| `GET /healthz` | Anyone | It says that the service is running. |
 
 A list has up to 100 `items`. Pass its `next` as `?after=` for the rest. A request's body has up to
 65,536 bytes.
 
 ## Statements of origin
-```sh
-call "$ADMIN_TOKEN" POST /statements '{"agreement":"rcep","product":"card",
-  "importer":"Busan Media","from":"2027-04-01","until":"2028-03-31"}'  # {"number":1}
-call "$kofu" PUT /declarations/controller '{"origin":"TW","cost":80}'
-call "$ADMIN_TOKEN" GET /statements/1/check
-# {"standing":"lost","changes":{"terms":false,"parts":["controller"],"assemblies":[]}}
-call "$ADMIN_TOKEN" GET '/statements?standing=lost'
-```
+### Issuing one
 The period includes both dates, and may be past or future. `until` is no earlier than `from`, and is
 before its anniversary, which for 29 February is 1 March. The first of these that applies refuses a
 statement: malformed input (400), `bad_period`, `unknown_agreement`, `unknown_product`,
@@ -106,26 +168,31 @@ A statement shows the five fields that were sent, `number`, `issued_at`, `issued
 Its evidence is the agreement's `terms`, and the worksheet's `origin`, `parts` and `stages`, with
 each `name` and `supplier_name`. Nothing edits or deletes a statement.
 
-Its `standing` is judged afresh for each check or page, whatever the period. It's the first of:
-- `revoked`.
-- `unknown`: the agreement or the product is gone, or the bill is now too large.
-- `lost`: the product doesn't qualify, or has another origin.
-- `holds`.
+### Checking one
+A statement's `standing` is judged afresh for each check or page, whatever the period. It's the
+first of these that applies:
+- It's `revoked` if staff have revoked it.
+- It's `unknown` if the agreement or the product is gone, or the bill is now too large.
+- It's `lost` if the product doesn't qualify, or has another origin.
+- Otherwise it `holds`.
 
 `changes` is null for the first two. Otherwise it says what differs from the evidence, names aside:
-- `terms`: whether the set of countries, any threshold, roll-up, roll-down or the set of indirect
-  parts does, even if the product uses none of those. A statement from before there were indirect
-  parts has no such list in its `terms`, and is checked as if it had an empty one.
-- `parts`: those that joined or left, or have another supplier, declared origin or total value.
-- `assemblies`: those that joined or left, or have another country, tariff code, own value,
+- `terms` says whether the set of countries, any threshold, roll-up, roll-down or the set of
+  indirect parts does, even if the product uses none of those. A statement from before there were
+  indirect parts has no such list in its `terms`, and is checked as if it had an empty one.
+- `parts` lists those that joined or left, or have another supplier, declared origin or total value.
+- `assemblies` lists those that joined or left, or have another country, tariff code, own value,
   component or quantity.
 
+### Listing them
 The list's `product` matches a statement's own product, and not what goes into it. So the card's
 statements aren't under `?product=package`. The first of these that applies refuses a list:
-- 400: a malformed filter, or any name but `agreement`, `product`, `standing`, `on`, `after` and
-  `limit`. Other routes ignore names that they don't know.
-- 422 `unknown_agreement`: no agreement has that code today, and no statement was issued under it.
-- 422 `unknown_product`: no assembly has that code today, and no statement was issued for it.
+- It gets 400 for a malformed filter, or for any name but `agreement`, `product`, `standing`, `on`,
+  `after` and `limit`. Other routes ignore names that they don't know.
+- It gets 422 `unknown_agreement` if no agreement has that code today, and no statement was issued
+  under it.
+- It gets 422 `unknown_product` if no assembly has that code today, and no statement was issued for
+  it.
 
 Only the last page of the list is short, so an empty `?standing=lost` means that none is. For that,
 each page that's filtered by standing judges every product that the other filters leave. That takes
@@ -166,14 +233,11 @@ every other later change. So a statement that was revoked since is no longer rev
 numbers of the later statements will be given again,** perhaps to other importers.
 
 ## What's proved
-The proofs start once an agreement and a product's bill (all of its parts and assemblies) have been
-loaded, and they end before the answer is sent or stored. So these are only tested:
-- Which rows are read and written, and the JSON.
-- That the parts, assemblies and terms that are judged are the ones that were entered. That includes
-  an agreement's countries, thresholds, roll-up and roll-down.
-- Who a token belongs to, and whether that's staff.
-
-The proofs say that an answer is right, and not that every request gets one.
+`stet prove` shows that the rules in this section hold for every input. The proofs start once an
+agreement and a product's bill have been loaded, and they end before the answer is sent or stored.
+So it's only tested that what's judged is what was entered, that the right rows and JSON are
+written, and that a token is taken for the right account and role. The proofs say that an answer is
+right, and not that every request gets one.
 
 ### Parts
 - A part that its current supplier hasn't declared counts as foreign in every stage above it, under
@@ -231,49 +295,61 @@ The proofs say that an answer is right, and not that every request gets one.
   estimate or the name of a part that it isn't approved for, is only tested.
 
 ## What's checked at run time
-- That no assembly goes into itself. The route refuses a circle, and so does the database, at the
-  commit of any line that's added or changed.
-- That a bill has each assembly after all that go into it. Its type tests that whenever one is made,
-  so a wrong order would fail the request and give no verdict.
-- That a stored token hasn't been replaced while its request was arriving. It's looked up again in
+- No assembly goes into itself. The route refuses a circle, and so does the database, at the commit
+  of any line that's added or changed.
+- A bill has each assembly after all that go into it. Its type tests that whenever one is made, so a
+  wrong order would fail the request and give no verdict.
+- A stored token can't have been replaced while its request was arriving. It's looked up again in
   each write's own transaction, and the compiler checks that no route skips that.
-- That only the admin adds a staff account, or changes one that isn't the caller's own. Every write
-  to the accounts carries that condition, from src/access.stet.
-- That no statement of origin or revocation is updated or deleted, and that no statement has two
-  revocations or shares its number. The database refuses those.
-- That a release knows all of an agreement's terms. One that lacks the latest such migration exits.
-- That no amount overflows. One that did would fail the request too.
+- Only the admin adds a staff account, or changes one that isn't the caller's own. Every write to
+  the accounts carries that condition, from src/access.stet.
+- The database refuses to update or delete a statement of origin or a revocation, to give a
+  statement two revocations, or to give two statements one number.
+- A release exits if it lacks the latest migration that added a term to agreements.
+- An amount that overflowed would fail the request.
 
 ## What's only tested
-- Reading the right rows, finding an order for the assemblies, repeating no advice, and writing the
-  JSON. Generated bills are sent over HTTP, and every field of their worksheets is compared with a
-  plain model, under pairs of agreements with different countries, indirect parts and other terms.
-- That a withdrawal keeps its cost, until there's a new declaration or its supplier is dropped.
-  Generated bills have their parts withdrawn over HTTP, and no stage's local share may rise.
-- That agreements, sources and statements which an earlier release stored are still read, even with
-  a blank importer or reason.
-- That an agreement's indirect parts are stored and shown as they were sent, and that a list of over
-  200 is refused.
-- That a worksheet which is read while its bill, declarations and agreement are changing is that of
-  one moment, and misses no change that had been answered.
-- Storing a statement's evidence, finding its `changes`, and filtering and paging the list. Statements
-  for generated bills are compared with a plain model after each change, under two agreements.
-- That a list obeys every filter or is refused, and isn't empty just because a code names nothing.
-- That a statement which is issued, checked or listed during changes is that of one moment, and
-  misses no change that had been answered.
-- That numbers have no gaps, when requests are refused or twenty arrive together.
-- That a statement reads the same after what it names is changed or deleted, and after a restart.
-- That an upgrade shuts out each release that lacks a term. slow/releases.py, which is run by hand,
-  tries that with real earlier builds.
-- That the steps above restore a backup and leave no stored token working, and that a restart or an
-  upgrade ends none.
-- That a page takes under 5 seconds with 2,000 statements over 200 products of 40 parts.
+`stet test --scripts` tries the rules below on chosen and generated cases. The tests of the service
+are in src/tests, with a file for each subject, and the scripts in test/ call the built program.
+
+### Worksheets
+- The right rows are read, an order is found for the assemblies, no advice is repeated, and the JSON
+  is right. Generated bills are sent over HTTP, and every field of their worksheets is compared with
+  a plain model, under pairs of agreements with different countries, indirect parts and other terms.
+- A withdrawal keeps its cost, until there's a new declaration or its supplier is dropped. Generated
+  bills have their parts withdrawn over HTTP, and no stage's local share may rise.
+- An agreement's indirect parts are stored and shown as they were sent, and a list of over 200 is
+  refused.
+- A worksheet that's read while its bill, declarations and agreement are changing is that of one
+  moment, and misses no change that had been answered.
+- Staff who act at the same time can't close a circle of assemblies between them.
+- The largest amounts fit, and a bill at every size limit is answered. The one that's tried takes
+  about 4 seconds, but a contrived one could reach a request's limit of 30.
+
+### Statements
+- A statement's evidence is stored, its `changes` are found, and the list is filtered and paged.
+  Statements for generated bills are compared with a plain model after each change, under two
+  agreements.
+- A list obeys every filter or is refused, and isn't empty just because a code names nothing.
+- A statement that's issued, checked or listed during changes is that of one moment, and misses no
+  change that had been answered.
+- Numbers have no gaps, even when requests are refused or twenty arrive together.
+- A statement reads the same after what it names is changed or deleted, and after a restart.
+- A page takes under 5 seconds with 2,000 statements over 200 products of 40 parts.
   slow/deep_lists.py, which is run by hand, tries the densest such products, and 24 lists at once.
-- That a supplier changes only its own declarations, and that no reply to it depends on a rival's
-  declarations, withdrawals or approvals, on an estimate, on an agreement's indirect parts, or on
-  who is the current supplier.
-- That staff can get suppliers' tokens and their own, and are refused any other.
-- That staff who act at the same time can't close a circle between them.
-- That a supplier's requests store no idempotency keys.
-- That the largest amounts fit, and that a bill at every size limit is answered. The one that's
-  tried takes about 4 seconds, but a contrived one could reach a request's limit of 30.
+
+### Access
+- A supplier changes only its own declarations. No reply to it depends on a rival's declarations,
+  withdrawals or approvals, on an estimate, on an agreement's indirect parts, or on who is the
+  current supplier.
+- Staff can get suppliers' tokens and their own, and are refused any other.
+- A supplier's requests store no idempotency keys.
+
+### Running it
+- The example above gives the replies that it shows.
+- Agreements, declarations and statements that an earlier release stored are still read, even with a
+  blank importer or reason.
+- An upgrade shuts out each release that lacks a term. slow/releases.py, which is run by hand, tries
+  that with real earlier builds.
+- The steps above restore a backup and leave no stored token working. A restart or an upgrade ends
+  none.

@@ -3,11 +3,20 @@ import contextlib
 import http.client
 import json
 import os
+import pathlib
 import subprocess
 import time
 from decimal import Decimal
 
 ADMIN = "the admin's token for scripts"
+README = pathlib.Path(__file__).resolve().parent.parent / "README.md"
+
+
+def readme_section(heading):
+    """The text from this heading, such as "## Backups", to the next of its level."""
+    _, found, rest = README.read_text().partition(f"\n{heading}\n")
+    assert found, f"README.md has nothing under {heading!r}"
+    return rest.partition(f"\n{heading.split()[0]} ")[0]
 
 
 def send_for_bytes(method, path, body=None, token=ADMIN):

@@ -1,17 +1,14 @@
 #!/usr/bin/env python3
 """Backs up the database and restores it, by the commands in README.md."""
 import itertools
-import pathlib
 import subprocess
 
-from client import add_account, call, enter_example, new_token, running_server, send_for_bytes, wording
-
-README = pathlib.Path(__file__).resolve().parent.parent / "README.md"
+from client import (add_account, call, enter_example, new_token, readme_section, running_server,
+                    send_for_bytes, wording)
 
 
 def follow_readme(heading):
-    _, found, section = README.read_text().partition(f"### {heading}\n")
-    assert found, f"README.md has no steps under {heading!r}"
+    section = readme_section(f"### {heading}")
     subprocess.run(["sh", "-ec", section.split("```")[1].removeprefix("sh")], check=True)
 
 
