@@ -40,51 +40,47 @@
     a new one. An ordinary restart or upgrade ends no token.
 
 ## Other rules
+### What's entered
 - Amounts are in yen, with up to 4 decimal places, and a threshold is a percentage with up to 2. A
   finer one is refused, and not rounded. A part costs more than 0, and at most 100,000,000.
-- A share that's exactly at its threshold qualifies. `local_percent` is rounded down, just to be shown.
-- An agreement has one general threshold, and any number for tariff codes. Those are for 2, 4 or 6
-  digits, and the longest that matches an assembly's code applies.
-- One declaration serves every agreement. It names one country, and the part is local under an
-  agreement that has that country in its `countries`, or the part's code in its `indirect_parts`.
-- A code in `indirect_parts` is compared as written, so `Tape` isn't `tape`. Repeats count toward the
-  limit of 200, and a null in place of the list is malformed.
-- A stage that's below its threshold carries up its own local and foreign value, unless the
-  agreement rolls down. Then it's all foreign, so a rise in a local part can lose the status too.
-- An assembly's own value is local if it's made in one of the agreement's countries.
-- An assembly that's made outside them never qualifies, and is wholly foreign in the stage above,
-  even if it has local parts.
-- A product's origin is the country that its last stage is made in. It's null if it doesn't qualify.
-- An undeclared part is worth its estimate, unless its current supplier withdrew a higher cost. So
-  a withdrawn part is back at its estimate if staff switch to a supplier that never declared it.
-- A subassembly that's used in several places is judged and listed once.
-- A price rise is in the unit cost of one bought part, with all the others unchanged. It starts from
-  what the part is worth today, and applies to every piece. An undeclared part stays undeclared.
-- Price rises are only shown for a product that qualifies, with the smallest first. A part that no
-  rise would lose the status by is left out.
-- Supplier changes are only shown for a product that doesn't qualify, and only to an approved
-  supplier that has declared the part. A withdrawn cost is never offered.
-- A worksheet is sent whole or not at all. One that takes over 30 seconds gets 504.
+- A name has 1 to 200 characters, and only an importer's can't be blank.
 - A `PUT` replaces the whole thing. A supplier that's left out of a part's approved ones loses its
-  declaration or withdrawn cost, and the others keep theirs.
-- A supplier isn't shown a part's estimate, any withdrawn cost, or whether it's the current supplier.
-- Staff have no route for declaring, but they do hand out suppliers' tokens.
-- Replacing a staff member's token doesn't end the accounts that they added, or the suppliers'
-  tokens that they were shown.
+  declaration or withdrawn cost, and the others keep theirs. A part has at most 20 of them.
+- A part or an assembly can't be deleted while it goes into an assembly. Deleting a part ends its
+  declarations and withdrawn costs. Accounts are never deleted.
+- One declaration serves every agreement.
+- A code in `indirect_parts` is compared as written, so `Tape` isn't `tape`. It needn't name a part
+  yet, and doesn't keep one from being deleted. Repeats count toward the limit of 200, and a null in
+  place of the list is malformed.
 - A write that repeats an `idempotency-key` within a day gets the first reply, and isn't done again,
   unless the first was refused. Declaring, withdrawing and asking for a token ignore that header,
   and are done every time.
-- A part or an assembly can't be deleted while it goes into an assembly. Accounts are never deleted.
-- A part has at most 20 approved suppliers. A worksheet covers at most 100 assemblies, 500 parts,
-  5,000 lines and 1,000,000 pieces in all, and a larger product gets 422.
+
+### Worksheets
+- `local_percent` is rounded down, just to be shown.
+- A subassembly that's used in several places is judged and listed once.
+- An indirect part's cost and `declared_origin` are shown as usual.
+- A price rise is in the unit cost of one bought part, with all the others unchanged. It starts from
+  what the part is worth today, and applies to every piece. An undeclared part stays undeclared.
+  Under roll-down, a rise in a local part can lose the status too.
+- A withdrawn cost is never offered as a change of supplier.
+- A worksheet covers at most 100 assemblies, 500 parts, 5,000 lines and 1,000,000 pieces in all, and
+  a larger product gets 422.
+- A worksheet is sent whole or not at all. One that takes over 30 seconds gets 504.
+
+### Statements of origin
 - A statement names its agreement and product by code. So whatever is later entered under that code
   is what it's checked against, and nothing that it names is kept from being changed or deleted.
-- An importer's name has 1 to 200 characters. Two statements may be alike but for their numbers.
+- Two statements may be alike but for their numbers.
 - The zero-width U+200B to U+200D, U+2060 and U+FEFF count as white space in an importer or a
-  reason. Other names may be blank.
-- A statement whose period is over is still checked, listed and open to revocation.
-- A tariff threshold that's added, changed or dropped is a change of terms, even if it applies to
-  no stage of the product.
+  reason.
+- A statement whose period is over is still listed, and open to revocation.
 - A filter of statements that's empty, as in `?standing=`, is malformed. A malformed `after` or
   `limit` also gets its 400 before an unknown code gets 422.
 - Each page of statements is of one moment, but the next page may be of a later one.
+
+### Accounts
+- A supplier isn't shown any withdrawn cost, even its own.
+- Staff have no route for declaring, but they do hand out suppliers' tokens.
+- Replacing a staff member's token doesn't end the accounts that they added, or the suppliers'
+  tokens that they were shown.
