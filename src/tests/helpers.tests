@@ -168,8 +168,9 @@ pub const memory_card = NewAssembly {
   subassemblies: [("package", 1)],
 }
 
-// With that many packages, it's over the limit of a million pieces.
-pub const oversized_card = NewAssembly { ..memory_card, subassemblies: [("package", 250_000)] }
+// A package is 4 pieces and the card itself is another, so this is just over the limit of a
+// million.
+pub const oversized_card = NewAssembly { subassemblies: [("package", 250_000)] }
 
 // ## Whole cards
 
