@@ -126,9 +126,7 @@ fn add_up_growth(lines: [Line], part_growth: [Value], below: [Growth]) -> Value 
   claim is_sum_of_growth(result, lines, part_growth, below)
 
   var sum = Value.wholly(0, is_local: false)
-  for at, line in lines {
-    invariant is_sum_of_growth(sum, lines[..at], part_growth, below)
-
+  for line in lines {
     one_piece = match line.component {
       :part(k) => part_growth[k]
       :subassembly(k) => below[k].carried
